@@ -1,0 +1,18 @@
+# Notes
+
+## Open questions about the spec
+- **How hard should the checker look?** Only a look at every stretch can show that the inequality
+  holds, and that takes n(n+1)/2 calls, far more than the fast methods do. So the caller chooses a
+  full check, a sample or none. The default is the full check, since these are reference answers.
+- **What if the inequality is false, and a sample or a skipped check misses that?** The fast
+  method's answer is returned, marked `assumed`. It has the right number of pieces and its true
+  total, but may not be the cheapest. That also lets a coach see whether a test defeats a shortcut.
+
+## Rules that must always hold
+1. I get exactly the number of pieces that I asked for, none of them empty, even when costs tie.
+2. The total that I'm given is what those pieces really cost, however large the costs are.
+3. The plain method's answer is the cheapest. So is every method's if the inequality holds.
+4. A reported violation is real, and the answer that comes with it is the plain method's.
+5. The full check never misses a violation.
+6. My cost function is only asked about nonempty stretches inside my sequence.
+7. The call counts are the calls that my cost function really got.
