@@ -1,0 +1,57 @@
+// Dynamic programming over the number of pieces. Layer p has the cheapest way to cut each prefix
+// into p pieces, and is worked out from layer p - 1.
+
+import ./last_piece
+import ./sequence { Sequence }
+
+// A layer only covers the prefixes that leave an item for each piece still to come, which end from
+// `pieces` to `pieces + spare`. `totals` is indexed by that end, and `begins`, which says where the
+// last piece begins, by `end - pieces`.
+type Layer { pieces: Int, totals: List<i128>, begins: List<u32> }
+
+// Returns the bounds of a cheapest partition into this many pieces.
+pub fn partition(edit sequence: Sequence, pieces: Int, cost: fn(Int, Int) -> Int) -> List<Int> {
+  length = sequence.length
+  if pieces == 1 { return [0, length] }
+
+  spare = length - pieces
+  var totals = List.filled(length + 1, i128(0))
+  for end in 1..spare + 2 { totals[end] = sequence.ask(0, end, cost) }
+
+  var layer = Layer { pieces: 1, totals: copy totals, begins: List.filled(spare + 1, u32(0)) }
+  var begins = List<List<u32>>()
+  for count in 2..pieces {
+    layer.pieces = count
+    fill_plainly(edit sequence, totals, edit layer, cost)
+    begins.push(layer.begins)
+    swap(edit totals, edit layer.totals)
+  }
+
+  // The last layer is only needed for the whole sequence.
+  last = last_piece.choose(edit sequence, totals, pieces - 1, length - 1, length, cost)
+  trace_back(begins, last.begin) + [length]
+}
+
+fn fill_plainly(
+  edit sequence: Sequence,
+  previous: [i128],
+  edit layer: Layer,
+  cost: fn(Int, Int) -> Int,
+) {
+  for end in layer.pieces..layer.pieces + layer.begins.size {
+    best = last_piece.choose(edit sequence, previous, layer.pieces - 1, end - 1, end, cost)
+    layer.totals[end] = best.total
+    layer.begins[end - layer.pieces] = u32(best.begin)
+  }
+}
+
+// Returns the bounds of the prefix that ends at `end`, given the `begins` of layers 2 and up.
+fn trace_back(begins: [List<u32>], end: Int) -> List<Int> {
+  var bounds = List.filled(begins.size + 2, 0)
+  bounds[begins.size + 1] = end
+  for count in reverse 2..begins.size + 2 {
+    bounds[count - 1] = begins[count - 2][bounds[count] - count]
+  }
+
+  bounds
+}

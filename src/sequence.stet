@@ -1,0 +1,28 @@
+// The caller's sequence, which the library knows only by its length and the costs of its stretches.
+//
+// A position is a gap between items, from 0 to the length. The stretch from `begin` to `end` holds
+// the items numbered `begin` to `end - 1`. A partition is a list of bounds, which are the positions
+// where its pieces begin, and then the one where the last of them ends.
+
+// Up to this length a position fits in a u32, and no sum of 64-bit costs that a method works out
+// can overflow an i128.
+pub const max_length = 0x7fff_ffff
+
+pub type Length = Int where 1 <= it <= max_length
+
+pub type Sequence { pub readonly length: Length, pub readonly calls: Int = 0 }
+
+pub fn Sequence.new(length: Length) -> Sequence { Sequence { length } }
+
+// Every call of the cost function goes through here, so that it's counted.
+pub fn Sequence.ask(edit self, begin: Int, end: Int, cost: fn(Int, Int) -> Int) -> Int {
+  @calls += 1
+  cost(begin, end)
+}
+
+// Adds up the costs of a partition's pieces.
+pub fn Sequence.total(edit self, bounds: [Int], cost: fn(Int, Int) -> Int) -> i128 {
+  var total: i128 = 0
+  for at in 1..bounds.size { total += @ask(bounds[at - 1], bounds[at], cost) }
+  total
+}
