@@ -1,0 +1,112 @@
+// The C++17 interface to the library, over the generated C header. It takes any callable as the
+// cost function, returns ordinary values, and reports errors as exceptions.
+#pragma once
+
+#include <cstdint>
+#include <limits>
+#include <new>
+#include <stdexcept>
+#include <type_traits>
+#include <vector>
+
+// Otherwise the C types are hidden, and gcc warns of each class or lambda that holds one.
+#ifndef STET_HIDES_NOTHING
+#define STET_HIDES_NOTHING
+#endif
+#include "cuts.h"
+
+namespace cuts {
+
+__extension__ typedef __int128 Wide;
+
+namespace detail {
+
+inline std::int64_t narrow(Wide value, const char *complaint) {
+  using Limits = std::numeric_limits<std::int64_t>;
+  if (value < Limits::min() || value > Limits::max()) throw std::overflow_error(complaint);
+  return static_cast<std::int64_t>(value);
+}
+
+}  // namespace detail
+
+struct Solution {
+  // Piece i holds the items from bounds[i] to bounds[i + 1] - 1. So the list begins with 0 and ends
+  // with the length, and the cuts are in between.
+  std::vector<std::int64_t> bounds;
+  // The sum of the pieces' costs, which may need more than 64 bits.
+  Wide wide_total;
+  // The calls of the cost function that it took to find the pieces and add them up.
+  std::int64_t solving_calls;
+
+  // Throws std::overflow_error if the total only fits in wide_total.
+  std::int64_t total() const { return detail::narrow(wide_total, "the total doesn't fit in 64 bits"); }
+};
+
+namespace detail {
+
+template <class Cost>
+std::int64_t call_cost(void *context, std::int64_t begin, std::int64_t end) {
+  auto cost = (*static_cast<Cost *>(context))(begin, end);
+  static_assert(std::is_integral_v<decltype(cost)> && sizeof cost <= 8,
+                "the cost function has to return a whole number of at most 64 bits");
+  return narrow(cost, "a cost doesn't fit in a signed 64-bit number");
+}
+
+// Owns all that one call of the library allocates, including its result. So nothing leaks if the
+// cost function throws.
+class Call {
+ public:
+  Call() = default;
+  Call(const Call &) = delete;
+  Call &operator=(const Call &) = delete;
+  ~Call() { cuts_free_heap(&heap_); }
+
+  template <class Body>
+  void run(Body body) {
+    cuts_TryStatus status = cuts_TRY(&heap_, body());
+    if (status == cuts_OUT_OF_MEMORY) throw std::bad_alloc();
+    if (status != cuts_RETURNED) throw std::runtime_error(cuts_stopped());
+  }
+
+ private:
+  cuts_Heap heap_{};
+};
+
+inline std::invalid_argument error_of(cuts_Refusal refusal) {
+  switch (refusal) {
+    case cuts_Refusal_length_out_of_range:
+      return std::invalid_argument("the length has to be from 1 to 2147483647");
+    case cuts_Refusal_pieces_out_of_range:
+      return std::invalid_argument("the number of pieces has to be from 1 to the length");
+  }
+  throw std::logic_error("cuts.hpp is older than the library");
+}
+
+inline Solution from_c(const cuts_Solution &solution) {
+  return {
+      {solution.bounds.data, solution.bounds.data + solution.bounds.size},
+      static_cast<std::int64_t>(solution.total.high) * (Wide{1} << 64) + solution.total.low,
+      solution.solving_calls,
+  };
+}
+
+}  // namespace detail
+
+// Cuts `length` items into exactly `pieces` nonempty pieces, at the least total cost.
+//
+// cost(begin, end) returns the cost of the items from begin to end - 1, and always the same one for
+// the same stretch. It's only called with 0 <= begin < end <= length, on the caller's thread.
+// Whatever it throws is passed on.
+//
+// Throws std::invalid_argument unless 1 <= pieces <= length <= cuts_max_length.
+template <class Cost>
+Solution solve(std::int64_t length, std::int64_t pieces, Cost &&cost) {
+  auto ask = [&](std::int64_t begin, std::int64_t end) { return cost(begin, end); };
+  detail::Call call;
+  cuts_SolutionOrRefusal answer;
+  call.run([&] { answer = cuts_solve(length, pieces, detail::call_cost<decltype(ask)>, &ask); });
+  if (answer.kind == cuts_SolutionOrRefusal_failed) throw detail::error_of(answer.failed);
+  return detail::from_c(answer.ok);
+}
+
+}  // namespace cuts
