@@ -6,9 +6,29 @@
 pub module
 
 import ./src/layers
+import ./src/quadrangle
 import ./src/sequence as sequences { Length, Sequence }
 
 export const max_length = sequences.max_length
+
+// How hard to look for a violation of the quadrangle inequality.
+pub type Check =
+  // Finds one if there is one, in at most n(n + 1)/2 calls for n items.
+  | full
+  // Takes the inequality on trust.
+  | skip
+
+pub data Options { check: Check = :full }
+
+pub type Violation = quadrangle.Violation
+
+// What's known about the quadrangle inequality.
+pub type Verdict =
+  // It holds everywhere in this sequence.
+  | holds
+  // No violation was found, but not every quadrangle was tested.
+  | assumed
+  | violated(Violation)
 
 pub data Solution {
   // Piece i is the stretch from `bounds[i]` to `bounds[i + 1]`. So the list begins with 0 and ends
@@ -16,6 +36,9 @@ pub data Solution {
   bounds: List<Int>,
   // The sum of the pieces' costs.
   total: i128,
+  verdict: Verdict,
+  // The calls of the cost function that the checker made.
+  checking_calls: Int,
   // The calls of the cost function that it took to find the pieces and add them up.
   solving_calls: Int,
 }
@@ -32,11 +55,32 @@ Refusal is Shown {
 }
 
 // Cuts a sequence of `length` items into exactly `pieces` nonempty pieces.
-export fn solve(length: Int, pieces: Int, cost: fn(Int, Int) -> Int) -> Solution fails Refusal {
+export fn solve(length: Int, pieces: Int, options: Options, cost: fn(Int, Int) -> Int) -> Solution
+    fails Refusal {
   var sequence = Sequence.new(Length.of(length) else fail :length_out_of_range)
   if not 1 <= pieces <= length { fail :pieces_out_of_range }
 
+  verdict = judge(edit sequence, options.check, cost)
+  checking_calls = sequence.calls
+
   bounds = layers.partition(edit sequence, pieces, cost)
   total = sequence.total(bounds, cost)
-  Solution { bounds, total, solving_calls: sequence.calls }
+  Solution {
+    bounds,
+    total,
+    verdict,
+    checking_calls,
+    solving_calls: sequence.calls - checking_calls,
+  }
+}
+
+fn judge(edit sequence: Sequence, check: Check, cost: fn(Int, Int) -> Int) -> Verdict {
+  match check {
+    :full => if quadrangle.search_all(edit sequence, cost) is some(found) {
+      :violated(found)
+    } else {
+      :holds
+    }
+    :skip => :assumed
+  }
 }

@@ -1,6 +1,6 @@
 // Small cost tables, and slow models that judge an answer without any of the library's code.
 
-import cuts { Solution }
+import cuts { Options, Solution, Violation }
 import random
 
 // Short enough to try every partition.
@@ -21,6 +21,10 @@ pub fn Table.cost(self, begin: Int, end: Int) -> Int {
   @costs.get((begin, end)) else panic("asked about {begin} to {end}")
 }
 
+pub fn Table.solve(self, pieces: Int, options: Options) -> Solution {
+  cuts.solve(@length, pieces, options, (begin, end) => @cost(begin, end))
+}
+
 pub fn table_of(length: Int, cost: fn(Int, Int) -> Int) -> Table {
   var costs = Map<(Int, Int), Int>()
   for end in 1..=length {
@@ -34,6 +38,50 @@ pub fn table_of(length: Int, cost: fn(Int, Int) -> Int) -> Table {
 pub fn any_table(length: Int, spread: Spread, seed: u64) -> Table {
   var rng = random.new(seed)
   table_of(length, (_, _) => rng.between(1, max(spread.limit, 1)) * rng.between(-1, 1))
+}
+
+// Costs that keep the inequality. Each pair of items in a stretch adds an amount that isn't
+// negative, and each of its two ends adds any amount. Every such table has this form.
+pub fn quadrangle_table(length: Int, spread: Spread, seed: u64) -> Table {
+  var rng = random.new(seed)
+  pair_limit = min(spread.limit, Int.max_value() / (length * length + 1))
+  end_limit = min(spread.limit, Int.max_value() / 4)
+
+  // Few pairs count in some tables, so that many numbers of pieces tie.
+  density = rng.float().powi(3)
+  pairs =
+    table_of(length, (_, _) => if rng.chance(density) { rng.between(0, pair_limit) } else { 0 })
+  openings = List.filled_by(length + 1, _ => rng.between(-end_limit, end_limit))
+  closings = List.filled_by(length + 1, _ => rng.between(-end_limit, end_limit))
+
+  table_of(length, (begin, end) => {
+    var cost = openings[begin] + closings[end]
+    for first in begin..end {
+      for last in first + 1..end { cost += pairs.cost(first, last + 1) }
+    }
+
+    cost
+  })
+}
+
+pub fn Table.is_violation(self, found: Violation) -> Bool {
+  Violation { a, b, c, d } = found
+  0 <= a < b < c < d <= @length
+    and i128(@cost(a, c)) + @cost(b, d) > i128(@cost(a, d)) + @cost(b, c)
+}
+
+// Tries every four positions, and lists the violations in the order of where they end.
+pub fn Table.violations(self) -> List<Violation> {
+  var all = List<Violation>()
+  for d in 0..=@length {
+    for c in 0..d {
+      for b in 0..c {
+        for a in 0..b { all.push(Violation { a, b, c, d }) }
+      }
+    }
+  }
+
+  all.filter(each => @is_violation(each))
 }
 
 // Tries every set of cuts.

@@ -5,6 +5,7 @@
 #include <cstdint>
 #include <limits>
 #include <new>
+#include <optional>
 #include <stdexcept>
 #include <type_traits>
 #include <vector>
@@ -29,12 +30,44 @@ inline std::int64_t narrow(Wide value, const char *complaint) {
 
 }  // namespace detail
 
+// How hard to look for a violation of the quadrangle inequality.
+class Check {
+ public:
+  // Finds one if there is one, in at most n(n + 1)/2 calls for n items.
+  static Check full() { return Check(cuts_Check_full); }
+  // Takes the inequality on trust.
+  static Check skip() { return Check(cuts_Check_skip); }
+
+  cuts_Check to_c() const { return check_; }
+
+ private:
+  explicit Check(cuts_Check check) : check_(check) {}
+  cuts_Check check_;
+};
+
+// Four positions a < b < c < d for which cost(a, c) + cost(b, d) > cost(a, d) + cost(b, c).
+struct Violation {
+  std::int64_t a, b, c, d;
+};
+
+// What's known about the quadrangle inequality.
+enum class Verdict {
+  holds = cuts_Verdict_holds,      // everywhere in this sequence
+  assumed = cuts_Verdict_assumed,  // No violation was found, but not every quadrangle was tested.
+  violated = cuts_Verdict_violated,
+};
+
 struct Solution {
   // Piece i holds the items from bounds[i] to bounds[i + 1] - 1. So the list begins with 0 and ends
   // with the length, and the cuts are in between.
   std::vector<std::int64_t> bounds;
   // The sum of the pieces' costs, which may need more than 64 bits.
   Wide wide_total;
+  Verdict verdict;
+  // Present exactly when the verdict is `violated`.
+  std::optional<Violation> violation;
+  // The calls of the cost function that the checker made.
+  std::int64_t checking_calls;
   // The calls of the cost function that it took to find the pieces and add them up.
   std::int64_t solving_calls;
 
@@ -82,10 +115,18 @@ inline std::invalid_argument error_of(cuts_Refusal refusal) {
   throw std::logic_error("cuts.hpp is older than the library");
 }
 
+inline std::optional<Violation> violation_of(const cuts_Verdict &verdict) {
+  if (verdict.kind != cuts_Verdict_violated) return std::nullopt;
+  return Violation{verdict.violated.a, verdict.violated.b, verdict.violated.c, verdict.violated.d};
+}
+
 inline Solution from_c(const cuts_Solution &solution) {
   return {
       {solution.bounds.data, solution.bounds.data + solution.bounds.size},
       static_cast<std::int64_t>(solution.total.high) * (Wide{1} << 64) + solution.total.low,
+      static_cast<Verdict>(solution.verdict.kind),
+      violation_of(solution.verdict),
+      solution.checking_calls,
       solution.solving_calls,
   };
 }
@@ -100,11 +141,12 @@ inline Solution from_c(const cuts_Solution &solution) {
 //
 // Throws std::invalid_argument unless 1 <= pieces <= length <= cuts_max_length.
 template <class Cost>
-Solution solve(std::int64_t length, std::int64_t pieces, Cost &&cost) {
+Solution solve(std::int64_t length, std::int64_t pieces, Cost &&cost, Check check = Check::full()) {
   auto ask = [&](std::int64_t begin, std::int64_t end) { return cost(begin, end); };
+  cuts_Options options{check.to_c()};
   detail::Call call;
   cuts_SolutionOrRefusal answer;
-  call.run([&] { answer = cuts_solve(length, pieces, detail::call_cost<decltype(ask)>, &ask); });
+  call.run([&] { answer = cuts_solve(length, pieces, &options, detail::call_cost<decltype(ask)>, &ask); });
   if (answer.kind == cuts_SolutionOrRefusal_failed) throw detail::error_of(answer.failed);
   return detail::from_c(answer.ok);
 }

@@ -9,6 +9,7 @@ using std::int64_t;
 using Bounds = std::vector<int64_t>;
 
 static const SquaredSum digits({3, 1, 4, 1, 5, 9, 2, 6});
+static const SquaredSum one_negative({3, 1, 4, -9, 5, 9, 2, 6});
 
 static int64_t squared_length(int64_t begin, int64_t end) { return (end - begin) * (end - begin); }
 
@@ -17,7 +18,20 @@ static void returns_bounds_total_and_calls() {
   auto solution = cuts::solve(8, 3, [&](int begin, int end) { return ++calls, digits(begin, end); });
   EXPECT(solution.bounds == Bounds{0, 4, 6, 8});
   EXPECT(solution.total() == 341);
-  EXPECT(solution.solving_calls == calls);
+  EXPECT(solution.checking_calls == 8 * 9 / 2);
+  EXPECT(solution.checking_calls + solution.solving_calls == calls);
+  EXPECT(solution.verdict == cuts::Verdict::holds && !solution.violation);
+}
+
+static void reports_a_violation() {
+  auto solution = cuts::solve(8, 3, one_negative);
+  EXPECT(solution.verdict == cuts::Verdict::violated && solution.violation);
+  auto [a, b, c, d] = *solution.violation;
+  EXPECT(a == 0 && b == 1 && c == 3 && d == 4);
+
+  auto unchecked = cuts::solve(8, 3, one_negative, cuts::Check::skip());
+  EXPECT(unchecked.verdict == cuts::Verdict::assumed && !unchecked.violation);
+  EXPECT(unchecked.checking_calls == 0);
 }
 
 static void takes_any_callable() {
@@ -47,7 +61,8 @@ static void refuses_an_impossible_request() {
 
 static void passes_on_what_the_cost_function_throws() {
   struct Tired {};
-  auto all_calls = cuts::solve(8, 3, digits).solving_calls;
+  auto whole = cuts::solve(8, 3, digits);
+  auto all_calls = whole.checking_calls + whole.solving_calls;
   for (int64_t allowed = 0; allowed < all_calls; allowed++) {
     auto tiring = [left = allowed](int64_t begin, int64_t end) mutable {
       if (left-- == 0) throw Tired{};
@@ -77,6 +92,7 @@ static void threads_may_call_at_once() {
 
 int main() {
   returns_bounds_total_and_calls();
+  reports_a_violation();
   takes_any_callable();
   never_wraps_a_number();
   refuses_an_impossible_request();
