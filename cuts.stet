@@ -11,6 +11,13 @@ import ./src/sequence as sequences { Length, Sequence }
 
 export const max_length = sequences.max_length
 
+// The calls are for n items and k pieces.
+pub type Method =
+  // Dynamic programming that's right for any costs, in O(k n^2) calls.
+  | plain
+  // O(k n log n) calls. It relies on the quadrangle inequality.
+  | divide_and_conquer
+
 // How hard to look for a violation of the quadrangle inequality.
 pub type Check =
   // Finds one if there is one, in at most n(n + 1)/2 calls for n items.
@@ -18,7 +25,7 @@ pub type Check =
   // Takes the inequality on trust.
   | skip
 
-pub data Options { check: Check = :full }
+pub data Options { method: Method, check: Check = :full }
 
 pub type Violation = quadrangle.Violation
 
@@ -36,6 +43,8 @@ pub data Solution {
   bounds: List<Int>,
   // The sum of the pieces' costs.
   total: i128,
+  // The method that found the pieces, which is the plain one if there's a violation.
+  method: Method,
   verdict: Verdict,
   // The calls of the cost function that the checker made.
   checking_calls: Int,
@@ -63,11 +72,17 @@ export fn solve(length: Int, pieces: Int, options: Options, cost: fn(Int, Int) -
   verdict = judge(edit sequence, options.check, cost)
   checking_calls = sequence.calls
 
-  bounds = layers.partition(edit sequence, pieces, cost)
+  method: Method = if verdict is :violated(_) { :plain } else { options.method }
+  bounds = match method {
+    :plain => layers.partition(edit sequence, pieces, :plainly, cost)
+    :divide_and_conquer => layers.partition(edit sequence, pieces, :by_halves, cost)
+  }
+
   total = sequence.total(bounds, cost)
   Solution {
     bounds,
     total,
+    method,
     verdict,
     checking_calls,
     solving_calls: sequence.calls - checking_calls,
@@ -76,11 +91,7 @@ export fn solve(length: Int, pieces: Int, options: Options, cost: fn(Int, Int) -
 
 fn judge(edit sequence: Sequence, check: Check, cost: fn(Int, Int) -> Int) -> Verdict {
   match check {
-    :full => if quadrangle.search_all(edit sequence, cost) is some(found) {
-      :violated(found)
-    } else {
-      :holds
-    }
+    :full => :violated(quadrangle.search_all(edit sequence, cost) else return :holds)
     :skip => :assumed
   }
 }

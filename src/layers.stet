@@ -1,7 +1,7 @@
 // Dynamic programming over the number of pieces. Layer p has the cheapest way to cut each prefix
 // into p pieces, and is worked out from layer p - 1.
 
-import ./last_piece
+import ./last_piece { Choice }
 import ./sequence { Sequence }
 
 // A layer only covers the prefixes that leave an item for each piece still to come, which end from
@@ -9,8 +9,21 @@ import ./sequence { Sequence }
 // last piece begins, by `end - pieces`.
 type Layer { pieces: Int, totals: List<i128>, begins: List<u32> }
 
+fn Layer.record(edit self, end: Int, choice: Choice) {
+  @totals[end] = choice.total
+  @begins[end - @pieces] = u32(choice.begin)
+}
+
+// How a layer is filled. Doing it by halves relies on the quadrangle inequality.
+pub type Filling = plainly | by_halves
+
 // Returns the bounds of a cheapest partition into this many pieces.
-pub fn partition(edit sequence: Sequence, pieces: Int, cost: fn(Int, Int) -> Int) -> List<Int> {
+pub fn partition(
+  edit sequence: Sequence,
+  pieces: Int,
+  filling: Filling,
+  cost: fn(Int, Int) -> Int,
+) -> List<Int> {
   length = sequence.length
   if pieces == 1 { return [0, length] }
 
@@ -22,7 +35,20 @@ pub fn partition(edit sequence: Sequence, pieces: Int, cost: fn(Int, Int) -> Int
   var begins = List<List<u32>>()
   for count in 2..pieces {
     layer.pieces = count
-    fill_plainly(edit sequence, totals, edit layer, cost)
+    match filling {
+      :plainly => fill_plainly(edit sequence, totals, edit layer, cost)
+      :by_halves => fill_by_halves(
+        edit sequence,
+        totals,
+        edit layer,
+        count,
+        count + spare + 1,
+        count - 1,
+        count + spare - 1,
+        cost,
+      )
+    }
+
     begins.push(layer.begins)
     swap(edit totals, edit layer.totals)
   }
@@ -40,9 +66,30 @@ fn fill_plainly(
 ) {
   for end in layer.pieces..layer.pieces + layer.begins.size {
     best = last_piece.choose(edit sequence, previous, layer.pieces - 1, end - 1, end, cost)
-    layer.totals[end] = best.total
-    layer.begins[end - layer.pieces] = u32(best.begin)
+    layer.record(end, best)
   }
+}
+
+// Fills in the ends in `low..high`, each of which has a best beginning from `first` to `last`.
+// Under the inequality, a later end never needs an earlier beginning. So the middle end's choice
+// splits the beginnings between the two halves.
+fn fill_by_halves(
+  edit sequence: Sequence,
+  previous: [i128],
+  edit layer: Layer,
+  low: Int,
+  high: Int,
+  first: Int,
+  last: Int,
+  cost: fn(Int, Int) -> Int,
+) {
+  if low >= high { return }
+
+  middle = (low + high) / 2
+  best = last_piece.choose(edit sequence, previous, first, min(last, middle - 1), middle, cost)
+  layer.record(middle, best)
+  fill_by_halves(edit sequence, previous, edit layer, low, middle, first, best.begin, cost)
+  fill_by_halves(edit sequence, previous, edit layer, middle + 1, high, best.begin, last, cost)
 }
 
 // Returns the bounds of the prefix that ends at `end`, given the `begins` of layers 2 and up.

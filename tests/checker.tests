@@ -2,7 +2,7 @@ import cuts { Options }
 import ./tables { Short, Spread, Table, any_table, quadrangle_table, table_of }
 
 fn expect_right_verdict(costs: Table) {
-  verdict = costs.solve(1, Options {}).verdict
+  verdict = costs.solve(1, Options { method: :plain }).verdict
   if costs.violations().first() is some(earliest) {
     expect verdict is :violated(found) and costs.is_violation(found) and found.d == earliest.d
   } else {
@@ -19,7 +19,7 @@ test "the full check agrees with trying every quadrangle" (
 }
 
 test "the full check asks once about each stretch" (length: Short, spread: Spread, seed: u64) {
-  solution = quadrangle_table(length, spread, seed).solve(1, Options {})
+  solution = quadrangle_table(length, spread, seed).solve(1, Options { method: :plain })
   expect solution.verdict == :holds
   expect solution.checking_calls == length * (length + 1) / 2
 }
@@ -32,6 +32,6 @@ test "the full check notices a cost that's off by one, wherever it is" {
 }
 
 test "a skipped check makes no calls, and promises nothing" {
-  solution = any_table(6, :wide, 1).solve(2, Options { check: :skip })
+  solution = any_table(6, :wide, 1).solve(2, Options { method: :plain, check: :skip })
   expect solution.verdict == :assumed and solution.checking_calls == 0
 }

@@ -1,10 +1,14 @@
-import cuts { Options }
-import ./tables { Short, Spread, any_table }
+import cuts { Method, Options }
+import ./tables { Short, Spread, any_table, quadrangle_table }
+
+type Medium = Int where 10 <= it <= 28
+
+fn each_method() -> Options { Options { method: each(Method.all) } }
 
 fn squared_sum(begin: Int, end: Int) -> Int { [3, 1, 4, 1, 5, 9, 2, 6][begin..end].sum().pow(2) }
 
 test "a worked example" {
-  solution = cuts.solve(8, 3, Options {}, squared_sum)
+  solution = cuts.solve(8, 3, each_method(), squared_sum)
   expect solution.bounds == [0, 4, 6, 8]
   expect solution.total == 9 * 9 + 14 * 14 + 8 * 8
 }
@@ -12,23 +16,91 @@ test "a worked example" {
 test "the plain method is the cheapest for any costs" (length: Short, spread: Spread, seed: u64) {
   costs = any_table(length, spread, seed)
   for pieces in 1..=length {
-    solution = costs.solve(pieces, Options {})
+    solution = costs.solve(pieces, Options { method: :plain, check: :skip })
     expect costs.is_well_formed(solution, pieces)
     expect solution.total == costs.least_total(pieces)
   }
 }
 
+test "every method is the cheapest if the inequality holds" (
+  length: Short,
+  spread: Spread,
+  seed: u64,
+) {
+  costs = quadrangle_table(length, spread, seed)
+  for pieces in 1..=length {
+    least = costs.least_total(pieces)
+    for method in Method.all {
+      solution = costs.solve(pieces, Options { method })
+      expect solution.method == method and solution.verdict == :holds
+      expect costs.is_well_formed(solution, pieces) and solution.total == least
+    }
+  }
+}
+
+test "the methods agree on longer sequences" (length: Medium, spread: Spread, seed: u64) {
+  costs = quadrangle_table(length, spread, seed)
+  for pieces in 1..=length {
+    solutions = Method.all.map(method => costs.solve(pieces, Options { method, check: :skip }))
+    for solution in solutions {
+      expect costs.is_well_formed(solution, pieces) and solution.total == solutions[0].total
+    }
+  }
+}
+
+test "a violation gets the plain method's answer" (length: Short, spread: Spread, seed: u64) {
+  costs = any_table(length, spread, seed)
+  if costs.violations().is_empty() { return }
+  for pieces in 1..=length {
+    plain = costs.solve(pieces, Options { method: :plain })
+    expect plain.verdict is :violated(_) and plain.total == costs.least_total(pieces)
+    for method in Method.all { expect costs.solve(pieces, Options { method }) == plain }
+  }
+}
+
+test "an unnoticed violation still leaves the right number of pieces" (
+  length: Medium,
+  spread: Spread,
+  seed: u64,
+) {
+  costs = any_table(length, spread, seed)
+  for pieces in 1..=length {
+    for method in Method.all {
+      expect costs.is_well_formed(costs.solve(pieces, Options { method, check: :skip }), pieces)
+    }
+  }
+}
+
+test "when all costs tie, there are still exactly the pieces that were asked for" {
+  pieces = each(1..13)
+  solution = cuts.solve(12, pieces, each_method(), (begin, end) => end - begin)
+  expect solution.bounds.size == pieces + 1 and solution.total == 12
+  expect every at in 0..pieces { solution.bounds[at] < solution.bounds[at + 1] }
+}
+
+test "divide and conquer takes about n log n calls for each piece" {
+  options = Options { method: :divide_and_conquer, check: :skip }
+  solution = cuts.solve(1024, 16, options, (begin, end) => (end - begin).pow(2))
+  expect solution.total == 16 * 64 * 64
+  expect solution.solving_calls <= 16 * 1024 * 10
+}
+
 test "a total that needs more than 64 bits is exact" {
   cost = each(Int.min_value(), Int.max_value())
-  expect cuts.solve(9, 5, Options {}, (_, _) => cost).total == i128(cost) * 5
+  expect cuts.solve(9, 5, each_method(), (_, _) => cost).total == i128(cost) * 5
 }
 
 test "the call counts add up to the calls that were made" {
   var calls = 0
-  solution = cuts.solve(8, each(1..9), Options { check: each(:full, :skip) }, (begin, end) => {
-    calls += 1
-    squared_sum(begin, end)
-  })
+  solution = cuts.solve(
+    8,
+    each(1..9),
+    Options { method: each(Method.all), check: each(:full, :skip) },
+    (begin, end) => {
+      calls += 1
+      squared_sum(begin, end)
+    },
+  )
 
   expect solution.checking_calls + solution.solving_calls == calls
 }
@@ -36,6 +108,16 @@ test "the call counts add up to the calls that were made" {
 test "an impossible request is refused without a call" {
   bad_length = each(Int.min_value(), -1, 0, cuts.max_length + 1)
   bad_pieces = each(Int.min_value(), -1, 0, 9)
-  expect cuts.solve(bad_length, 1, Options {}, (_, _) => panic("called")) fails :length_out_of_range
-  expect cuts.solve(8, bad_pieces, Options {}, (_, _) => panic("called")) fails :pieces_out_of_range
+  expect cuts.solve(
+    bad_length,
+    1,
+    each_method(),
+    (_, _) => panic("called"),
+  ) fails :length_out_of_range
+  expect cuts.solve(
+    8,
+    bad_pieces,
+    each_method(),
+    (_, _) => panic("called"),
+  ) fails :pieces_out_of_range
 }

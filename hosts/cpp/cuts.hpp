@@ -30,6 +30,12 @@ inline std::int64_t narrow(Wide value, const char *complaint) {
 
 }  // namespace detail
 
+// The calls are for n items and k pieces. All but the plain method rely on the quadrangle inequality.
+enum class Method {
+  plain = cuts_Method_plain,                            // O(k n^2) calls
+  divide_and_conquer = cuts_Method_divide_and_conquer,  // O(k n log n) calls
+};
+
 // How hard to look for a violation of the quadrangle inequality.
 class Check {
  public:
@@ -63,6 +69,8 @@ struct Solution {
   std::vector<std::int64_t> bounds;
   // The sum of the pieces' costs, which may need more than 64 bits.
   Wide wide_total;
+  // The method that found the pieces, which is the plain one if there's a violation.
+  Method method;
   Verdict verdict;
   // Present exactly when the verdict is `violated`.
   std::optional<Violation> violation;
@@ -124,6 +132,7 @@ inline Solution from_c(const cuts_Solution &solution) {
   return {
       {solution.bounds.data, solution.bounds.data + solution.bounds.size},
       static_cast<std::int64_t>(solution.total.high) * (Wide{1} << 64) + solution.total.low,
+      static_cast<Method>(solution.method),
       static_cast<Verdict>(solution.verdict.kind),
       violation_of(solution.verdict),
       solution.checking_calls,
@@ -141,9 +150,9 @@ inline Solution from_c(const cuts_Solution &solution) {
 //
 // Throws std::invalid_argument unless 1 <= pieces <= length <= cuts_max_length.
 template <class Cost>
-Solution solve(std::int64_t length, std::int64_t pieces, Cost &&cost, Check check = Check::full()) {
+Solution solve(std::int64_t length, std::int64_t pieces, Cost &&cost, Method method, Check check = Check::full()) {
   auto ask = [&](std::int64_t begin, std::int64_t end) { return cost(begin, end); };
-  cuts_Options options{check.to_c()};
+  cuts_Options options{static_cast<cuts_Method>(method), check.to_c()};
   detail::Call call;
   cuts_SolutionOrRefusal answer;
   call.run([&] { answer = cuts_solve(length, pieces, &options, detail::call_cost<decltype(ask)>, &ask); });

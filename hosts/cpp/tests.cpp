@@ -13,90 +13,103 @@ static const SquaredSum one_negative({3, 1, 4, -9, 5, 9, 2, 6});
 
 static int64_t squared_length(int64_t begin, int64_t end) { return (end - begin) * (end - begin); }
 
+// Every test is run with each method.
+static cuts::Method method;
+
+template <class Cost>
+static cuts::Solution solve(int64_t length, int64_t pieces, Cost &&cost, cuts::Check check = cuts::Check::full()) {
+  return cuts::solve(length, pieces, cost, method, check);
+}
+
 static void returns_bounds_total_and_calls() {
   int64_t calls = 0;
-  auto solution = cuts::solve(8, 3, [&](int begin, int end) { return ++calls, digits(begin, end); });
+  auto solution = solve(8, 3, [&](int begin, int end) { return ++calls, digits(begin, end); });
   EXPECT(solution.bounds == Bounds{0, 4, 6, 8});
   EXPECT(solution.total() == 341);
+  EXPECT(solution.method == method);
   EXPECT(solution.checking_calls == 8 * 9 / 2);
   EXPECT(solution.checking_calls + solution.solving_calls == calls);
   EXPECT(solution.verdict == cuts::Verdict::holds && !solution.violation);
 }
 
 static void reports_a_violation() {
-  auto solution = cuts::solve(8, 3, one_negative);
+  auto solution = solve(8, 3, one_negative);
   EXPECT(solution.verdict == cuts::Verdict::violated && solution.violation);
   auto [a, b, c, d] = *solution.violation;
   EXPECT(a == 0 && b == 1 && c == 3 && d == 4);
+  EXPECT(solution.method == cuts::Method::plain);
 
-  auto unchecked = cuts::solve(8, 3, one_negative, cuts::Check::skip());
+  auto unchecked = solve(8, 3, one_negative, cuts::Check::skip());
   EXPECT(unchecked.verdict == cuts::Verdict::assumed && !unchecked.violation);
-  EXPECT(unchecked.checking_calls == 0);
+  EXPECT(unchecked.checking_calls == 0 && unchecked.method == method);
 }
 
 static void takes_any_callable() {
-  EXPECT(cuts::solve(6, 3, squared_length).total() == 12);
-  EXPECT(cuts::solve(6, 3, std::function(squared_length)).total() == 12);
-  EXPECT(cuts::solve(6, 3, [](std::size_t begin, std::size_t end) { return end - begin; }).total() == 6);
+  EXPECT(solve(6, 3, squared_length).total() == 12);
+  EXPECT(solve(6, 3, std::function(squared_length)).total() == 12);
+  EXPECT(solve(6, 3, [](std::size_t begin, std::size_t end) { return end - begin; }).total() == 6);
 }
 
 static void never_wraps_a_number() {
   for (int64_t cost : {INT64_MIN, INT64_MAX}) {
-    auto solution = cuts::solve(9, 5, [=](int64_t, int64_t) { return cost; });
+    auto solution = solve(9, 5, [=](int64_t, int64_t) { return cost; });
     EXPECT(solution.wide_total == cuts::Wide{cost} * 5);
     EXPECT(throws<std::overflow_error>([&] { solution.total(); }));
   }
-  EXPECT(cuts::solve(9, 5, [](int64_t, int64_t) { return -1; }).total() == -5);
-  EXPECT(throws<std::overflow_error>([] { cuts::solve(2, 1, [](int64_t, int64_t) { return UINT64_MAX; }); }));
+  EXPECT(solve(9, 5, [](int64_t, int64_t) { return -1; }).total() == -5);
+  EXPECT(throws<std::overflow_error>([] { solve(2, 1, [](int64_t, int64_t) { return UINT64_MAX; }); }));
 }
 
 static void refuses_an_impossible_request() {
   for (int64_t pieces : {-1, 0, 9}) {
-    EXPECT(throws<std::invalid_argument>([&] { cuts::solve(8, pieces, digits); }));
+    EXPECT(throws<std::invalid_argument>([&] { solve(8, pieces, digits); }));
   }
   for (int64_t length : {int64_t{0}, int64_t{cuts_max_length} + 1}) {
-    EXPECT(throws<std::invalid_argument>([&] { cuts::solve(length, 1, digits); }));
+    EXPECT(throws<std::invalid_argument>([&] { solve(length, 1, digits); }));
   }
 }
 
 static void passes_on_what_the_cost_function_throws() {
   struct Tired {};
-  auto whole = cuts::solve(8, 3, digits);
+  auto whole = solve(8, 3, digits);
   auto all_calls = whole.checking_calls + whole.solving_calls;
   for (int64_t allowed = 0; allowed < all_calls; allowed++) {
     auto tiring = [left = allowed](int64_t begin, int64_t end) mutable {
       if (left-- == 0) throw Tired{};
       return digits(begin, end);
     };
-    EXPECT(throws<Tired>([&] { cuts::solve(8, 3, tiring); }));
-    EXPECT(cuts::solve(8, 3, digits).total() == 341);
+    EXPECT(throws<Tired>([&] { solve(8, 3, tiring); }));
+    EXPECT(solve(8, 3, digits).total() == 341);
   }
 }
 
 static void a_cost_function_may_call_the_library() {
   auto best_halves = [](int64_t begin, int64_t end) {
-    return end - begin < 2 ? 1000 : cuts::solve(end - begin, 2, squared_length).total();
+    return end - begin < 2 ? 1000 : solve(end - begin, 2, squared_length).total();
   };
-  EXPECT(cuts::solve(12, 3, best_halves).total() == 24);
+  EXPECT(solve(12, 3, best_halves).total() == 24);
 }
 
 static void threads_may_call_at_once() {
   std::vector<std::thread> threads;
   for (int64_t pieces = 1; pieces <= 6; pieces++) {
     threads.emplace_back([=] {
-      for (int i = 0; i < 200; i++) EXPECT(cuts::solve(60, pieces, squared_length).total() == 3600 / pieces);
+      for (int i = 0; i < 200; i++) EXPECT(solve(60, pieces, squared_length).total() == 3600 / pieces);
     });
   }
   for (auto &thread : threads) thread.join();
 }
 
 int main() {
-  returns_bounds_total_and_calls();
-  reports_a_violation();
-  takes_any_callable();
-  never_wraps_a_number();
-  refuses_an_impossible_request();
-  passes_on_what_the_cost_function_throws();
-  a_cost_function_may_call_the_library();
-  threads_may_call_at_once();
+  for (auto each : {cuts::Method::plain, cuts::Method::divide_and_conquer}) {
+    method = each;
+    returns_bounds_total_and_calls();
+    reports_a_violation();
+    takes_any_callable();
+    never_wraps_a_number();
+    refuses_an_impossible_request();
+    passes_on_what_the_cost_function_throws();
+    a_cost_function_may_call_the_library();
+    threads_may_call_at_once();
+  }
 }
