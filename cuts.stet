@@ -6,6 +6,7 @@
 pub module
 
 import ./src/layers
+import ./src/penalty_search
 import ./src/quadrangle
 import ./src/sequence as sequences { Length, Sequence }
 
@@ -17,6 +18,9 @@ pub type Method =
   | plain
   // O(k n log n) calls. It relies on the quadrangle inequality.
   | divide_and_conquer
+  // O(n log n) calls for each penalty that it tries, however many pieces there are. It relies on
+  // the quadrangle inequality.
+  | penalty_search
 
 // How hard to look for a violation of the quadrangle inequality.
 pub type Check =
@@ -76,6 +80,7 @@ export fn solve(length: Int, pieces: Int, options: Options, cost: fn(Int, Int) -
   bounds = match method {
     :plain => layers.partition(edit sequence, pieces, :plainly, cost)
     :divide_and_conquer => layers.partition(edit sequence, pieces, :by_halves, cost)
+    :penalty_search => penalty_search.partition(edit sequence, pieces, cost)
   }
 
   total = sequence.total(bounds, cost)

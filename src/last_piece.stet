@@ -5,18 +5,24 @@ import ./sequence { Sequence }
 pub data Choice { begin: Int, total: i128 }
 
 // Tries each beginning from `first` to `last` for a piece that ends at `end`, where `totals[begin]`
-// is the cost of all that comes before it. The earliest wins a tie.
+// is the cost of all that comes before it, and the piece's own cost counts `weight` times. The
+// earliest wins a tie.
 pub fn choose(
   edit sequence: Sequence,
   totals: [i128],
+  weight: Int,
   first: Int,
   last: Int,
   end: Int,
   cost: fn(Int, Int) -> Int,
 ) -> Choice {
-  var best = Choice { begin: first, total: totals[first] + sequence.ask(first, end, cost) }
+  var best = Choice {
+    begin: first,
+    total: totals[first] + i128(weight) * sequence.ask(first, end, cost),
+  }
+
   for begin in first + 1..last + 1 {
-    total = totals[begin] + sequence.ask(begin, end, cost)
+    total = totals[begin] + i128(weight) * sequence.ask(begin, end, cost)
     if total < best.total { best = Choice { begin, total } }
   }
 

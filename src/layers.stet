@@ -54,7 +54,7 @@ pub fn partition(
   }
 
   // The last layer is only needed for the whole sequence.
-  last = last_piece.choose(edit sequence, totals, pieces - 1, length - 1, length, cost)
+  last = last_piece.choose(edit sequence, totals, 1, pieces - 1, length - 1, length, cost)
   trace_back(begins, last.begin) + [length]
 }
 
@@ -65,7 +65,7 @@ fn fill_plainly(
   cost: fn(Int, Int) -> Int,
 ) {
   for end in layer.pieces..layer.pieces + layer.begins.size {
-    best = last_piece.choose(edit sequence, previous, layer.pieces - 1, end - 1, end, cost)
+    best = last_piece.choose(edit sequence, previous, 1, layer.pieces - 1, end - 1, end, cost)
     layer.record(end, best)
   }
 }
@@ -86,7 +86,7 @@ fn fill_by_halves(
   if low >= high { return }
 
   middle = (low + high) / 2
-  best = last_piece.choose(edit sequence, previous, first, min(last, middle - 1), middle, cost)
+  best = last_piece.choose(edit sequence, previous, 1, first, min(last, middle - 1), middle, cost)
   layer.record(middle, best)
   fill_by_halves(edit sequence, previous, edit layer, low, middle, first, best.begin, cost)
   fill_by_halves(edit sequence, previous, edit layer, middle + 1, high, best.begin, last, cost)

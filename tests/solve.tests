@@ -85,6 +85,24 @@ test "divide and conquer takes about n log n calls for each piece" {
   expect solution.solving_calls <= 16 * 1024 * 10
 }
 
+// With 60 items, each piece from the 20th to the 30th saves 6, and each after that saves 2.
+test "penalty search reaches a number of pieces that no penalty singles out" {
+  pieces = each(20..61)
+  options = Options { method: :penalty_search }
+  solution = cuts.solve(60, pieces, options, (begin, end) => (end - begin).pow(2))
+  expect solution.bounds.size == pieces + 1
+  expect solution.total
+    == if pieces <= 30 { 180 - 6 * (pieces - 20) } else { 120 - 2 * (pieces - 30) }
+}
+
+test "penalty search's calls don't grow with the pieces or the size of the costs" {
+  pieces = each(2, 16, 100, 512, 1000)
+  scale = each(1, 1 << 42)
+  options = Options { method: :penalty_search, check: :skip }
+  solution = cuts.solve(1024, pieces, options, (begin, end) => scale * (end - begin).pow(2))
+  expect solution.solving_calls <= 12 * 1024 * 10
+}
+
 test "a total that needs more than 64 bits is exact" {
   cost = each(Int.min_value(), Int.max_value())
   expect cuts.solve(9, 5, each_method(), (_, _) => cost).total == i128(cost) * 5

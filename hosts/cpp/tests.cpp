@@ -101,7 +101,7 @@ static void threads_may_call_at_once() {
 }
 
 int main() {
-  for (auto each : {cuts::Method::plain, cuts::Method::divide_and_conquer}) {
+  for (auto each : {cuts::Method::plain, cuts::Method::divide_and_conquer, cuts::Method::penalty_search}) {
     method = each;
     returns_bounds_total_and_calls();
     reports_a_violation();

@@ -1,0 +1,56 @@
+// Searches for the penalty at which the cheapest partition has the wanted number of pieces. This is
+// also known as Lagrangian relaxation, or the Aliens trick.
+//
+// Under the quadrangle inequality, the least total is a convex function of the number of pieces.
+// The search keeps a point of that curve on each side of the wanted number. It tries the penalty at
+// which those two tie, which finds the point that's furthest below the chord between them. So it
+// needs no bounds on the costs, and takes fewer rounds than bisecting the penalty would.
+
+import ./penalized { Penalty }
+import ./sequence { Sequence }
+
+type Partition { bounds: List<Int>, total: i128 }
+
+fn Partition.pieces(self) -> Int { @bounds.size - 1 }
+
+fn Partition.of(
+  edit sequence: Sequence,
+  take bounds: List<Int>,
+  cost: fn(Int, Int) -> Int,
+) -> Partition {
+  total = sequence.total(bounds, cost)
+  Partition { bounds, total }
+}
+
+// Returns the bounds of a cheapest partition into this many pieces.
+pub fn partition(edit sequence: Sequence, pieces: Int, cost: fn(Int, Int) -> Int) -> List<Int> {
+  length = sequence.length
+  if pieces == 1 { return [0, length] }
+  if pieces == length { return List.filled_by(length + 1, at => at) }
+
+  var few = Partition.of(edit sequence, [0, length], cost)
+  var many = Partition.of(edit sequence, List.filled_by(length + 1, at => at), cost)
+  loop {
+    penalty = Penalty { amount: few.total - many.total, weight: many.pieces() - few.pieces() }
+    bounds = penalized.partition(edit sequence, penalty, cost)
+    found = bounds.size - 1
+    if found == pieces { return bounds }
+
+    // Nothing is below the chord, so every number of pieces along it ties, and no penalty would
+    // single out the wanted one.
+    if not few.pieces() < found < many.pieces() { return splice(few.bounds, many.bounds, pieces) }
+
+    closer = Partition.of(edit sequence, bounds, cost)
+    if found < pieces { few = closer } else { many = closer }
+  }
+}
+
+// Joins a start of `many` to an end of `few`, making exactly this many pieces. It crosses over
+// where a piece of `many` lies inside one of `few`. By the inequality, the result and its leftovers
+// then cost no more than the two did, so if those tie for the least score, the result does too.
+fn splice(few: [Int], many: [Int], pieces: Int) -> List<Int> {
+  extra = pieces - (few.size - 1)
+  var at = 0
+  while many[at + extra + 1] > few[at + 1] { at += 1 }
+  many[..at + extra + 1] + few[at + 1..]
+}
