@@ -22,10 +22,15 @@ pub type Method =
   // the quadrangle inequality.
   | penalty_search
 
+pub type Count = Int where it >= 0
+pub data Sample { quadrangles: Count, seed: u64 = 0 }
+
 // How hard to look for a violation of the quadrangle inequality.
 pub type Check =
   // Finds one if there is one, in at most n(n + 1)/2 calls for n items.
   | full
+  // Tests random quadrangles, in four calls each. It's a full check if that takes no more calls.
+  | sample(Sample)
   // Takes the inequality on trust.
   | skip
 
@@ -95,8 +100,14 @@ export fn solve(length: Int, pieces: Int, options: Options, cost: fn(Int, Int) -
 }
 
 fn judge(edit sequence: Sequence, check: Check, cost: fn(Int, Int) -> Int) -> Verdict {
+  stretches = sequence.length * (sequence.length + 1) / 2
   match check {
-    :full => :violated(quadrangle.search_all(edit sequence, cost) else return :holds)
     :skip => :assumed
+    :sample(Sample { quadrangles, seed }) if 4 * i128(quadrangles) < stretches => {
+      :violated(
+        quadrangle.search_sample(edit sequence, quadrangles, seed, cost) else return :assumed
+      )
+    }
+    :full | :sample(_) => :violated(quadrangle.search_all(edit sequence, cost) else return :holds)
   }
 }

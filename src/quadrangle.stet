@@ -2,6 +2,7 @@
 //
 //     cost(a, c) + cost(b, d) <= cost(a, d) + cost(b, c)
 
+import random
 import ./sequence { Sequence }
 
 // Four positions a < b < c < d for which cost(a, c) + cost(b, d) > cost(a, d) + cost(b, c).
@@ -27,4 +28,44 @@ pub fn search_all(edit sequence: Sequence, cost: fn(Int, Int) -> Int) -> Violati
   }
 
   none
+}
+
+// Tests `count` random quadrangles, in four calls each, and returns the first violation.
+pub fn search_sample(
+  edit sequence: Sequence,
+  count: Int,
+  seed: u64,
+  cost: fn(Int, Int) -> Int,
+) -> Violation? {
+  if sequence.length < 3 { return none }
+
+  var rng = random.new(seed)
+  for index in 0..count {
+    // A thin quadrangle shows a small fault that the slack in a thick one would hide. A thick one
+    // covers many thin ones at once, and so shows a large fault that's rare.
+    is_thin = index % 2 == 0
+    var room = sequence.length - 3
+    middle = draw_gap(edit rng, edit room)
+    left = if is_thin { 1 } else { draw_gap(edit rng, edit room) }
+    right = if is_thin { 1 } else { draw_gap(edit rng, edit room) }
+
+    a = rng.below(room + 1)
+    b = a + left
+    c = b + middle
+    d = c + right
+    crossing = i128(sequence.ask(a, c, cost)) + sequence.ask(b, d, cost)
+    nested = i128(sequence.ask(a, d, cost)) + sequence.ask(b, c, cost)
+    if crossing > nested { return Violation { a, b, c, d } }
+  }
+
+  none
+}
+
+// Returns 1 plus some of the room, and uses that up. Each order of magnitude is about as likely, so
+// that short stretches are tested in a long sequence too.
+fn draw_gap(edit rng: random.Rng, edit room: Int) -> Int {
+  bits = 64 - u64(room).leading_zeros()
+  extra = rng.below(min(1 << rng.below(bits + 1), room + 1))
+  room -= extra
+  1 + extra
 }

@@ -1,4 +1,4 @@
-import cuts { Method, Options }
+import cuts { Method, Options, Sample }
 import ./tables { Short, Spread, any_table, quadrangle_table }
 
 type Medium = Int where 10 <= it <= 28
@@ -113,7 +113,10 @@ test "the call counts add up to the calls that were made" {
   solution = cuts.solve(
     8,
     each(1..9),
-    Options { method: each(Method.all), check: each(:full, :skip) },
+    Options {
+      method: each(Method.all),
+      check: each(:full, :sample(Sample { quadrangles: 5 }), :skip),
+    },
     (begin, end) => {
       calls += 1
       squared_sum(begin, end)

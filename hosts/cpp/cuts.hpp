@@ -42,14 +42,21 @@ class Check {
  public:
   // Finds one if there is one, in at most n(n + 1)/2 calls for n items.
   static Check full() { return Check(cuts_Check_full); }
+  // Tests random quadrangles, in four calls each. It's a full check if that takes no more calls.
+  static Check sample(std::int64_t quadrangles, std::uint64_t seed = 0) {
+    if (quadrangles < 0) throw std::invalid_argument("the number of quadrangles can't be negative");
+    Check check(cuts_Check_sample);
+    check.check_.sample = {quadrangles, seed};
+    return check;
+  }
   // Takes the inequality on trust.
   static Check skip() { return Check(cuts_Check_skip); }
 
   cuts_Check to_c() const { return check_; }
 
  private:
-  explicit Check(cuts_Check check) : check_(check) {}
-  cuts_Check check_;
+  explicit Check(std::uint8_t kind) { check_.kind = kind; }
+  cuts_Check check_{};
 };
 
 // Four positions a < b < c < d for which cost(a, c) + cost(b, d) > cost(a, d) + cost(b, c).

@@ -44,6 +44,17 @@ static void reports_a_violation() {
   EXPECT(unchecked.checking_calls == 0 && unchecked.method == method);
 }
 
+static void samples_quadrangles() {
+  auto sampled = solve(100, 4, squared_length, cuts::Check::sample(50, 7));
+  EXPECT(sampled.verdict == cuts::Verdict::assumed && sampled.checking_calls == 200);
+  EXPECT(solve(100, 4, squared_length, cuts::Check::sample(INT64_MAX)).verdict == cuts::Verdict::holds);
+  EXPECT(throws<std::invalid_argument>([] { cuts::Check::sample(-1); }));
+
+  auto concave = [](int64_t begin, int64_t end) { return -squared_length(begin, end); };
+  auto where = [&](int seed) { return solve(100, 4, concave, cuts::Check::sample(1, seed)).violation.value().a; };
+  EXPECT(where(1) == where(1) && where(1) != where(2));
+}
+
 static void takes_any_callable() {
   EXPECT(solve(6, 3, squared_length).total() == 12);
   EXPECT(solve(6, 3, std::function(squared_length)).total() == 12);
@@ -105,6 +116,7 @@ int main() {
     method = each;
     returns_bounds_total_and_calls();
     reports_a_violation();
+    samples_quadrangles();
     takes_any_callable();
     never_wraps_a_number();
     refuses_an_impossible_request();
