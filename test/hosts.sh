@@ -16,3 +16,23 @@ compile() {
 # The sanitizers report a leak, such as one after a cost function has thrown.
 compile tests -fsanitize=address,undefined -fno-sanitize-recover=all
 dist/tests
+
+compile large
+dist/large
+
+compile example
+
+# These are README.md's examples.
+echo 8 3  3 1 4 1 5 9 2 6 | dist/example > dist/example.txt
+echo 8 3  3 1 4 -9 5 9 2 6 | dist/example >> dist/example.txt
+diff - dist/example.txt <<END
+plain: total 341, bounds 0 4 6 8, 36 + 36 calls
+divide and conquer: total 341, bounds 0 4 6 8, 36 + 31 calls
+penalty search: total 341, bounds 0 4 6 8, 36 + 42 calls
+plain: total 149, bounds 0 3 7 8, 10 + 36 calls
+  violation at 0 1 3 4, so the plain method was used
+divide and conquer: total 149, bounds 0 3 7 8, 10 + 36 calls
+  violation at 0 1 3 4, so the plain method was used
+penalty search: total 149, bounds 0 3 7 8, 10 + 36 calls
+  violation at 0 1 3 4, so the plain method was used
+END

@@ -1,0 +1,43 @@
+// Reads n, k and then n numbers, and cuts them into k pieces by each method. A piece costs the
+// square of its sum, which keeps the quadrangle inequality as long as no number is negative.
+#include <iostream>
+
+#include "cuts.hpp"
+
+static std::int64_t read_number() {
+  std::int64_t number;
+  if (!(std::cin >> number)) throw std::invalid_argument("expected n, k and then n whole numbers");
+  return number;
+}
+
+static void print(const char *name, const cuts::Solution &solution) {
+  auto total = solution.total();
+  std::cout << name << ": total " << total << ", bounds";
+  for (auto bound : solution.bounds) std::cout << ' ' << bound;
+  std::cout << ", " << solution.checking_calls << " + " << solution.solving_calls << " calls\n";
+  if (solution.violation) {
+    auto [a, b, c, d] = *solution.violation;
+    std::cout << "  violation at " << a << ' ' << b << ' ' << c << ' ' << d << ", so the plain method was used\n";
+  }
+}
+
+int main() try {
+  auto length = read_number();
+  auto pieces = read_number();
+  std::vector<cuts::Wide> sums{0};
+  for (std::int64_t i = 0; i < length; i++) sums.push_back(sums.back() + read_number());
+
+  auto cost = [&](std::int64_t begin, std::int64_t end) {
+    cuts::Wide sum = sums[end] - sums[begin];
+    std::int64_t square;
+    if (__builtin_mul_overflow(sum, sum, &square)) throw std::overflow_error("a piece's sum is too large to square");
+    return square;
+  };
+
+  print("plain", cuts::solve(length, pieces, cost, cuts::Method::plain));
+  print("divide and conquer", cuts::solve(length, pieces, cost, cuts::Method::divide_and_conquer));
+  print("penalty search", cuts::solve(length, pieces, cost, cuts::Method::penalty_search));
+} catch (const std::exception &error) {
+  std::cerr << "example: " << error.what() << '\n';
+  return 1;
+}
