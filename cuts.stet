@@ -8,6 +8,7 @@ pub module
 import ./src/layers
 import ./src/penalty_search
 import ./src/quadrangle
+import ./src/rules { is_partition, total_of }
 import ./src/sequence as sequences { Length, Sequence }
 
 export const max_length = sequences.max_length
@@ -75,6 +76,10 @@ Refusal is Shown {
 // Cuts a sequence of `length` items into exactly `pieces` nonempty pieces.
 export fn solve(length: Int, pieces: Int, options: Options, cost: fn(Int, Int) -> Int) -> Solution
     fails Refusal {
+  claim succeeds == (1 <= pieces <= length <= 2_147_483_647)
+  claim if succeeds { is_partition(result.bounds, length, pieces) }
+  claim if succeeds { result.total == total_of(result.bounds, cost) }
+
   var sequence = Sequence.new(Length.of(length) else fail :length_out_of_range)
   if not 1 <= pieces <= length { fail :pieces_out_of_range }
 

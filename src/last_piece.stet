@@ -16,6 +16,9 @@ pub fn choose(
   end: Int,
   cost: fn(Int, Int) -> Int,
 ) -> Choice {
+  proved require 0 <= first <= last < end <= sequence.length and last < totals.size
+  claim first <= result.begin <= last
+
   var best = Choice {
     begin: first,
     total: totals[first] + i128(weight) * sequence.ask(first, end, cost),

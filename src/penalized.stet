@@ -3,6 +3,7 @@
 // and Schieber's algorithm (LARSCH).
 
 import ./last_piece { Choice }
+import ./rules { is_partition }
 import ./sequence { Sequence }
 
 // The fraction `amount / weight`. To stay in whole numbers, a piece is scored as
@@ -23,6 +24,8 @@ pub fn partition(
   penalty: Penalty,
   cost: fn(Int, Int) -> Int,
 ) -> List<Int> {
+  claim is_partition(result, sequence.length, result.size - 1)
+
   length = sequence.length
   var prefixes = Prefixes {
     scores: List.filled(length + 1, i128(0)),
@@ -45,6 +48,18 @@ fn settle(
   high: Int,
   cost: fn(Int, Int) -> Int,
 ) {
+  proved require 0 <= low < high <= sequence.length
+  proved require prefixes.scores.size == sequence.length + 1
+    and prefixes.begins.size == sequence.length + 1
+  proved require prefixes.begins[high] <= low
+  claim prefixes.scores.size == old prefixes.scores.size
+    and prefixes.begins.size == old prefixes.begins.size
+  claim every end, begin in prefixes.begins {
+    if low < end <= high { begin < end } else { begin == (old prefixes).begins[end] }
+  }
+
+  decreases high - low
+
   if high - low < 2 { return }
 
   // Of the beginnings up to `low`, the best for the middle lies between those for `low` and `high`.
@@ -64,9 +79,16 @@ fn settle(
 }
 
 fn trace_back(begins: [u32]) -> List<Int> {
+  proved require begins.size > 0 and every end in 1..begins.size { begins[end] < end }
+  claim is_partition(result, begins.size - 1, result.size - 1)
+
   var end = begins.size - 1
   var bounds: List<Int> = [end]
   while end > 0 {
+    invariant 0 <= end < begins.size
+    invariant bounds.size > 0 and bounds[0] == begins.size - 1 and bounds[bounds.size - 1] == end
+    invariant every at in 1..bounds.size { 0 <= bounds[at] < bounds[at - 1] < begins.size }
+
     end = begins[end]
     bounds.push(end)
   }

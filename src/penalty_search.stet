@@ -7,6 +7,7 @@
 // needs no bounds on the costs, and takes fewer rounds than bisecting the penalty would.
 
 import ./penalized { Penalty }
+import ./rules { is_partition, total_of }
 import ./sequence { Sequence }
 
 type Partition { bounds: List<Int>, total: i128 }
@@ -18,12 +19,18 @@ fn Partition.of(
   take bounds: List<Int>,
   cost: fn(Int, Int) -> Int,
 ) -> Partition {
+  proved require is_partition(bounds, sequence.length, bounds.size - 1)
+  claim result.bounds == old bounds and result.total == total_of(result.bounds, cost)
+
   total = sequence.total(bounds, cost)
   Partition { bounds, total }
 }
 
 // Returns the bounds of a cheapest partition into this many pieces.
 pub fn partition(edit sequence: Sequence, pieces: Int, cost: fn(Int, Int) -> Int) -> List<Int> {
+  proved require 1 <= pieces <= sequence.length
+  claim is_partition(result, sequence.length, pieces)
+
   length = sequence.length
   if pieces == 1 { return [0, length] }
   if pieces == length { return List.filled_by(length + 1, at => at) }
@@ -31,6 +38,11 @@ pub fn partition(edit sequence: Sequence, pieces: Int, cost: fn(Int, Int) -> Int
   var few = Partition.of(edit sequence, [0, length], cost)
   var many = Partition.of(edit sequence, List.filled_by(length + 1, at => at), cost)
   loop {
+    invariant few.pieces() < pieces < many.pieces()
+    invariant is_partition(few.bounds, length, few.pieces())
+    invariant is_partition(many.bounds, length, many.pieces())
+    decreases many.pieces() - few.pieces()
+
     penalty = Penalty { amount: few.total - many.total, weight: many.pieces() - few.pieces() }
     bounds = penalized.partition(edit sequence, penalty, cost)
     found = bounds.size - 1
@@ -49,8 +61,19 @@ pub fn partition(edit sequence: Sequence, pieces: Int, cost: fn(Int, Int) -> Int
 // where a piece of `many` lies inside one of `few`. By the inequality, the result and its leftovers
 // then cost no more than the two did, so if those tie for the least score, the result does too.
 fn splice(few: [Int], many: [Int], pieces: Int) -> List<Int> {
+  proved require 2 <= few.size <= pieces < many.size - 1
+  spec length = few[few.size - 1]
+  proved require is_partition(few, length, few.size - 1)
+    and is_partition(many, length, many.size - 1)
+  claim is_partition(result, length, pieces)
+
   extra = pieces - (few.size - 1)
   var at = 0
-  while many[at + extra + 1] > few[at + 1] { at += 1 }
+  while many[at + extra + 1] > few[at + 1] {
+    invariant 0 <= at < few.size - 1 and few[at] <= many[at + extra]
+
+    at += 1
+  }
+
   many[..at + extra + 1] + few[at + 1..]
 }

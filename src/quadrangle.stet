@@ -3,7 +3,7 @@
 //     cost(a, c) + cost(b, d) <= cost(a, d) + cost(b, c)
 
 import random
-import ./sequence { Sequence }
+import ./sequence { Sequence, max_length }
 
 // Four positions a < b < c < d for which cost(a, c) + cost(b, d) > cost(a, d) + cost(b, c).
 pub data Violation { a: Int, b: Int, c: Int, d: Int }
@@ -64,6 +64,9 @@ pub fn search_sample(
 // Returns 1 plus some of the room, and uses that up. Each order of magnitude is about as likely, so
 // that short stretches are tested in a long sequence too.
 fn draw_gap(edit rng: random.Rng, edit room: Int) -> Int {
+  proved require 0 <= room <= max_length
+  claim result >= 1 and room >= 0 and room + result == old room + 1
+
   bits = 64 - u64(room).leading_zeros()
   extra = rng.below(min(1 << rng.below(bits + 1), room + 1))
   room -= extra

@@ -4,6 +4,8 @@
 // the items numbered `begin` to `end - 1`. A partition is a list of bounds, which are the positions
 // where its pieces begin, and then the one where the last of them ends.
 
+import ./rules { is_partition, total_of }
+
 // Up to this length a position fits in a u32, and no sum of 64-bit costs that a method works out
 // can overflow an i128.
 pub const max_length = 0x7fff_ffff
@@ -16,13 +18,25 @@ pub fn Sequence.new(length: Length) -> Sequence { Sequence { length } }
 
 // Every call of the cost function goes through here, so that it's counted.
 pub fn Sequence.ask(edit self, begin: Int, end: Int, cost: fn(Int, Int) -> Int) -> Int {
+  // The caller's arrays are never read out of bounds.
+  proved require 0 <= begin < end <= @length
+  claim result == cost(begin, end)
+
   @calls += 1
   cost(begin, end)
 }
 
 // Adds up the costs of a partition's pieces.
 pub fn Sequence.total(edit self, bounds: [Int], cost: fn(Int, Int) -> Int) -> i128 {
+  proved require is_partition(bounds, @length, bounds.size - 1)
+  claim result == total_of(bounds, cost)
+
   var total: i128 = 0
-  for at in 1..bounds.size { total += @ask(bounds[at - 1], bounds[at], cost) }
+  for at in 1..bounds.size {
+    invariant total == total_of(bounds[..at], cost)
+
+    total += @ask(bounds[at - 1], bounds[at], cost)
+  }
+
   total
 }
