@@ -8,7 +8,7 @@ pub module
 import ./src/layers
 import ./src/penalty_search
 import ./src/quadrangle
-import ./src/rules { is_partition, total_of }
+import ./src/rules { is_partition, keeps_inequality, total_of }
 import ./src/sequence as sequences { Length, Sequence }
 
 export const max_length = sequences.max_length
@@ -79,6 +79,14 @@ export fn solve(length: Int, pieces: Int, options: Options, cost: fn(Int, Int) -
   claim succeeds == (1 <= pieces <= length <= 2_147_483_647)
   claim if succeeds { is_partition(result.bounds, length, pieces) }
   claim if succeeds { result.total == total_of(result.bounds, cost) }
+
+  // The verdict is true, and a full check always reaches one.
+  claim if succeeds and result.verdict is :violated(found) { found.is_real(length, cost) }
+  claim if succeeds and result.verdict is :holds { keeps_inequality(length, cost) }
+  claim if succeeds and options.check is :full { result.verdict is not :assumed }
+  claim if succeeds {
+    result.method == if result.verdict is :violated(_) { :plain } else { options.method }
+  }
 
   var sequence = Sequence.new(Length.of(length) else fail :length_out_of_range)
   if not 1 <= pieces <= length { fail :pieces_out_of_range }

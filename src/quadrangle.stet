@@ -3,22 +3,42 @@
 //     cost(a, c) + cost(b, d) <= cost(a, d) + cost(b, c)
 
 import random
+import ./rules { is_sound, keeps_inequality }
 import ./sequence { Sequence, max_length }
 
 // Four positions a < b < c < d for which cost(a, c) + cost(b, d) > cost(a, d) + cost(b, c).
 pub data Violation { a: Int, b: Int, c: Int, d: Int }
+
+pub spec fn Violation.is_real(self, length: Int, cost: fn(Int, Int) -> Int) -> Bool {
+  0 <= @a < @b < @c < @d <= length and not is_sound(@a, @b, @c, @d, cost)
+}
 
 // Returns a violation in the shortest prefix that has one. It asks about each stretch once at most.
 //
 // Any quadrangle's inequality is a sum of those in which b = a + 1 and d = c + 1, so it's enough to
 // test these.
 pub fn search_all(edit sequence: Sequence, cost: fn(Int, Int) -> Int) -> Violation? {
+  claim if result is some(found) { found.is_real(sequence.length, cost) }
+  claim if result is none { keeps_inequality(sequence.length, cost) }
+
   // The costs of the stretches that end at d - 1 and at d, by where they begin.
   var shorter = List<Int>(), longer = List<Int>()
   for d in 1..sequence.length + 1 {
+    invariant shorter.size == d - 1
+    invariant every begin, known in shorter { known == cost(begin, d - 1) }
+    invariant thin_ones_are_sound(d - 1, cost)
+
     longer.clear()
-    for begin in 0..d { longer.push(sequence.ask(begin, d, cost)) }
+    for begin in 0..d {
+      invariant longer.size == begin
+      invariant every at, known in longer { known == cost(at, d) }
+
+      longer.push(sequence.ask(begin, d, cost))
+    }
+
     for b in 1..d - 1 {
+      invariant every done in 1..b { is_sound(done - 1, done, d - 1, d, cost) }
+
       if i128(shorter[b - 1]) + longer[b] > i128(longer[b - 1]) + shorter[b] {
         return Violation { a: b - 1, b, c: d - 1, d }
       }
@@ -27,6 +47,7 @@ pub fn search_all(edit sequence: Sequence, cost: fn(Int, Int) -> Int) -> Violati
     swap(edit shorter, edit longer)
   }
 
+  proof thin_ones_suffice(sequence.length, cost)
   none
 }
 
@@ -37,6 +58,8 @@ pub fn search_sample(
   seed: u64,
   cost: fn(Int, Int) -> Int,
 ) -> Violation? {
+  claim if result is some(found) { found.is_real(sequence.length, cost) }
+
   if sequence.length < 3 { return none }
 
   var rng = random.new(seed)
@@ -71,4 +94,43 @@ fn draw_gap(edit rng: random.Rng, edit room: Int) -> Int {
   extra = rng.below(min(1 << rng.below(bits + 1), room + 1))
   room -= extra
   1 + extra
+}
+
+spec fn thin_ones_are_sound(length: Int, cost: fn(Int, Int) -> Int) -> Bool {
+  every d in 0..=length {
+    every b in 1..d - 1 { is_sound(b - 1, b, d - 1, d, cost) }
+  }
+}
+
+proof fn thin_ones_suffice(length: Int, cost: fn(Int, Int) -> Int) {
+  require length <= max_length
+  claim if thin_ones_are_sound(length, cost) { keeps_inequality(length, cost) }
+
+  if thin_ones_are_sound(length, cost) {
+    prove every d in 0..=length {
+      every c in 0..d {
+        every b in 0..c {
+          every a in 0..b { is_sound(a, b, c, d, cost) }
+        }
+      }
+    } by {
+      add_up_thin_ones(a, b, c, d, length, cost)
+    }
+  }
+}
+
+proof fn add_up_thin_ones(a: Int, b: Int, c: Int, d: Int, length: Int, cost: fn(Int, Int) -> Int) {
+  require 0 <= a < b < c < d <= length <= max_length, thin_ones_are_sound(length, cost)
+  claim is_sound(a, b, c, d, cost)
+  decreases b - a + d - c
+
+  if b - a > 1 {
+    add_up_thin_ones(a, a + 1, c, d, length, cost)
+    add_up_thin_ones(a + 1, b, c, d, length, cost)
+  } else if d - c > 1 {
+    add_up_thin_ones(a, b, c, c + 1, length, cost)
+    add_up_thin_ones(a, b, c + 1, d, length, cost)
+  } else {
+    prove is_sound(b - 1, b, d - 1, d, cost)
+  }
 }

@@ -15,3 +15,19 @@ pub spec fn total_of(bounds: [Int], cost: fn(Int, Int) -> Int) -> Int {
   last = bounds.size - 1
   total_of(bounds[..last], cost) + cost(bounds[last - 1], bounds[last])
 }
+
+// Whether two overlapping stretches cost no more than their union and their intersection do.
+pub spec fn is_sound(a: Int, b: Int, c: Int, d: Int, cost: fn(Int, Int) -> Int) -> Bool {
+  cost(a, c) + cost(b, d) <= cost(a, d) + cost(b, c)
+}
+
+// The quadrangle inequality, for all of a sequence.
+pub spec fn keeps_inequality(length: Int, cost: fn(Int, Int) -> Int) -> Bool {
+  every d in 0..=length {
+    every c in 0..d {
+      every b in 0..c {
+        every a in 0..b { is_sound(a, b, c, d, cost) }
+      }
+    }
+  }
+}
