@@ -8,7 +8,7 @@ pub module
 import ./src/layers
 import ./src/penalty_search
 import ./src/quadrangle
-import ./src/rules { is_partition, keeps_inequality, total_of }
+import ./src/rules { is_partition, keeps_inequality, none_is_cheaper, total_of }
 import ./src/sequence as sequences { Length, Sequence }
 
 export const max_length = sequences.max_length
@@ -86,6 +86,12 @@ export fn solve(length: Int, pieces: Int, options: Options, cost: fn(Int, Int) -
   claim if succeeds and options.check is :full { result.verdict is not :assumed }
   claim if succeeds {
     result.method == if result.verdict is :violated(_) { :plain } else { options.method }
+  }
+
+  claim if succeeds
+      and result.method is not :penalty_search
+      and (result.method is :plain or keeps_inequality(length, cost)) {
+    none_is_cheaper(result.total, length, pieces, cost)
   }
 
   var sequence = Sequence.new(Length.of(length) else fail :length_out_of_range)

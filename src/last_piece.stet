@@ -1,6 +1,7 @@
 // The step that every method is made of: choosing where the last piece of a prefix begins.
 
-import ./sequence { Sequence }
+import ./rules { is_sound, keeps_inequality }
+import ./sequence { Sequence, max_length }
 
 pub data Choice { begin: Int, total: i128 }
 
@@ -18,6 +19,8 @@ pub fn choose(
 ) -> Choice {
   proved require 0 <= first <= last < end <= sequence.length and last < totals.size
   claim first <= result.begin <= last
+  claim result.total == score(totals, weight, result.begin, end, cost)
+  claim none_scores_less(result.total, totals, weight, first, last + 1, end, cost)
 
   var best = Choice {
     begin: first,
@@ -25,9 +28,55 @@ pub fn choose(
   }
 
   for begin in first + 1..last + 1 {
+    invariant first <= best.begin < begin
+    invariant best.total == score(totals, weight, best.begin, end, cost)
+    invariant none_scores_less(best.total, totals, weight, first, begin, end, cost)
+
     total = totals[begin] + i128(weight) * sequence.ask(begin, end, cost)
     if total < best.total { best = Choice { begin, total } }
   }
 
   best
+}
+
+pub spec fn score(
+  totals: [i128],
+  weight: Int,
+  begin: Int,
+  end: Int,
+  cost: fn(Int, Int) -> Int,
+) -> Int {
+  (totals.get(begin) else 0) + weight * cost(begin, end)
+}
+
+// Whether no beginning in `low..high` scores less than `total`.
+pub spec fn none_scores_less(
+  total: Int,
+  totals: [i128],
+  weight: Int,
+  low: Int,
+  high: Int,
+  end: Int,
+  cost: fn(Int, Int) -> Int,
+) -> Bool {
+  every begin in low..high { total <= score(totals, weight, begin, end, cost) }
+}
+
+// What both shortcuts rely on: the later beginning only gains on the earlier one as the end moves
+// on.
+pub proof fn later_gains(
+  totals: [i128],
+  weight: Int,
+  a: Int,
+  b: Int,
+  c: Int,
+  d: Int,
+  length: Int,
+  cost: fn(Int, Int) -> Int,
+) {
+  require 0 <= a <= b < c <= d <= length <= max_length, weight > 0, keeps_inequality(length, cost)
+  claim score(totals, weight, a, c, cost) + score(totals, weight, b, d, cost)
+    <= score(totals, weight, a, d, cost) + score(totals, weight, b, c, cost)
+
+  prove is_sound(a, b, c, d, cost)
 }

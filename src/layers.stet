@@ -1,9 +1,12 @@
 // Dynamic programming over the number of pieces. Layer p has the cheapest way to cut each prefix
 // into p pieces, and is worked out from layer p - 1.
 
-import ./last_piece { Choice }
-import ./rules { is_partition }
-import ./sequence { Sequence }
+part proofs/layers
+
+import ./last_piece { Choice, later_gains, none_scores_less, score }
+import ./proofs/partitions { one_piece, without_last_piece }
+import ./rules { is_partition, keeps_inequality, none_is_cheaper, total_of }
+import ./sequence { Sequence, max_length }
 
 // A layer only covers the prefixes that leave an item for each piece still to come, which end from
 // `pieces` to `pieces + spare`. `totals` is indexed by that end, and `begins`, which says where the
@@ -26,14 +29,26 @@ pub fn partition(
   cost: fn(Int, Int) -> Int,
 ) -> List<Int> {
   proved require 1 <= pieces <= sequence.length
+  spec is_justified = filling is :plainly or keeps_inequality(old sequence.length, cost)
   claim is_partition(result, sequence.length, pieces)
+  claim if is_justified {
+    none_is_cheaper(total_of(result, cost), sequence.length, pieces, cost)
+  }
 
   length = sequence.length
+  proof one_piece(length, cost)
   if pieces == 1 { return [0, length] }
 
   spare = length - pieces
   var totals = List.filled(length + 1, i128(0))
-  for end in 1..spare + 2 { totals[end] = sequence.ask(0, end, cost) }
+  for end in 1..spare + 2 {
+    invariant totals.size == length + 1
+    invariant every done in 1..end { totals[done] == cost(0, done) }
+
+    totals[end] = sequence.ask(0, end, cost)
+  }
+
+  proof first_layer(totals, spare, cost)
 
   var layer = Layer { pieces: 1, totals: copy totals, begins: List.filled(spare + 1, u32(0)) }
   var begins = List<List<u32>>()
@@ -41,6 +56,7 @@ pub fn partition(
     invariant totals.size == length + 1 and layer.totals.size == length + 1
     invariant layer.begins.size == spare + 1
     invariant begins.size == count - 2 and leads_back(begins, spare)
+    invariant if is_justified { is_solved(begins, totals, spare, cost) }
 
     layer.pieces = count
     match filling {
@@ -57,12 +73,17 @@ pub fn partition(
       )
     }
 
+    proof if is_justified { next_layer(begins, totals, layer, spare, cost) }
     begins.push(layer.begins)
     swap(edit totals, edit layer.totals)
   }
 
   // The last layer is only needed for the whole sequence.
   last = last_piece.choose(edit sequence, totals, 1, pieces - 1, length - 1, length, cost)
+  proof if is_justified {
+    extend(begins, totals, spare, last.begin, last.total, length, cost)
+  }
+
   trace_back(begins, last.begin) + [length]
 }
 
@@ -75,9 +96,11 @@ fn fill_plainly(
   proved require layer.fits(previous, sequence.length)
   claim layer.has_shape_of(old layer)
   claim every at, begin in layer.begins { layer.pieces - 1 <= begin < layer.pieces + at }
+  claim layer.is_best(previous, layer.pieces, layer.pieces + layer.begins.size, cost)
 
   for end in layer.pieces..layer.pieces + layer.begins.size {
     invariant layer.has_shape_of(old layer)
+    invariant layer.is_best(previous, layer.pieces, end, cost)
     invariant every at in 0..end - layer.pieces {
       layer.pieces - 1 <= layer.begins[at] < layer.pieces + at
     }
@@ -112,12 +135,21 @@ fn fill_by_halves(
     }
   }
 
+  claim every end, total in layer.totals { low <= end < high or total == (old layer).totals[end] }
+  spec floor = old layer.pieces - 1
+  spec is_justified = keeps_inequality(old sequence.length, cost)
+    and is_bracketed(previous, floor, low, high, first, last, cost)
+  claim if is_justified { layer.is_best(previous, low, high, cost) }
   decreases high - low
 
   if low >= high { return }
 
   middle = low + (high - low) / 2
   best = last_piece.choose(edit sequence, previous, 1, first, min(last, middle - 1), middle, cost)
+  proof if is_justified {
+    split(previous, floor, low, middle, high, first, best.begin, last, sequence.length, cost)
+  }
+
   layer.record(middle, best)
   fill_by_halves(edit sequence, previous, edit layer, low, middle, first, best.begin, cost)
   fill_by_halves(edit sequence, previous, edit layer, middle + 1, high, best.begin, last, cost)
@@ -127,11 +159,14 @@ fn fill_by_halves(
 fn trace_back(begins: [List<u32>], end: Int) -> List<Int> {
   proved require end > begins.size and leads_back(begins, end - begins.size - 1)
   claim is_partition(result, end, begins.size + 1)
+  claim result == traced(begins, end)
 
   var bounds = List.filled(begins.size + 2, 0)
   bounds[begins.size + 1] = end
   for count in reverse 2..begins.size + 2 {
     invariant bounds.size == begins.size + 2 and bounds[0] == 0 and bounds[begins.size + 1] == end
+    invariant traced(begins[..count - 2], bounds[count - 1]) + bounds[count..]
+      == traced(begins, end)
     invariant 0 <= bounds[count - 1] - (count - 1) <= end - begins.size - 1
     invariant every at in count - 1..begins.size + 1 { 0 <= bounds[at] < bounds[at + 1] <= end }
 
@@ -139,24 +174,4 @@ fn trace_back(begins: [List<u32>], end: Int) -> List<Int> {
   }
 
   bounds
-}
-
-spec fn Layer.fits(self, previous: [i128], length: Int) -> Bool {
-  2 <= @pieces
-    and @pieces + @begins.size <= length + 1
-    and @totals.size == length + 1
-    and previous.size == length + 1
-}
-
-spec fn Layer.has_shape_of(self, other: Layer) -> Bool {
-  @pieces == other.pieces
-    and @totals.size == other.totals.size
-    and @begins.size == other.begins.size
-}
-
-// Whether each of these layers leads to a shorter prefix that the layer before it covers.
-spec fn leads_back(begins: [List<u32>], spare: Int) -> Bool {
-  every index, row in begins {
-    row.size > spare and every at, begin in row { index + 1 <= begin <= index + 1 + at }
-  }
 }

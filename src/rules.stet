@@ -13,7 +13,24 @@ pub spec fn is_partition(bounds: [Int], length: Int, pieces: Int) -> Bool {
 pub spec fn total_of(bounds: [Int], cost: fn(Int, Int) -> Int) -> Int {
   if bounds.size < 2 { return 0 }
   last = bounds.size - 1
-  total_of(bounds[..last], cost) + cost(bounds[last - 1], bounds[last])
+  total_of(bounds[..last], cost) + piece_cost(bounds[last - 1], bounds[last], cost)
+}
+
+// A proof's numbers have no limit, so this gives a value to positions that no sequence has.
+pub spec fn piece_cost(begin: Int, end: Int, cost: fn(Int, Int) -> Int) -> Int {
+  if 0 <= begin <= Int.max_value() and 0 <= end <= Int.max_value() { cost(begin, end) } else { 0 }
+}
+
+// Whether no partition of the first `length` items into this many pieces costs less than `total`.
+pub spec fn none_is_cheaper(
+  total: Int,
+  length: Int,
+  pieces: Int,
+  cost: fn(Int, Int) -> Int,
+) -> Bool {
+  every other: List<Int> {
+    if is_partition(other, length, pieces) { total <= total_of(other, cost) }
+  }
 }
 
 // Whether two overlapping stretches cost no more than their union and their intersection do.
