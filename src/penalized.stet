@@ -2,13 +2,29 @@
 // O(n log n) calls, and relies on the quadrangle inequality. This is the simplified form of Larmore
 // and Schieber's algorithm (LARSCH).
 
-import ./last_piece { Choice }
-import ./rules { is_partition }
-import ./sequence { Sequence }
+part proofs/penalized
+
+import ./last_piece { Choice, later_gains, none_scores_less, score }
+import ./proofs/partitions { without_last_piece }
+import ./rules { is_partition, keeps_inequality, total_of }
+import ./sequence { Sequence, max_length }
 
 // The fraction `amount / weight`. To stay in whole numbers, a piece is scored as
 // `weight * cost + amount`.
 pub data Penalty { amount: i128, weight: Int }
+
+pub spec fn Penalty.score_of(self, bounds: [Int], cost: fn(Int, Int) -> Int) -> Int {
+  @weight * total_of(bounds, cost) + @amount * (bounds.size - 1)
+}
+
+// Whether no partition, into any number of pieces, scores less than this one.
+pub spec fn Penalty.favors(self, bounds: [Int], length: Int, cost: fn(Int, Int) -> Int) -> Bool {
+  every other: List<Int> {
+    if is_partition(other, length, other.size - 1) {
+      @score_of(bounds, cost) <= @score_of(other, cost)
+    }
+  }
+}
 
 // For each prefix, the least score that's been found, and where its last piece begins.
 type Prefixes { scores: List<i128>, begins: List<u32> }
@@ -24,7 +40,10 @@ pub fn partition(
   penalty: Penalty,
   cost: fn(Int, Int) -> Int,
 ) -> List<Int> {
+  proved require penalty.weight > 0
+  spec is_justified = keeps_inequality(old sequence.length, cost)
   claim is_partition(result, sequence.length, result.size - 1)
+  claim if is_justified { penalty.favors(result, sequence.length, cost) }
 
   length = sequence.length
   var prefixes = Prefixes {
@@ -35,7 +54,9 @@ pub fn partition(
   whole = last_piece.choose(edit sequence, prefixes.scores, penalty.weight, 0, 0, length, cost)
   prefixes.record(length, whole, penalty)
   settle(edit sequence, edit prefixes, penalty, 0, length, cost)
-  trace_back(prefixes.begins)
+  bounds = trace_back(prefixes.begins)
+  proof if is_justified { traced_is_favored(prefixes, penalty, bounds, length, cost) }
+  bounds
 }
 
 // Settles the prefixes up to `high`, given that those up to `low` are settled, and that `high` has
@@ -48,7 +69,7 @@ fn settle(
   high: Int,
   cost: fn(Int, Int) -> Int,
 ) {
-  proved require 0 <= low < high <= sequence.length
+  proved require 0 <= low < high <= sequence.length and penalty.weight > 0
   proved require prefixes.scores.size == sequence.length + 1
     and prefixes.begins.size == sequence.length + 1
   proved require prefixes.begins[high] <= low
@@ -58,6 +79,14 @@ fn settle(
     if low < end <= high { begin < end } else { begin == (old prefixes).begins[end] }
   }
 
+  claim every end, known in prefixes.scores {
+    low < end <= high or known == (old prefixes).scores[end]
+  }
+
+  spec is_justified = keeps_inequality(old sequence.length, cost)
+    and (old prefixes).is_settled(low, penalty, cost)
+    and (old prefixes).is_best(high, low + 1, penalty, cost)
+  claim if is_justified { prefixes.is_settled(high, penalty, cost) }
   decreases high - low
 
   if high - low < 2 { return }
@@ -69,18 +98,30 @@ fn settle(
   first = min(Int(prefixes.begins[low]), last)
   early =
     last_piece.choose(edit sequence, prefixes.scores, penalty.weight, first, last, middle, cost)
+  proof if is_justified {
+    middle_is_bracketed(prefixes, penalty, low, middle, high, early.total, sequence.length, cost)
+  }
+
+  spec before = prefixes
   prefixes.record(middle, early, penalty)
+  proof if is_justified { stays_settled(before, prefixes, low, penalty, cost) }
+  prove if is_justified { prefixes.is_best(middle, low + 1, penalty, cost) }
   settle(edit sequence, edit prefixes, penalty, low, middle, cost)
 
+  proof if is_justified { stays_best(before, prefixes, high, low + 1, penalty, cost) }
+  spec halfway = prefixes
   late =
     last_piece.choose(edit sequence, prefixes.scores, penalty.weight, low + 1, middle, high, cost)
   if late.total + penalty.amount < prefixes.scores[high] { prefixes.record(high, late, penalty) }
+  proof if is_justified { stays_settled(halfway, prefixes, middle, penalty, cost) }
+  prove if is_justified { prefixes.is_best(high, middle + 1, penalty, cost) }
   settle(edit sequence, edit prefixes, penalty, middle, high, cost)
 }
 
 fn trace_back(begins: [u32]) -> List<Int> {
   proved require begins.size > 0 and every end in 1..begins.size { begins[end] < end }
   claim is_partition(result, begins.size - 1, result.size - 1)
+  claim follows(result, begins)
 
   var end = begins.size - 1
   var bounds: List<Int> = [end]
@@ -88,6 +129,7 @@ fn trace_back(begins: [u32]) -> List<Int> {
     invariant 0 <= end < begins.size
     invariant bounds.size > 0 and bounds[0] == begins.size - 1 and bounds[bounds.size - 1] == end
     invariant every at in 1..bounds.size { 0 <= bounds[at] < bounds[at - 1] < begins.size }
+    invariant every at in 1..bounds.size { bounds[at] == begins[bounds[at - 1]] }
 
     end = begins[end]
     bounds.push(end)

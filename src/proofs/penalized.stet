@@ -1,0 +1,183 @@
+// Why settling the prefixes leads to the least score.
+
+part of penalized
+
+// Whether `end` has the best of the beginnings below `limit`.
+spec fn Prefixes.is_best(
+  self,
+  end: Int,
+  limit: Int,
+  penalty: Penalty,
+  cost: fn(Int, Int) -> Int,
+) -> Bool {
+  0 < limit <= end < @scores.size <= max_length + 1
+    and @begins.size == @scores.size
+    and @begins[end] < limit
+    and @scores[end] - penalty.amount == score(@scores, penalty.weight, @begins[end], end, cost)
+    and none_scores_less(
+      @scores[end] - penalty.amount,
+      @scores,
+      penalty.weight,
+      0,
+      limit,
+      end,
+      cost,
+    )
+}
+
+spec fn Prefixes.is_settled(self, last: Int, penalty: Penalty, cost: fn(Int, Int) -> Int) -> Bool {
+  @scores.size > 0
+    and @scores[0] == 0
+    and every end in 1..last + 1 { @is_best(end, end, penalty, cost) }
+}
+
+spec fn Prefixes.agrees_at(self, other: Prefixes, end: Int) -> Bool {
+  0 <= end < @scores.size
+    and @begins.size == @scores.size
+    and other.scores.size == @scores.size
+    and other.begins.size == @scores.size
+    and other.scores[end] == @scores[end]
+    and other.begins[end] == @begins[end]
+}
+
+proof fn stays_best(
+  before: Prefixes,
+  after: Prefixes,
+  end: Int,
+  limit: Int,
+  penalty: Penalty,
+  cost: fn(Int, Int) -> Int,
+) {
+  require before.is_best(end, limit, penalty, cost), before.agrees_at(after, end)
+  require every begin in 0..limit { after.scores[begin] == before.scores[begin] }
+  claim after.is_best(end, limit, penalty, cost)
+
+  prove every begin in 0..limit {
+    score(after.scores, penalty.weight, begin, end, cost)
+      == score(before.scores, penalty.weight, begin, end, cost)
+  }
+}
+
+proof fn stays_settled(
+  before: Prefixes,
+  after: Prefixes,
+  last: Int,
+  penalty: Penalty,
+  cost: fn(Int, Int) -> Int,
+) {
+  require before.is_settled(last, penalty, cost), before.agrees_at(after, last)
+  require every end in 0..last {
+    after.scores[end] == before.scores[end] and after.begins[end] == before.begins[end]
+  }
+
+  claim after.is_settled(last, penalty, cost)
+
+  prove every end in 1..last + 1 { after.is_best(end, end, penalty, cost) } by {
+    stays_best(before, after, end, end, penalty, cost)
+  }
+}
+
+// A beginning after `high`'s loses to that one at `high`, and so at the middle too. One before
+// `low`'s loses to that one at `low`, and so at the middle too.
+proof fn middle_is_bracketed(
+  prefixes: Prefixes,
+  penalty: Penalty,
+  low: Int,
+  middle: Int,
+  high: Int,
+  total: Int,
+  length: Int,
+  cost: fn(Int, Int) -> Int,
+) {
+  spec scores = prefixes.scores
+  spec weight = penalty.weight
+
+  require 0 <= low < middle < high <= length <= max_length,
+    weight > 0,
+    keeps_inequality(length, cost)
+  require prefixes.is_settled(low, penalty, cost), prefixes.is_best(high, low + 1, penalty, cost)
+
+  spec at_low = Int(prefixes.begins[low])
+  spec at_high = Int(prefixes.begins[high])
+
+  require none_scores_less(total, scores, weight, min(at_low, at_high), at_high + 1, middle, cost)
+
+  claim none_scores_less(total, scores, weight, 0, low + 1, middle, cost)
+
+  prove every begin in at_high + 1..low + 1 {
+    total <= score(scores, weight, begin, middle, cost)
+  } by {
+    later_gains(scores, weight, at_high, begin, middle, high, length, cost)
+  }
+
+  if low > 0 {
+    prove prefixes.is_best(low, low, penalty, cost)
+    prove total <= score(scores, weight, at_low, middle, cost)
+    prove every begin in 0..at_low { total <= score(scores, weight, begin, middle, cost) } by {
+      later_gains(scores, weight, begin, at_low, low, middle, length, cost)
+    }
+  }
+}
+
+// Whether each piece begins where `begins` says that one with its end does.
+spec fn follows(bounds: [Int], begins: [u32]) -> Bool {
+  every at in 1..bounds.size {
+    0 <= bounds[at] < begins.size and bounds[at - 1] == begins[bounds[at]]
+  }
+}
+
+proof fn settled_score_is_least(
+  prefixes: Prefixes,
+  penalty: Penalty,
+  bounds: [Int],
+  end: Int,
+  length: Int,
+  cost: fn(Int, Int) -> Int,
+) {
+  spec pieces = bounds.size - 1
+
+  require prefixes.is_settled(length, penalty, cost), 0 <= end <= length < prefixes.scores.size
+  require is_partition(bounds, end, pieces)
+
+  claim prefixes.scores[end] <= penalty.score_of(bounds, cost)
+  claim if follows(bounds, prefixes.begins) {
+    prefixes.scores[end] == penalty.score_of(bounds, cost)
+  }
+
+  decreases bounds.size
+
+  if pieces > 0 {
+    begin = bounds[pieces - 1]
+    without_last_piece(bounds, end, pieces)
+    settled_score_is_least(prefixes, penalty, bounds[..pieces], begin, length, cost)
+    prove prefixes.is_best(end, end, penalty, cost)
+    prove total_of(bounds, cost) == total_of(bounds[..pieces], cost) + cost(begin, end)
+    prove penalty.score_of(bounds, cost)
+      == penalty.score_of(bounds[..pieces], cost)
+        + penalty.weight * cost(begin, end)
+        + penalty.amount
+    prove prefixes.scores[end] - penalty.amount
+      <= score(prefixes.scores, penalty.weight, begin, end, cost)
+  }
+}
+
+proof fn traced_is_favored(
+  prefixes: Prefixes,
+  penalty: Penalty,
+  bounds: [Int],
+  length: Int,
+  cost: fn(Int, Int) -> Int,
+) {
+  require prefixes.is_settled(length, penalty, cost), 0 <= length < prefixes.scores.size
+  require is_partition(bounds, length, bounds.size - 1), follows(bounds, prefixes.begins)
+  claim penalty.favors(bounds, length, cost)
+
+  settled_score_is_least(prefixes, penalty, bounds, length, length, cost)
+  prove every other: List<Int> {
+    if is_partition(other, length, other.size - 1) {
+      penalty.score_of(bounds, cost) <= penalty.score_of(other, cost)
+    }
+  } by {
+    settled_score_is_least(prefixes, penalty, other, length, length, cost)
+  }
+}
