@@ -88,9 +88,13 @@ export fn solve(length: Int, pieces: Int, options: Options, cost: fn(Int, Int) -
     result.method == if result.verdict is :violated(_) { :plain } else { options.method }
   }
 
-  claim if succeeds
-      and result.method is not :penalty_search
-      and (result.method is :plain or keeps_inequality(length, cost)) {
+  // It's the cheapest, unless the inequality is false and a shortcut was used all the same.
+  claim if succeeds and (result.method is :plain or keeps_inequality(length, cost)) {
+    none_is_cheaper(result.total, length, pieces, cost)
+  }
+
+  // A full check never lets a dearer answer through, whatever the costs are.
+  claim if succeeds and options.check is :full {
     none_is_cheaper(result.total, length, pieces, cost)
   }
 

@@ -6,9 +6,12 @@
 // which those two tie, which finds the point that's furthest below the chord between them. So it
 // needs no bounds on the costs, and takes fewer rounds than bisecting the penalty would.
 
+part proofs/penalty_search
+
 import ./penalized { Penalty }
-import ./rules { is_partition, total_of }
-import ./sequence { Sequence }
+import ./proofs/partitions { joined_is_partition, one_piece, single_items, total_of_joined }
+import ./rules { is_partition, is_sound, keeps_inequality, none_is_cheaper, total_of }
+import ./sequence { Sequence, max_length }
 
 type Partition { bounds: List<Int>, total: i128 }
 
@@ -29,28 +32,51 @@ fn Partition.of(
 // Returns the bounds of a cheapest partition into this many pieces.
 pub fn partition(edit sequence: Sequence, pieces: Int, cost: fn(Int, Int) -> Int) -> List<Int> {
   proved require 1 <= pieces <= sequence.length
+  spec is_justified = keeps_inequality(old sequence.length, cost)
   claim is_partition(result, sequence.length, pieces)
+  claim if is_justified {
+    none_is_cheaper(total_of(result, cost), sequence.length, pieces, cost)
+  }
 
   length = sequence.length
+  proof one_piece(length, cost)
   if pieces == 1 { return [0, length] }
-  if pieces == length { return List.filled_by(length + 1, at => at) }
+
+  singles = List.filled_by(length + 1, at => at)
+  proof ends_of_hull(singles, length, cost)
+  if pieces == length { return singles }
 
   var few = Partition.of(edit sequence, [0, length], cost)
-  var many = Partition.of(edit sequence, List.filled_by(length + 1, at => at), cost)
+  var many = Partition.of(edit sequence, singles, cost)
   loop {
     invariant few.pieces() < pieces < many.pieces()
     invariant is_partition(few.bounds, length, few.pieces())
     invariant is_partition(many.bounds, length, many.pieces())
+    invariant few.total == total_of(few.bounds, cost) and many.total == total_of(many.bounds, cost)
+    invariant if is_justified {
+      is_on_hull(few.bounds, length, cost) and is_on_hull(many.bounds, length, cost)
+    }
+
     decreases many.pieces() - few.pieces()
 
     penalty = Penalty { amount: few.total - many.total, weight: many.pieces() - few.pieces() }
     bounds = penalized.partition(edit sequence, penalty, cost)
     found = bounds.size - 1
+    proof if is_justified { favored_is_on_hull(penalty, bounds, length, cost) }
     if found == pieces { return bounds }
 
     // Nothing is below the chord, so every number of pieces along it ties, and no penalty would
     // single out the wanted one.
-    if not few.pieces() < found < many.pieces() { return splice(few.bounds, many.bounds, pieces) }
+    if not few.pieces() < found < many.pieces() {
+      spliced = splice(few.bounds, many.bounds, pieces)
+      proof if is_justified {
+        chord_is_favored(penalty, few.bounds, many.bounds, bounds, length, cost)
+        splice_is_favored(penalty, few.bounds, many.bounds, spliced, length, cost)
+        favored_is_on_hull(penalty, spliced, length, cost)
+      }
+
+      return spliced
+    }
 
     closer = Partition.of(edit sequence, bounds, cost)
     if found < pieces { few = closer } else { many = closer }
@@ -66,6 +92,7 @@ fn splice(few: [Int], many: [Int], pieces: Int) -> List<Int> {
   proved require is_partition(few, length, few.size - 1)
     and is_partition(many, length, many.size - 1)
   claim is_partition(result, length, pieces)
+  claim any at in 0..few.size - 1 { is_splice(result, few, many, at) }
 
   extra = pieces - (few.size - 1)
   var at = 0
@@ -75,5 +102,7 @@ fn splice(few: [Int], many: [Int], pieces: Int) -> List<Int> {
     at += 1
   }
 
-  many[..at + extra + 1] + few[at + 1..]
+  spliced = many[..at + extra + 1] + few[at + 1..]
+  prove is_splice(spliced, few, many, at)
+  spliced
 }
