@@ -11,7 +11,7 @@ import ./src/quadrangle
 import ./src/rules { is_partition, keeps_inequality, none_is_cheaper, total_of }
 import ./src/sequence as sequences { Length, Sequence }
 
-export const max_length = sequences.max_length
+pub const max_length = sequences.max_length
 
 // The calls are for n items and k pieces.
 pub type Method =
@@ -74,7 +74,7 @@ Refusal is Shown {
 }
 
 // Cuts a sequence of `length` items into exactly `pieces` nonempty pieces.
-export fn solve(length: Int, pieces: Int, options: Options, cost: fn(Int, Int) -> Int) -> Solution
+pub fn solve(length: Int, pieces: Int, options: Options, cost: fn(Int, Int) -> Int) -> Solution
     fails Refusal {
   claim succeeds == (1 <= pieces <= length <= 2_147_483_647)
   claim if succeeds { is_partition(result.bounds, length, pieces) }

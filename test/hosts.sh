@@ -2,7 +2,7 @@
 # Builds the library for C++, and runs the programs in hosts/cpp/ against it.
 set -e
 
-stet build --lib c cuts.stet -o dist/c
+stet build hosts/c.stet --lib c --name cuts -o dist/c
 cc -O2 -c dist/c/cuts_rt.c -o dist/c/cuts_rt.o
 
 # compile NAME [FLAG...]
@@ -14,7 +14,9 @@ compile() {
 }
 
 # The sanitizers report a leak, such as one after a cost function has thrown.
-compile tests -fsanitize=address,undefined -fno-sanitize-recover=all
+# The second source file shows that two may include the header.
+echo '#include "cuts.hpp"' > dist/second.cpp
+compile tests -fsanitize=address,undefined -fno-sanitize-recover=all -Ihosts/cpp dist/second.cpp
 dist/tests
 
 compile large

@@ -93,9 +93,15 @@ struct Solution {
 
 namespace detail {
 
+// A cost function of any type. This is the context that the library passes to cuts_Costs_cost.
+struct Callback {
+  std::int64_t (*call)(void *function, std::int64_t begin, std::int64_t end);
+  void *function;
+};
+
 template <class Cost>
-std::int64_t call_cost(void *context, std::int64_t begin, std::int64_t end) {
-  auto cost = (*static_cast<Cost *>(context))(begin, end);
+std::int64_t call_cost(void *function, std::int64_t begin, std::int64_t end) {
+  auto cost = (*static_cast<Cost *>(function))(begin, end);
   static_assert(std::is_integral_v<decltype(cost)> && sizeof cost <= 8,
                 "the cost function has to return a whole number of at most 64 bits");
   return narrow(cost, "a cost doesn't fit in a signed 64-bit number");
@@ -160,12 +166,20 @@ inline Solution from_c(const cuts_Solution &solution) {
 template <class Cost>
 Solution solve(std::int64_t length, std::int64_t pieces, Cost &&cost, Method method, Check check = Check::full()) {
   auto ask = [&](std::int64_t begin, std::int64_t end) { return cost(begin, end); };
+  detail::Callback callback{detail::call_cost<decltype(ask)>, &ask};
   cuts_Options options{static_cast<cuts_Method>(method), check.to_c()};
   detail::Call call;
   cuts_SolutionOrRefusal answer;
-  call.run([&] { answer = cuts_solve(length, pieces, &options, detail::call_cost<decltype(ask)>, &ask); });
+  call.run([&] { answer = cuts_solve(length, pieces, &options, &callback); });
   if (answer.kind == cuts_SolutionOrRefusal_failed) throw detail::error_of(answer.failed);
   return detail::from_c(answer.ok);
 }
 
 }  // namespace cuts
+
+// Only the library calls this, so without `used` the compiler would leave it out.
+extern "C" __attribute__((used)) inline std::int64_t cuts_Costs_cost(void *context, std::int64_t begin,
+                                                                     std::int64_t end) {
+  auto *callback = static_cast<cuts::detail::Callback *>(context);
+  return callback->call(callback->function, begin, end);
+}

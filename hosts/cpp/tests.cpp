@@ -1,5 +1,6 @@
 // Tests what crosses between C++ and the library. The methods themselves are tested in tests/.
 #include <functional>
+#include <random>
 #include <thread>
 
 #include "cuts.hpp"
@@ -101,6 +102,29 @@ static void a_cost_function_may_call_the_library() {
   EXPECT(solve(12, 3, best_halves).total() == 24);
 }
 
+static void a_fickle_cost_function_still_gets_its_pieces() {
+  std::mt19937_64 random(1);
+  auto fickle = [&](int64_t, int64_t) { return static_cast<int64_t>(random()); };
+  for (int64_t pieces = 1; pieces <= 40; pieces++) {
+    auto bounds = solve(40, pieces, fickle, cuts::Check::skip()).bounds;
+    EXPECT(static_cast<int64_t>(bounds.size()) == pieces + 1 && bounds.front() == 0 && bounds.back() == 40);
+    for (int64_t i = 0; i < pieces; i++) EXPECT(bounds[i] < bounds[i + 1]);
+  }
+}
+
+static void counts_every_call() {
+  for (auto check : {cuts::Check::full(), cuts::Check::sample(3), cuts::Check::skip()}) {
+    for (int64_t length = 1; length <= 8; length++) {
+      for (int64_t pieces = 1; pieces <= length; pieces++) {
+        int64_t calls = 0;
+        auto counting = [&](int64_t begin, int64_t end) { return ++calls, one_negative(begin, end); };
+        auto solution = solve(length, pieces, counting, check);
+        EXPECT(solution.checking_calls + solution.solving_calls == calls);
+      }
+    }
+  }
+}
+
 static void threads_may_call_at_once() {
   std::vector<std::thread> threads;
   for (int64_t pieces = 1; pieces <= 6; pieces++) {
@@ -122,6 +146,8 @@ int main() {
     refuses_an_impossible_request();
     passes_on_what_the_cost_function_throws();
     a_cost_function_may_call_the_library();
+    a_fickle_cost_function_still_gets_its_pieces();
+    counts_every_call();
     threads_may_call_at_once();
   }
 }

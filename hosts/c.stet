@@ -1,0 +1,35 @@
+// What C and C++ call. hosts/cpp/cuts.hpp wraps it.
+//
+// The cost function is an operation here and not a callback, because only an operation can promise
+// to give the same answer each time, and the proofs rest on that.
+
+import cuts { Options, Refusal, Solution }
+import ../src/rules { is_partition, keeps_inequality, none_is_cheaper, total_of }
+
+export const max_length = cuts.max_length
+
+// The host's own pointer, which is passed back to it with each question.
+pub foreign type Context
+
+pub port Costs {
+  // Returns the cost of the items numbered `begin` to `end - 1`.
+  cost(context: Context, begin: Int, end: Int) pure -> Int
+}
+
+// Cuts a sequence of `length` items into exactly `pieces` nonempty pieces.
+export fn solve(length: Int, pieces: Int, options: Options, context: Context) -> Solution
+    fails Refusal {
+  claim succeeds == (1 <= pieces <= length <= 2_147_483_647)
+  claim if succeeds { is_partition(result.bounds, length, pieces) }
+  claim if succeeds {
+    result.total == total_of(result.bounds, (b, e) => Costs.cost(context, b, e))
+  }
+
+  claim if succeeds
+      and (options.check is :full
+        or keeps_inequality(length, (b, e) => Costs.cost(context, b, e))) {
+    none_is_cheaper(result.total, length, pieces, (b, e) => Costs.cost(context, b, e))
+  }
+
+  cuts.solve(length, pieces, options, (begin, end) => Costs.cost(context, begin, end))
+}
