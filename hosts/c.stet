@@ -19,6 +19,7 @@ pub port Costs {
 // Cuts a sequence of `length` items into exactly `pieces` nonempty pieces.
 export fn solve(length: Int, pieces: Int, options: Options, context: Context) -> Solution
     fails Refusal {
+  claim terminates
   claim succeeds == (1 <= pieces <= length <= 2_147_483_647)
   claim if succeeds { is_partition(result.bounds, length, pieces) }
   claim if succeeds {
