@@ -56,6 +56,8 @@ pub fn partition(
     invariant totals.size == length + 1 and layer.totals.size == length + 1
     invariant layer.begins.size == spare + 1
     invariant begins.size == count - 2 and leads_back(begins, spare)
+
+    // Each total so far belongs to a cheapest partition of its prefix.
     invariant if is_justified { is_solved(begins, totals, spare, cost) }
 
     layer.pieces = count
@@ -147,6 +149,7 @@ fn fill_by_halves(
   middle = low + (high - low) / 2
   best = last_piece.choose(edit sequence, previous, 1, first, min(last, middle - 1), middle, cost)
   proof if is_justified {
+    // This is where the inequality is needed.
     split(previous, floor, low, middle, high, first, best.begin, last, sequence.length, cost)
   }
 

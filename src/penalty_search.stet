@@ -49,6 +49,7 @@ pub fn partition(edit sequence: Sequence, pieces: Int, cost: fn(Int, Int) -> Int
   var few = Partition.of(edit sequence, [0, length], cost)
   var many = Partition.of(edit sequence, singles, cost)
   loop {
+    // The wanted number is always strictly between the two.
     invariant few.pieces() < pieces < many.pieces()
     invariant is_partition(few.bounds, length, few.pieces())
     invariant is_partition(many.bounds, length, many.pieces())

@@ -114,6 +114,7 @@ proof fn thin_ones_suffice(length: Int, cost: fn(Int, Int) -> Int) {
         }
       }
     } by {
+      // A thick quadrangle's inequality is the sum of two thinner ones'.
       add_up_thin_ones(a, b, c, d, length, cost)
     }
   }

@@ -90,6 +90,7 @@ proof fn split(
       score(previous, 1, best, end, cost) <= score(previous, 1, begin, end, cost)
     }
   } by {
+    // A later beginning that loses at the middle loses at each earlier end.
     later_gains(previous, 1, best, begin, end, middle, length, cost)
   }
 
@@ -98,6 +99,7 @@ proof fn split(
       score(previous, 1, best, end, cost) <= score(previous, 1, begin, end, cost)
     }
   } by {
+    // An earlier beginning that loses at the middle loses at each later end.
     later_gains(previous, 1, begin, best, middle, end, length, cost)
   }
 }

@@ -77,8 +77,7 @@ proof fn stays_settled(
   }
 }
 
-// A beginning after `high`'s loses to that one at `high`, and so at the middle too. One before
-// `low`'s loses to that one at `low`, and so at the middle too.
+// Of the beginnings up to `low`, the middle needs none outside those of `low` and `high`.
 proof fn middle_is_bracketed(
   prefixes: Prefixes,
   penalty: Penalty,
@@ -107,6 +106,7 @@ proof fn middle_is_bracketed(
   prove every begin in at_high + 1..low + 1 {
     total <= score(scores, weight, begin, middle, cost)
   } by {
+    // It loses to `at_high` at `high`, and so at the middle too.
     later_gains(scores, weight, at_high, begin, middle, high, length, cost)
   }
 
@@ -114,6 +114,7 @@ proof fn middle_is_bracketed(
     prove prefixes.is_best(low, low, penalty, cost)
     prove total <= score(scores, weight, at_low, middle, cost)
     prove every begin in 0..at_low { total <= score(scores, weight, begin, middle, cost) } by {
+      // It loses to `at_low` at `low`, and so at the middle too.
       later_gains(scores, weight, begin, at_low, low, middle, length, cost)
     }
   }

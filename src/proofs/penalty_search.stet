@@ -173,6 +173,8 @@ proof fn splice_is_favored(
   } by {
     inner = at + spliced.size - few.size
     leftovers = few[..at + 1] + many[inner + 1..]
+
+    // The leftovers are a partition too, so they can't score less than `many`.
     joined_is_partition(few, at, many, inner + 1, length)
     single_items(leftovers, length, leftovers.size - 1)
     prove penalty.score_of(many, cost) <= penalty.score_of(leftovers, cost)
@@ -200,6 +202,7 @@ proof fn crossing_over_saves(
       + total_of(few[..at + 1] + many[inner + 1..], cost)
     <= total_of(few, cost) + total_of(many, cost)
 
+  // Only one piece of each changes, and their four ends make a quadrangle.
   prove is_sound(few[at], many[inner], many[inner + 1], few[at + 1], cost)
 
   total_of_joined(many[..inner + 1], few[at + 1..], cost)
