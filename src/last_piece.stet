@@ -28,10 +28,6 @@ pub fn choose(
   }
 
   for begin in first + 1..last + 1 {
-    invariant first <= best.begin < begin
-    invariant best.total == score(totals, weight, best.begin, end, cost)
-    invariant none_scores_less(best.total, totals, weight, first, begin, end, cost)
-
     total = totals[begin] + i128(weight) * sequence.ask(begin, end, cost)
     if total < best.total { best = Choice { begin, total } }
   }
@@ -77,6 +73,4 @@ pub proof fn later_gains(
   require 0 <= a <= b < c <= d <= length <= max_length, weight > 0, keeps_inequality(length, cost)
   claim score(totals, weight, a, c, cost) + score(totals, weight, b, d, cost)
     <= score(totals, weight, a, d, cost) + score(totals, weight, b, c, cost)
-
-  prove is_sound(a, b, c, d, cost)
 }

@@ -4,7 +4,7 @@
 part proofs/layers
 
 import ./last_piece { Choice, later_gains, none_scores_less, score }
-import ./proofs/partitions { one_piece, without_last_piece }
+import ./proofs/partitions { without_last_piece }
 import ./rules { is_partition, keeps_inequality, none_is_cheaper, total_of }
 import ./sequence { Sequence, max_length }
 
@@ -36,25 +36,15 @@ pub fn partition(
   }
 
   length = sequence.length
-  proof one_piece(length, cost)
   if pieces == 1 { return [0, length] }
 
   spare = length - pieces
   var totals = List.filled(length + 1, i128(0))
-  for end in 1..spare + 2 {
-    invariant totals.size == length + 1
-    invariant every done in 1..end { totals[done] == cost(0, done) }
-
-    totals[end] = sequence.ask(0, end, cost)
-  }
-
-  proof first_layer(totals, spare, cost)
+  for end in 1..spare + 2 { totals[end] = sequence.ask(0, end, cost) }
 
   var layer = Layer { pieces: 1, totals: copy totals, begins: List.filled(spare + 1, u32(0)) }
   var begins = List<List<u32>>()
   for count in 2..pieces {
-    invariant totals.size == length + 1 and layer.totals.size == length + 1
-    invariant layer.begins.size == spare + 1
     invariant begins.size == count - 2 and leads_back(begins, spare)
 
     // Each total so far belongs to a cheapest partition of its prefix.
@@ -101,12 +91,6 @@ fn fill_plainly(
   claim layer.is_best(previous, layer.pieces, layer.pieces + layer.begins.size, cost)
 
   for end in layer.pieces..layer.pieces + layer.begins.size {
-    invariant layer.has_shape_of(old layer)
-    invariant layer.is_best(previous, layer.pieces, end, cost)
-    invariant every at in 0..end - layer.pieces {
-      layer.pieces - 1 <= layer.begins[at] < layer.pieces + at
-    }
-
     best = last_piece.choose(edit sequence, previous, 1, layer.pieces - 1, end - 1, end, cost)
     layer.record(end, best)
   }
@@ -170,7 +154,6 @@ fn trace_back(begins: [List<u32>], end: Int) -> List<Int> {
     invariant bounds.size == begins.size + 2 and bounds[0] == 0 and bounds[begins.size + 1] == end
     invariant traced(begins[..count - 2], bounds[count - 1]) + bounds[count..]
       == traced(begins, end)
-    invariant 0 <= bounds[count - 1] - (count - 1) <= end - begins.size - 1
     invariant every at in count - 1..begins.size + 1 { 0 <= bounds[at] < bounds[at + 1] <= end }
 
     bounds[count - 1] = begins[count - 2][bounds[count] - count]

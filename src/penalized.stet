@@ -5,7 +5,6 @@
 part proofs/penalized
 
 import ./last_piece { Choice, later_gains, none_scores_less, score }
-import ./proofs/partitions { without_last_piece }
 import ./rules { is_partition, keeps_inequality, total_of }
 import ./sequence { Sequence, max_length }
 
@@ -105,16 +104,13 @@ fn settle(
   spec before = prefixes
   prefixes.record(middle, early, penalty)
   proof if is_justified { stays_settled(before, prefixes, low, penalty, cost) }
-  prove if is_justified { prefixes.is_best(middle, low + 1, penalty, cost) }
   settle(edit sequence, edit prefixes, penalty, low, middle, cost)
 
-  proof if is_justified { stays_best(before, prefixes, high, low + 1, penalty, cost) }
   spec halfway = prefixes
   late =
     last_piece.choose(edit sequence, prefixes.scores, penalty.weight, low + 1, middle, high, cost)
   if late.total + penalty.amount < prefixes.scores[high] { prefixes.record(high, late, penalty) }
   proof if is_justified { stays_settled(halfway, prefixes, middle, penalty, cost) }
-  prove if is_justified { prefixes.is_best(high, middle + 1, penalty, cost) }
   settle(edit sequence, edit prefixes, penalty, middle, high, cost)
 }
 
@@ -126,7 +122,6 @@ fn trace_back(begins: [u32]) -> List<Int> {
   var end = begins.size - 1
   var bounds: List<Int> = [end]
   while end > 0 {
-    invariant 0 <= end < begins.size
     invariant bounds.size > 0 and bounds[0] == begins.size - 1 and bounds[bounds.size - 1] == end
     invariant every at in 1..bounds.size { 0 <= bounds[at] < bounds[at - 1] < begins.size }
     invariant every at in 1..bounds.size { bounds[at] == begins[bounds[at - 1]] }

@@ -9,7 +9,7 @@
 part proofs/penalty_search
 
 import ./penalized { Penalty }
-import ./proofs/partitions { joined_is_partition, one_piece, single_items, total_of_joined }
+import ./proofs/partitions { joined_is_partition, single_items }
 import ./rules { is_partition, is_sound, keeps_inequality, none_is_cheaper, total_of }
 import ./sequence { Sequence, max_length }
 
@@ -39,7 +39,6 @@ pub fn partition(edit sequence: Sequence, pieces: Int, cost: fn(Int, Int) -> Int
   }
 
   length = sequence.length
-  proof one_piece(length, cost)
   if pieces == 1 { return [0, length] }
 
   singles = List.filled_by(length + 1, at => at)
@@ -97,13 +96,6 @@ fn splice(few: [Int], many: [Int], pieces: Int) -> List<Int> {
 
   extra = pieces - (few.size - 1)
   var at = 0
-  while many[at + extra + 1] > few[at + 1] {
-    invariant 0 <= at < few.size - 1 and few[at] <= many[at + extra]
-
-    at += 1
-  }
-
-  spliced = many[..at + extra + 1] + few[at + 1..]
-  prove is_splice(spliced, few, many, at)
-  spliced
+  while many[at + extra + 1] > few[at + 1] { at += 1 }
+  many[..at + extra + 1] + few[at + 1..]
 }

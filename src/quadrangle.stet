@@ -24,21 +24,13 @@ pub fn search_all(edit sequence: Sequence, cost: fn(Int, Int) -> Int) -> Violati
   // The costs of the stretches that end at d - 1 and at d, by where they begin.
   var shorter = List<Int>(), longer = List<Int>()
   for d in 1..sequence.length + 1 {
-    invariant shorter.size == d - 1
     invariant every begin, known in shorter { known == cost(begin, d - 1) }
     invariant thin_ones_are_sound(d - 1, cost)
 
     longer.clear()
-    for begin in 0..d {
-      invariant longer.size == begin
-      invariant every at, known in longer { known == cost(at, d) }
-
-      longer.push(sequence.ask(begin, d, cost))
-    }
+    for begin in 0..d { longer.push(sequence.ask(begin, d, cost)) }
 
     for b in 1..d - 1 {
-      invariant every done in 1..b { is_sound(done - 1, done, d - 1, d, cost) }
-
       if i128(shorter[b - 1]) + longer[b] > i128(longer[b - 1]) + shorter[b] {
         return Violation { a: b - 1, b, c: d - 1, d }
       }
@@ -131,7 +123,5 @@ proof fn add_up_thin_ones(a: Int, b: Int, c: Int, d: Int, length: Int, cost: fn(
   } else if d - c > 1 {
     add_up_thin_ones(a, b, c, c + 1, length, cost)
     add_up_thin_ones(a, b, c + 1, d, length, cost)
-  } else {
-    prove is_sound(b - 1, b, d - 1, d, cost)
   }
 }

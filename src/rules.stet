@@ -17,7 +17,7 @@ pub spec fn total_of(bounds: [Int], cost: fn(Int, Int) -> Int) -> Int {
 }
 
 // A proof's numbers have no limit, so this gives a value to positions that no sequence has.
-pub spec fn piece_cost(begin: Int, end: Int, cost: fn(Int, Int) -> Int) -> Int {
+spec fn piece_cost(begin: Int, end: Int, cost: fn(Int, Int) -> Int) -> Int {
   if 0 <= begin <= Int.max_value() and 0 <= end <= Int.max_value() { cost(begin, end) } else { 0 }
 }
 

@@ -32,11 +32,7 @@ pub fn Sequence.total(edit self, bounds: [Int], cost: fn(Int, Int) -> Int) -> i1
   claim result == total_of(bounds, cost)
 
   var total: i128 = 0
-  for at in 1..bounds.size {
-    invariant total == total_of(bounds[..at], cost)
-
-    total += @ask(bounds[at - 1], bounds[at], cost)
-  }
+  for at in 1..bounds.size { total += @ask(bounds[at - 1], bounds[at], cost) }
 
   total
 }

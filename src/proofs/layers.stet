@@ -84,7 +84,6 @@ proof fn split(
   claim is_bracketed(previous, floor, low, middle, first, best, cost)
   claim is_bracketed(previous, floor, middle + 1, high, best, last, cost)
 
-  prove none_scores_less(least, previous, 1, floor, middle, middle, cost)
   prove every end in low..middle {
     every begin in best + 1..end {
       score(previous, 1, best, end, cost) <= score(previous, 1, begin, end, cost)
@@ -126,19 +125,6 @@ spec fn is_solved(
   }
 }
 
-proof fn first_layer(totals: [i128], spare: Int, cost: fn(Int, Int) -> Int) {
-  require 0 <= spare, spare + 1 < totals.size <= max_length + 1
-  claim if every end in 1..spare + 2 { totals[end] == cost(0, end) } {
-    is_solved([], totals, spare, cost)
-  }
-
-  prove every end in 1..spare + 2 {
-    total_of([0, end], cost) == cost(0, end) and none_is_cheaper(cost(0, end), end, 1, cost)
-  } by {
-    one_piece(end, cost)
-  }
-}
-
 // Any partition is a shorter one and a last piece, so the best last piece gives the cheapest.
 proof fn extend(
   begins: [List<u32>],
@@ -163,8 +149,6 @@ proof fn extend(
     if is_partition(other, end, pieces) { total <= total_of(other, cost) }
   } by {
     without_last_piece(other, end, pieces)
-    prove total <= score(totals, 1, other[pieces - 1], end, cost)
-    prove totals[other[pieces - 1]] <= total_of(other[..pieces], cost)
   }
 }
 

@@ -40,24 +40,6 @@ spec fn Prefixes.agrees_at(self, other: Prefixes, end: Int) -> Bool {
     and other.begins[end] == @begins[end]
 }
 
-proof fn stays_best(
-  before: Prefixes,
-  after: Prefixes,
-  end: Int,
-  limit: Int,
-  penalty: Penalty,
-  cost: fn(Int, Int) -> Int,
-) {
-  require before.is_best(end, limit, penalty, cost), before.agrees_at(after, end)
-  require every begin in 0..limit { after.scores[begin] == before.scores[begin] }
-  claim after.is_best(end, limit, penalty, cost)
-
-  prove every begin in 0..limit {
-    score(after.scores, penalty.weight, begin, end, cost)
-      == score(before.scores, penalty.weight, begin, end, cost)
-  }
-}
-
 proof fn stays_settled(
   before: Prefixes,
   after: Prefixes,
@@ -71,10 +53,6 @@ proof fn stays_settled(
   }
 
   claim after.is_settled(last, penalty, cost)
-
-  prove every end in 1..last + 1 { after.is_best(end, end, penalty, cost) } by {
-    stays_best(before, after, end, end, penalty, cost)
-  }
 }
 
 // Of the beginnings up to `low`, the middle needs none outside those of `low` and `high`.
@@ -111,8 +89,6 @@ proof fn middle_is_bracketed(
   }
 
   if low > 0 {
-    prove prefixes.is_best(low, low, penalty, cost)
-    prove total <= score(scores, weight, at_low, middle, cost)
     prove every begin in 0..at_low { total <= score(scores, weight, begin, middle, cost) } by {
       // It loses to `at_low` at `low`, and so at the middle too.
       later_gains(scores, weight, begin, at_low, low, middle, length, cost)
@@ -149,16 +125,7 @@ proof fn settled_score_is_least(
 
   if pieces > 0 {
     begin = bounds[pieces - 1]
-    without_last_piece(bounds, end, pieces)
     settled_score_is_least(prefixes, penalty, bounds[..pieces], begin, length, cost)
-    prove prefixes.is_best(end, end, penalty, cost)
-    prove total_of(bounds, cost) == total_of(bounds[..pieces], cost) + cost(begin, end)
-    prove penalty.score_of(bounds, cost)
-      == penalty.score_of(bounds[..pieces], cost)
-        + penalty.weight * cost(begin, end)
-        + penalty.amount
-    prove prefixes.scores[end] - penalty.amount
-      <= score(prefixes.scores, penalty.weight, begin, end, cost)
   }
 }
 

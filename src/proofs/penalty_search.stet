@@ -48,8 +48,6 @@ proof fn ends_of_hull(singles: [Int], length: Int, cost: fn(Int, Int) -> Int) {
     if is_partition(other, length, other.size - 1) {
       (other.size > 2 or other == [0, length]) and (other.size <= length or other == singles)
     }
-  } by {
-    single_items(other, length, other.size - 1)
   }
 }
 
@@ -70,11 +68,6 @@ proof fn lowest_score_is_under(
   require weight > 0, x0 <= x <= x1, own <= left, own <= right
 
   claim is_under(x, y, x0, y0, x1, y1)
-
-  prove (x1 - x) * (left - own) >= 0
-  prove (x - x0) * (right - own) >= 0
-  prove weight * ((x1 - x) * y0 + (x - x0) * y1 - (x1 - x0) * y)
-    == (x1 - x) * (left - own) + (x - x0) * (right - own)
 }
 
 proof fn favored_is_on_hull(
@@ -128,17 +121,11 @@ proof fn chord_is_favored(
 
   single_items(few, length, few.size - 1)
   single_items(many, length, many.size - 1)
-  single_items(found, length, found.size - 1)
   if found.size <= few.size {
-    prove surround(found, many, few, length)
     prove is_under_chord(few, found, many, cost)
   } else {
-    prove surround(few, found, many, length)
     prove is_under_chord(many, few, found, cost)
   }
-
-  prove penalty.score_of(few, cost) == penalty.score_of(many, cost)
-  prove penalty.score_of(few, cost) <= penalty.score_of(found, cost)
 }
 
 // Whether `spliced` leaves `many` in a piece that lies inside piece `at` of `few`, and goes on from
@@ -179,11 +166,6 @@ proof fn splice_is_favored(
     single_items(leftovers, length, leftovers.size - 1)
     prove penalty.score_of(many, cost) <= penalty.score_of(leftovers, cost)
     crossing_over_saves(few, at, many, inner, length, cost)
-    prove penalty.weight * (
-      total_of(few, cost) + total_of(many, cost) - total_of(spliced, cost)
-        - total_of(leftovers, cost)
-    ) >= 0
-    prove spliced.size + leftovers.size == few.size + many.size
   }
 }
 
@@ -204,11 +186,4 @@ proof fn crossing_over_saves(
 
   // Only one piece of each changes, and their four ends make a quadrangle.
   prove is_sound(few[at], many[inner], many[inner + 1], few[at + 1], cost)
-
-  total_of_joined(many[..inner + 1], few[at + 1..], cost)
-  total_of_joined(few[..at + 1], many[inner + 1..], cost)
-  total_of_joined(few[..at + 1], few[at + 1..], cost)
-  total_of_joined(many[..inner + 1], many[inner + 1..], cost)
-  prove few[..at + 1] + few[at + 1..] == few
-  prove many[..inner + 1] + many[inner + 1..] == many
 }
