@@ -16,3 +16,14 @@
 5. The full check never misses a violation.
 6. My cost function is only asked about nonempty stretches inside my sequence.
 7. The call counts are the calls that my cost function really got.
+
+## Other rules
+- An empty sequence is refused, even for zero pieces. C++ gets `std::invalid_argument` for any refusal.
+- When several partitions tie, the methods may return different ones. Each always returns the same one.
+- The check that's asked for is made even for the plain method, and stops at its first violation.
+- Nothing is remembered between calls, so a violation only affects the call that found it.
+- `solving_calls` includes one call for each piece of the answer, to add up the total.
+- A sample tests the same quadrangles for the same length and seed.
+- Whatever the cost function throws is passed on. An unsigned cost above 2^63 - 1 is a
+  `std::overflow_error`, a cost that isn't a whole number doesn't compile, and a failed allocation is a
+  `std::bad_alloc`.
