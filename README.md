@@ -74,7 +74,8 @@ holds.** And a violation in a long sequence costs you the plain method's time. T
 verdict, ask for one piece.
 
 ## What's proved
-These hold for every length, number of pieces and cost function that keeps to its answers.
+These hold for every length, number of pieces and cost function that keeps to its answers, in any call
+that doesn't run out of memory or fail one of the checks below.
 - A call gives exactly k nonempty pieces that cover the sequence, even if costs tie or the inequality
   is false. It's refused only if it doesn't have 1 <= k <= n < 2³¹. It can't loop forever.
 - The total is the sum of those pieces' costs.
@@ -82,7 +83,8 @@ These hold for every length, number of pieces and cost function that keeps to it
   holds. So all methods agree on the total whenever it holds.
 - A reported violation is real, and the answer that comes with it is the cheapest, and is marked as
   the plain method's. A verdict of `holds` is true, and the full check always gives one or the other.
-- The methods and the checker ask only about stretches with 0 <= begin < end <= n.
+- `ask`, the helper that calls your function, is only given stretches with 0 <= begin < end <= n. That
+  no call goes around it is only tested.
 
 The claims are on `solve` in cuts.stet and hosts/c.stet, and on `ask` in src/sequence.stet. Their
 terms are defined in src/rules.stet.
