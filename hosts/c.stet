@@ -26,8 +26,24 @@ export fn solve(length: Int, pieces: Int, options: Options, context: Context) ->
     result.total == total_of(result.bounds, (b, e) => Costs.cost(context, b, e))
   }
 
+  // The verdict is true, and a full check always reaches one.
+  claim if succeeds and result.verdict is :violated(found) {
+    found.is_real(length, (b, e) => Costs.cost(context, b, e))
+  }
+
+  claim if succeeds and result.verdict is :holds {
+    keeps_inequality(length, (b, e) => Costs.cost(context, b, e))
+  }
+
+  claim if succeeds and options.check is :full { result.verdict is not :assumed }
+  claim if succeeds {
+    result.method == if result.verdict is :violated(_) { :plain } else { options.method }
+  }
+
+  // It's the cheapest, unless the inequality is false and a shortcut was used without a full check.
   claim if succeeds
-      and (options.check is :full
+      and (result.method is :plain
+        or options.check is :full
         or keeps_inequality(length, (b, e) => Costs.cost(context, b, e))) {
     none_is_cheaper(result.total, length, pieces, (b, e) => Costs.cost(context, b, e))
   }

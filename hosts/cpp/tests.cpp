@@ -45,6 +45,18 @@ static void reports_a_violation() {
   EXPECT(unchecked.checking_calls == 0 && unchecked.method == method);
 }
 
+// No proof covers cuts.hpp, which has to pass the verdict on whatever the length is.
+static void reports_a_violation_in_a_long_sequence() {
+  auto concave_end = [](int64_t begin, int64_t end) { return squared_length(begin, end) * (end == 1000 ? -1 : 1); };
+  for (auto check : {cuts::Check::full(), cuts::Check::sample(10'000)}) {
+    auto solution = solve(1000, 3, concave_end, check);
+    EXPECT(solution.verdict == cuts::Verdict::violated && solution.violation);
+    auto [a, b, c, d] = *solution.violation;
+    EXPECT(0 <= a && a < b && b < c && c < d && d == 1000);
+    EXPECT(solution.method == cuts::Method::plain && solution.bounds == Bounds{0, 1, 2, 1000});
+  }
+}
+
 static void samples_quadrangles() {
   auto sampled = solve(100, 4, squared_length, cuts::Check::sample(50, 7));
   EXPECT(sampled.verdict == cuts::Verdict::assumed && sampled.checking_calls == 200);
@@ -140,6 +152,7 @@ int main() {
     method = each;
     returns_bounds_total_and_calls();
     reports_a_violation();
+    reports_a_violation_in_a_long_sequence();
     samples_quadrangles();
     takes_any_callable();
     never_wraps_a_number();
