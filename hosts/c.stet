@@ -5,8 +5,7 @@
 
 import cuts { Options, Refusal, Solution }
 import ../src/rules { is_partition, keeps_inequality, none_is_cheaper, total_of }
-
-export const max_length = cuts.max_length
+import ../src/sequence { Sequence }
 
 // The host's own pointer, which is passed back to it with each question.
 pub foreign type Context
@@ -15,6 +14,10 @@ pub port Costs {
   // Returns the cost of the items numbered `begin` to `end - 1`.
   cost(context: Context, begin: Int, end: Int) pure -> Int
 }
+
+// No call of the host's function goes around `ask`, and `ask` never makes two. Stet refuses
+// such a rule beside an `export const`, so cuts.hpp has its own copy of the longest length.
+claim before Costs.cost(_, _, _) inside Sequence.ask { not Costs.cost called }
 
 // Cuts a sequence of `length` items into exactly `pieces` nonempty pieces.
 export fn solve(length: Int, pieces: Int, options: Options, context: Context) -> Solution
@@ -48,5 +51,18 @@ export fn solve(length: Int, pieces: Int, options: Options, context: Context) ->
     none_is_cheaper(result.total, length, pieces, (b, e) => Costs.cost(context, b, e))
   }
 
+  // The host is only asked about nonempty stretches inside its sequence.
+  claim before Sequence.ask(_, begin, end) { 0 <= begin < end <= length }
+
   cuts.solve(length, pieces, options, (begin, end) => Costs.cost(context, begin, end))
+}
+
+// Nothing calls this. It's here to prove what `ask` does with the host's function, which a claim on
+// `ask` itself can't name. So each call of `ask` is one call of the host's, about the same stretch.
+fn ask_host(edit sequence: Sequence, begin: Int, end: Int, context: Context) -> Int {
+  proved require 0 <= begin < end <= sequence.length
+  claim Costs.cost.calls.size == 1
+  claim before Costs.cost(_, b, e) { b == begin and e == end }
+
+  sequence.ask(begin, end, (b, e) => Costs.cost(context, b, e))
 }

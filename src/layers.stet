@@ -35,6 +35,8 @@ pub fn partition(
     none_is_cheaper(total_of(result, cost), sequence.length, pieces, cost)
   }
 
+  claim before Sequence.ask(_, begin, end) { 0 <= begin < end <= old sequence.length }
+
   length = sequence.length
   if pieces == 1 { return [0, length] }
 
@@ -126,6 +128,7 @@ fn fill_by_halves(
   spec is_justified = keeps_inequality(old sequence.length, cost)
     and is_bracketed(previous, floor, low, high, first, last, cost)
   claim if is_justified { layer.is_best(previous, low, high, cost) }
+  claim before Sequence.ask(_, begin, end) { 0 <= begin < end <= old sequence.length }
   decreases high - low
 
   if low >= high { return }

@@ -43,6 +43,7 @@ pub fn partition(
   spec is_justified = keeps_inequality(old sequence.length, cost)
   claim is_partition(result, sequence.length, result.size - 1)
   claim if is_justified { penalty.favors(result, sequence.length, cost) }
+  claim before Sequence.ask(_, begin, end) { 0 <= begin < end <= old sequence.length }
 
   length = sequence.length
   var prefixes = Prefixes {
@@ -86,6 +87,7 @@ fn settle(
     and (old prefixes).is_settled(low, penalty, cost)
     and (old prefixes).is_best(high, low + 1, penalty, cost)
   claim if is_justified { prefixes.is_settled(high, penalty, cost) }
+  claim before Sequence.ask(_, begin, end) { 0 <= begin < end <= old sequence.length }
   decreases high - low
 
   if high - low < 2 { return }

@@ -38,6 +38,8 @@ pub fn partition(edit sequence: Sequence, pieces: Int, cost: fn(Int, Int) -> Int
     none_is_cheaper(total_of(result, cost), sequence.length, pieces, cost)
   }
 
+  claim before Sequence.ask(_, begin, end) { 0 <= begin < end <= old sequence.length }
+
   length = sequence.length
   if pieces == 1 { return [0, length] }
 

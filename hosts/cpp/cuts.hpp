@@ -16,6 +16,9 @@
 #endif
 #include "cuts.h"
 
+// The longest sequence that the library takes. hosts/c.stet says why it doesn't export this.
+inline constexpr int cuts_max_length = 2147483647;
+
 namespace cuts {
 
 __extension__ typedef __int128 Wide;

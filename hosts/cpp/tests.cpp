@@ -93,6 +93,10 @@ static void refuses_an_impossible_request() {
   }
 }
 
+static void takes_the_longest_sequence() {
+  EXPECT(solve(cuts_max_length, 1, squared_length, cuts::Check::skip()).bounds == Bounds{0, cuts_max_length});
+}
+
 static void passes_on_what_the_cost_function_throws() {
   struct Tired {};
   auto whole = solve(8, 3, digits);
@@ -157,6 +161,7 @@ int main() {
     takes_any_callable();
     never_wraps_a_number();
     refuses_an_impossible_request();
+    takes_the_longest_sequence();
     passes_on_what_the_cost_function_throws();
     a_cost_function_may_call_the_library();
     a_fickle_cost_function_still_gets_its_pieces();
