@@ -98,6 +98,17 @@ pub fn solve(length: Int, pieces: Int, options: Options, cost: fn(Int, Int) -> I
     none_is_cheaper(result.total, length, pieces, cost)
   }
 
+  // The counts add up to the calls that were made, and those after the check are the solving ones.
+  claim if succeeds {
+    result.checking_calls + result.solving_calls == Sequence.ask.calls.size
+  }
+
+  claim if succeeds {
+    after judge returned _ { Sequence.ask.calls.size == result.solving_calls }
+  }
+
+  claim if fails { Sequence.ask never called }
+
   var sequence = Sequence.new(Length.of(length) else fail :length_out_of_range)
   if not 1 <= pieces <= length { fail :pieces_out_of_range }
 
@@ -123,6 +134,8 @@ pub fn solve(length: Int, pieces: Int, options: Options, cost: fn(Int, Int) -> I
 }
 
 fn judge(edit sequence: Sequence, check: Check, cost: fn(Int, Int) -> Int) -> Verdict {
+  claim sequence.has_counted_since(old sequence)
+
   stretches = sequence.length * (sequence.length + 1) / 2
   match check {
     :skip => :assumed

@@ -15,9 +15,12 @@ pub port Costs {
   cost(context: Context, begin: Int, end: Int) pure -> Int
 }
 
-// No call of the host's function goes around `ask`, and `ask` never makes two. Stet refuses
-// such a rule beside an `export const`, so cuts.hpp has its own copy of the longest length.
-claim before Costs.cost(_, _, _) inside Sequence.ask { not Costs.cost called }
+// No call of the host's function goes around `ask`. It never makes two, or one that it hasn't
+// counted. Stet refuses such a rule beside an `export const`, so cuts.hpp has its own copy of the
+// longest length.
+claim before Costs.cost(_, begin, end) inside Sequence.ask {
+  not Costs.cost called and Sequence.count_question(_, begin, end) called
+}
 
 // Cuts a sequence of `length` items into exactly `pieces` nonempty pieces.
 export fn solve(length: Int, pieces: Int, options: Options, context: Context) -> Solution
@@ -54,11 +57,27 @@ export fn solve(length: Int, pieces: Int, options: Options, context: Context) ->
   // The host is only asked about nonempty stretches inside its sequence.
   claim before Sequence.ask(_, begin, end) { 0 <= begin < end <= length }
 
-  cuts.solve(length, pieces, options, (begin, end) => Costs.cost(context, begin, end))
+  // The counts add up to the calls that were made.
+  claim if succeeds {
+    result.checking_calls + result.solving_calls == Sequence.ask.calls.size
+  }
+
+  claim if fails { Sequence.ask never called }
+
+  // The answer is passed on as it came, so the counts are divided as cuts.stet claims.
+  claim if succeeds {
+    last cuts.solve returned answer and identical(answer, result)
+  }
+
+  cuts.solve(length, pieces, options, (begin, end) => {
+    claim Costs.cost(_, begin, end) called
+
+    Costs.cost(context, begin, end)
+  })
 }
 
-// Nothing calls this. It's here to prove what `ask` does with the host's function, which a claim on
-// `ask` itself can't name. So each call of `ask` is one call of the host's, about the same stretch.
+// Nothing calls this. It's here to prove that `ask` does call the function that it's given, which a
+// claim on `ask` itself can't name. So no call is counted that the host didn't get.
 fn ask_host(edit sequence: Sequence, begin: Int, end: Int, context: Context) -> Int {
   proved require 0 <= begin < end <= sequence.length
   claim Costs.cost.calls.size == 1

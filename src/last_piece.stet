@@ -21,6 +21,7 @@ pub fn choose(
   claim first <= result.begin <= last
   claim result.total == score(totals, weight, result.begin, end, cost)
   claim none_scores_less(result.total, totals, weight, first, last + 1, end, cost)
+  claim sequence.has_counted_since(old sequence)
 
   var best = Choice {
     begin: first,

@@ -36,18 +36,24 @@ pub fn partition(
   }
 
   claim before Sequence.ask(_, begin, end) { 0 <= begin < end <= old sequence.length }
+  claim sequence.has_counted_since(old sequence)
 
   length = sequence.length
   if pieces == 1 { return [0, length] }
 
   spare = length - pieces
   var totals = List.filled(length + 1, i128(0))
-  for end in 1..spare + 2 { totals[end] = sequence.ask(0, end, cost) }
+  for end in 1..spare + 2 {
+    invariant sequence.has_counted_since(old sequence)
+
+    totals[end] = sequence.ask(0, end, cost)
+  }
 
   var layer = Layer { pieces: 1, totals: copy totals, begins: List.filled(spare + 1, u32(0)) }
   var begins = List<List<u32>>()
   for count in 2..pieces {
     invariant begins.size == count - 2 and leads_back(begins, spare)
+    invariant sequence.has_counted_since(old sequence)
 
     // Each total so far belongs to a cheapest partition of its prefix.
     invariant if is_justified { is_solved(begins, totals, spare, cost) }
@@ -91,6 +97,7 @@ fn fill_plainly(
   claim layer.has_shape_of(old layer)
   claim every at, begin in layer.begins { layer.pieces - 1 <= begin < layer.pieces + at }
   claim layer.is_best(previous, layer.pieces, layer.pieces + layer.begins.size, cost)
+  claim sequence.has_counted_since(old sequence)
 
   for end in layer.pieces..layer.pieces + layer.begins.size {
     best = last_piece.choose(edit sequence, previous, 1, layer.pieces - 1, end - 1, end, cost)
@@ -129,6 +136,7 @@ fn fill_by_halves(
     and is_bracketed(previous, floor, low, high, first, last, cost)
   claim if is_justified { layer.is_best(previous, low, high, cost) }
   claim before Sequence.ask(_, begin, end) { 0 <= begin < end <= old sequence.length }
+  claim sequence.has_counted_since(old sequence)
   decreases high - low
 
   if low >= high { return }

@@ -44,6 +44,7 @@ pub fn partition(
   claim is_partition(result, sequence.length, result.size - 1)
   claim if is_justified { penalty.favors(result, sequence.length, cost) }
   claim before Sequence.ask(_, begin, end) { 0 <= begin < end <= old sequence.length }
+  claim sequence.has_counted_since(old sequence)
 
   length = sequence.length
   var prefixes = Prefixes {
@@ -88,6 +89,7 @@ fn settle(
     and (old prefixes).is_best(high, low + 1, penalty, cost)
   claim if is_justified { prefixes.is_settled(high, penalty, cost) }
   claim before Sequence.ask(_, begin, end) { 0 <= begin < end <= old sequence.length }
+  claim sequence.has_counted_since(old sequence)
   decreases high - low
 
   if high - low < 2 { return }

@@ -39,6 +39,7 @@ pub fn partition(edit sequence: Sequence, pieces: Int, cost: fn(Int, Int) -> Int
   }
 
   claim before Sequence.ask(_, begin, end) { 0 <= begin < end <= old sequence.length }
+  claim sequence.has_counted_since(old sequence)
 
   length = sequence.length
   if pieces == 1 { return [0, length] }

@@ -20,6 +20,7 @@ pub spec fn Violation.is_real(self, length: Int, cost: fn(Int, Int) -> Int) -> B
 pub fn search_all(edit sequence: Sequence, cost: fn(Int, Int) -> Int) -> Violation? {
   claim if result is some(found) { found.is_real(sequence.length, cost) }
   claim if result is none { keeps_inequality(sequence.length, cost) }
+  claim sequence.has_counted_since(old sequence)
 
   // The costs of the stretches that end at d - 1 and at d, by where they begin.
   var shorter = List<Int>(), longer = List<Int>()
@@ -51,11 +52,14 @@ pub fn search_sample(
   cost: fn(Int, Int) -> Int,
 ) -> Violation? {
   claim if result is some(found) { found.is_real(sequence.length, cost) }
+  claim sequence.has_counted_since(old sequence)
 
   if sequence.length < 3 { return none }
 
   var rng = random.new(seed)
   for index in 0..count {
+    invariant sequence.has_counted_since(old sequence)
+
     // A thin quadrangle shows a small fault that the slack in a thick one would hide. A thick one
     // covers many thin ones at once, and so shows a large fault that's rare.
     is_thin = index % 2 == 0

@@ -21,15 +21,26 @@ pub fn Sequence.ask(edit self, begin: Int, end: Int, cost: fn(Int, Int) -> Int) 
   // The caller's arrays are never read out of bounds.
   proved require 0 <= begin < end <= @length
   claim result == cost(begin, end)
+  claim before Sequence.count_question(_, b, e) { b == begin and e == end }
 
-  @calls += 1
+  @count_question(begin, end)
   cost(begin, end)
+}
+
+// A claim can't name the calls of a function parameter. So this takes the stretch, which lets
+// hosts/c.stet claim that the host is asked about no other.
+fn Sequence.count_question(edit self, _begin: Int, _end: Int) { @calls += 1 }
+
+// Whether `calls` has gone up by one for each call of `ask` during the function that claims this.
+pub spec fn Sequence.has_counted_since(self, start: Sequence) -> Bool {
+  @calls == start.calls + Sequence.ask.calls.size
 }
 
 // Adds up the costs of a partition's pieces.
 pub fn Sequence.total(edit self, bounds: [Int], cost: fn(Int, Int) -> Int) -> i128 {
   proved require is_partition(bounds, @length, bounds.size - 1)
   claim result == total_of(bounds, cost)
+  claim @has_counted_since(old self)
 
   var total: i128 = 0
   for at in 1..bounds.size { total += @ask(bounds[at - 1], bounds[at], cost) }
