@@ -26,6 +26,11 @@ claim before Costs.cost(_, begin, end) inside Sequence.ask {
 export fn solve(length: Int, pieces: Int, options: Options, context: Context) -> Solution
     fails Refusal {
   claim terminates
+
+  // No index is out of range and no sum overflows, short of counting 2^63 calls. This isn't a
+  // `must` line, which would drop the guards that protect a host whose costs change between calls.
+  claim never panics except [Sequence.count_question, "deep recursion"]
+
   claim succeeds == (1 <= pieces <= length <= 2_147_483_647)
   claim if succeeds { is_partition(result.bounds, length, pieces) }
   claim if succeeds {

@@ -1,5 +1,6 @@
 // The step that every method is made of: choosing where the last piece of a prefix begins.
 
+import ./limits { are_within_limits, is_within, piece_limit, weighted_limit }
 import ./rules { is_sound, keeps_inequality }
 import ./sequence { Sequence, max_length }
 
@@ -18,7 +19,9 @@ pub fn choose(
   cost: fn(Int, Int) -> Int,
 ) -> Choice {
   proved require 0 <= first <= last < end <= sequence.length and last < totals.size
+  proved require 1 <= weight <= max_length and are_within_limits(totals)
   claim first <= result.begin <= last
+  claim is_within(result.total, (end - 1) * piece_limit + weighted_limit)
   claim result.total == score(totals, weight, result.begin, end, cost)
   claim none_scores_less(result.total, totals, weight, first, last + 1, end, cost)
   claim sequence.has_counted_since(old sequence)

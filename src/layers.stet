@@ -4,6 +4,7 @@
 part proofs/layers
 
 import ./last_piece { Choice, later_gains, none_scores_less, score }
+import ./limits { are_within_limits, is_within, piece_limit }
 import ./proofs/partitions { without_last_piece }
 import ./rules { is_partition, keeps_inequality, none_is_cheaper, total_of }
 import ./sequence { Sequence, max_length }
@@ -12,8 +13,12 @@ import ./sequence { Sequence, max_length }
 // `pieces` to `pieces + spare`. `totals` is indexed by that end, and `begins`, which says where the
 // last piece begins, by `end - pieces`.
 type Layer { pieces: Int, totals: List<i128>, begins: List<u32> }
+  claim are_within_limits(@totals)
 
 fn Layer.record(edit self, end: Int, choice: Choice) {
+  proved require 0 <= @pieces <= end < min(@totals.size, @pieces + @begins.size)
+  proved require 0 <= choice.begin <= max_length and is_within(choice.total, end * piece_limit)
+
   @totals[end] = choice.total
   @begins[end - @pieces] = u32(choice.begin)
 }
@@ -44,6 +49,7 @@ pub fn partition(
   spare = length - pieces
   var totals = List.filled(length + 1, i128(0))
   for end in 1..spare + 2 {
+    invariant are_within_limits(totals)
     invariant sequence.has_counted_since(old sequence)
 
     totals[end] = sequence.ask(0, end, cost)
@@ -53,6 +59,7 @@ pub fn partition(
   var begins = List<List<u32>>()
   for count in 2..pieces {
     invariant begins.size == count - 2 and leads_back(begins, spare)
+    invariant are_within_limits(totals)
     invariant sequence.has_counted_since(old sequence)
 
     // Each total so far belongs to a cheapest partition of its prefix.
@@ -93,7 +100,7 @@ fn fill_plainly(
   edit layer: Layer,
   cost: fn(Int, Int) -> Int,
 ) {
-  proved require layer.fits(previous, sequence.length)
+  proved require layer.fits(previous, sequence.length) and are_within_limits(previous)
   claim layer.has_shape_of(old layer)
   claim every at, begin in layer.begins { layer.pieces - 1 <= begin < layer.pieces + at }
   claim layer.is_best(previous, layer.pieces, layer.pieces + layer.begins.size, cost)
@@ -118,7 +125,7 @@ fn fill_by_halves(
   last: Int,
   cost: fn(Int, Int) -> Int,
 ) {
-  proved require layer.fits(previous, sequence.length)
+  proved require layer.fits(previous, sequence.length) and are_within_limits(previous)
   proved require layer.pieces - 1 <= first < low <= high <= layer.pieces + layer.begins.size
     and first <= last
   claim layer.has_shape_of(old layer)

@@ -5,12 +5,17 @@
 part proofs/penalized
 
 import ./last_piece { Choice, later_gains, none_scores_less, score }
+import ./limits { are_within_limits, is_within, penalty_limit, piece_limit }
 import ./rules { is_partition, keeps_inequality, total_of }
 import ./sequence { Sequence, max_length }
 
 // The fraction `amount / weight`. To stay in whole numbers, a piece is scored as
 // `weight * cost + amount`.
 pub data Penalty { amount: i128, weight: Int }
+
+pub spec fn Penalty.is_in_range(self) -> Bool {
+  1 <= @weight <= max_length and is_within(@amount, penalty_limit)
+}
 
 pub spec fn Penalty.score_of(self, bounds: [Int], cost: fn(Int, Int) -> Int) -> Int {
   @weight * total_of(bounds, cost) + @amount * (bounds.size - 1)
@@ -27,8 +32,12 @@ pub spec fn Penalty.favors(self, bounds: [Int], length: Int, cost: fn(Int, Int) 
 
 // For each prefix, the least score that's been found, and where its last piece begins.
 type Prefixes { scores: List<i128>, begins: List<u32> }
+  claim are_within_limits(@scores)
 
 fn Prefixes.record(edit self, end: Int, choice: Choice, penalty: Penalty) {
+  proved require 0 <= choice.begin < end < min(@scores.size, @begins.size) and end <= max_length
+  proved require is_within(choice.total + penalty.amount, end * piece_limit)
+
   @scores[end] = choice.total + penalty.amount
   @begins[end] = u32(choice.begin)
 }
@@ -39,7 +48,7 @@ pub fn partition(
   penalty: Penalty,
   cost: fn(Int, Int) -> Int,
 ) -> List<Int> {
-  proved require penalty.weight > 0
+  proved require penalty.is_in_range()
   spec is_justified = keeps_inequality(old sequence.length, cost)
   claim is_partition(result, sequence.length, result.size - 1)
   claim if is_justified { penalty.favors(result, sequence.length, cost) }
@@ -70,7 +79,7 @@ fn settle(
   high: Int,
   cost: fn(Int, Int) -> Int,
 ) {
-  proved require 0 <= low < high <= sequence.length and penalty.weight > 0
+  proved require 0 <= low < high <= sequence.length and penalty.is_in_range()
   proved require prefixes.scores.size == sequence.length + 1
     and prefixes.begins.size == sequence.length + 1
   proved require prefixes.begins[high] <= low

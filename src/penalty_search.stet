@@ -8,12 +8,14 @@
 
 part proofs/penalty_search
 
+import ./limits { cost_limit, is_within }
 import ./penalized { Penalty }
 import ./proofs/partitions { joined_is_partition, single_items }
 import ./rules { is_partition, is_sound, keeps_inequality, none_is_cheaper, total_of }
 import ./sequence { Sequence, max_length }
 
 type Partition { bounds: List<Int>, total: i128 }
+  claim 1 <= @bounds.size <= max_length + 1 and is_within(@total, (@bounds.size - 1) * cost_limit)
 
 fn Partition.pieces(self) -> Int { @bounds.size - 1 }
 
@@ -25,6 +27,7 @@ fn Partition.of(
   proved require is_partition(bounds, sequence.length, bounds.size - 1)
   claim result.bounds == old bounds and result.total == total_of(result.bounds, cost)
 
+  proof single_items(bounds, sequence.length, bounds.size - 1)
   total = sequence.total(bounds, cost)
   Partition { bounds, total }
 }

@@ -4,15 +4,17 @@
 // the items numbered `begin` to `end - 1`. A partition is a list of bounds, which are the positions
 // where its pieces begin, and then the one where the last of them ends.
 
+import ./limits { cost_limit, is_within }
 import ./rules { is_partition, total_of }
 
 // Up to this length a position fits in a u32, and no sum of 64-bit costs that a method works out
-// can overflow an i128.
+// can overflow an i128 (limits.stet).
 pub const max_length = 0x7fff_ffff
 
 pub type Length = Int where 1 <= it <= max_length
 
 pub type Sequence { pub readonly length: Length, pub readonly calls: Int = 0 }
+  claim @calls >= 0
 
 pub fn Sequence.new(length: Length) -> Sequence { Sequence { length } }
 
@@ -40,10 +42,15 @@ pub spec fn Sequence.has_counted_since(self, start: Sequence) -> Bool {
 pub fn Sequence.total(edit self, bounds: [Int], cost: fn(Int, Int) -> Int) -> i128 {
   proved require is_partition(bounds, @length, bounds.size - 1)
   claim result == total_of(bounds, cost)
+  claim is_within(result, (bounds.size - 1) * cost_limit)
   claim @has_counted_since(old self)
 
   var total: i128 = 0
-  for at in 1..bounds.size { total += @ask(bounds[at - 1], bounds[at], cost) }
+  for at in 1..bounds.size {
+    invariant is_within(total, (at - 1) * cost_limit)
+
+    total += @ask(bounds[at - 1], bounds[at], cost)
+  }
 
   total
 }
