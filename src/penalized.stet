@@ -82,7 +82,7 @@ fn settle(
   proved require 0 <= low < high <= sequence.length and penalty.is_in_range()
   proved require prefixes.scores.size == sequence.length + 1
     and prefixes.begins.size == sequence.length + 1
-  proved require prefixes.begins[high] <= low
+  proved require prefixes.begins[low] <= low and prefixes.begins[high] <= low
   claim prefixes.scores.size == old prefixes.scores.size
     and prefixes.begins.size == old prefixes.begins.size
   claim every end, begin in prefixes.begins {
@@ -103,11 +103,22 @@ fn settle(
 
   if high - low < 2 { return }
 
-  // Of the beginnings up to `low`, the best for the middle lies between those for `low` and `high`.
-  // They can only be out of order if the inequality is false.
+  // Unless the inequality is false, `high` begins no earlier than `low`. It's made to in any case,
+  // or the same beginnings could be tried again and again, in O(n^2) calls.
+  first = Int(prefixes.begins[low])
+  if prefixes.begins[high] < first {
+    raised =
+      last_piece.choose(edit sequence, prefixes.scores, penalty.weight, first, first, high, cost)
+    spec disordered = prefixes
+    prefixes.record(high, raised, penalty)
+    proof if is_justified {
+      raising_is_harmless(disordered, prefixes, penalty, low, high, sequence.length, cost)
+    }
+  }
+
+  // Of the beginnings up to `low`, the best for the middle lies between those two.
   middle = (low + high) / 2
   last = Int(prefixes.begins[high])
-  first = min(Int(prefixes.begins[low]), last)
   early =
     last_piece.choose(edit sequence, prefixes.scores, penalty.weight, first, last, middle, cost)
   proof if is_justified {

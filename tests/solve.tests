@@ -103,6 +103,18 @@ test "penalty search's calls don't grow with the pieces or the size of the costs
   expect solution.solving_calls <= 12 * 1024 * 10
 }
 
+// Each stretch costs the least or the most that it can, at random.
+fn erratic(begin: Int, end: Int) -> Int {
+  mixed = u64((begin << 32) | end) *% 0x9e37_79b9_7f4a_7c15
+  is_least = ((mixed ^ (mixed >> 32)) *% 0x9e37_79b9_7f4a_7c15) >> 63 == 1
+  if is_least { Int.min_value() } else { Int.max_value() }
+}
+
+test "a shortcut's calls are as few when the inequality is false" {
+  options = Options { method: each(:divide_and_conquer, :penalty_search), check: :skip }
+  expect cuts.solve(4000, 5, options, erratic).solving_calls <= 5 * 4000 * 12
+}
+
 test "a total that needs more than 64 bits is exact" {
   cost = each(Int.min_value(), Int.max_value())
   expect cuts.solve(9, 5, each_method(), (_, _) => cost).total == i128(cost) * 5

@@ -55,6 +55,33 @@ proof fn stays_settled(
   claim after.is_settled(last, penalty, cost)
 }
 
+// A beginning that's the best at `low` is no worse at `high` than an earlier one.
+proof fn raising_is_harmless(
+  before: Prefixes,
+  after: Prefixes,
+  penalty: Penalty,
+  low: Int,
+  high: Int,
+  length: Int,
+  cost: fn(Int, Int) -> Int,
+) {
+  require 0 < low < high <= length <= max_length, penalty.weight > 0, keeps_inequality(length, cost)
+  require before.is_settled(low, penalty, cost), before.is_best(high, low + 1, penalty, cost)
+  require every end in 0..low + 1 { before.agrees_at(after, end) }
+
+  spec earlier = Int(before.begins[high])
+  spec raised = Int(before.begins[low])
+
+  require earlier < raised, after.begins[high] == raised
+  require after.scores[high] - penalty.amount
+    == score(before.scores, penalty.weight, raised, high, cost)
+
+  claim after.is_settled(low, penalty, cost), after.is_best(high, low + 1, penalty, cost)
+
+  later_gains(before.scores, penalty.weight, earlier, raised, low, high, length, cost)
+  stays_settled(before, after, low, penalty, cost)
+}
+
 // Of the beginnings up to `low`, the middle needs none outside those of `low` and `high`.
 proof fn middle_is_bracketed(
   prefixes: Prefixes,
