@@ -35,6 +35,59 @@ static cuts::Wide run(const char *name, int64_t length, int64_t pieces, const Co
   return total;
 }
 
+// The least sum of cost(size) over the pieces, if that's convex: they're as even as they can be.
+template <class Cost>
+static cuts::Wide even_total(int64_t length, int64_t pieces, const Cost &cost) {
+  int64_t size = length / pieces, longer = length % pieces;
+  return cuts::Wide{cost(size + 1)} * longer + cuts::Wide{cost(size)} * (pieces - longer);
+}
+
+// These costs keep the inequality, differ from stretch to stretch, and use most of the 64-bit range.
+// Each is a parabola in the stretch's size, plus a random amount for its end, less that for its
+// beginning. The random amounts cancel at each cut, so the cheapest total is still known.
+static void extreme_costs_are_cut_evenly(int64_t length, int64_t pieces, Method method, Check check = Check::skip()) {
+  constexpr int64_t noise = int64_t{1} << 60, lowest = INT64_MIN + noise, highest = INT64_MAX - noise;
+  std::mt19937_64 random(2);
+  std::vector<int64_t> amounts(length + 1);
+  for (auto &amount : amounts) amount = random() % noise;
+
+  // Short pieces cost nearly the least that they can with the first parabola, and the most with the second.
+  for (int64_t cheapest_size : {int64_t{0}, length}) {
+    cuts::Wide scale = (cuts::Wide{highest} - lowest) / (length * length);
+    auto parabola = [=](int64_t size) -> int64_t {
+      return lowest + scale * (size - cheapest_size) * (size - cheapest_size);
+    };
+    auto cost = [&](int64_t begin, int64_t end) { return parabola(end - begin) + (amounts[end] - amounts[begin]); };
+    EXPECT(run("extreme parabola", length, pieces, cost, method, check) ==
+           even_total(length, pieces, parabola) + (amounts[length] - amounts[0]));
+  }
+}
+
+// Each stretch costs the least or the most that it can, at random, which breaks the inequality.
+static int64_t erratic(int64_t begin, int64_t end) {
+  std::uint64_t mixed = (static_cast<std::uint64_t>(begin) << 32 | end) * 0x9e3779b97f4a7c15;
+  return ((mixed ^ mixed >> 32) * 0x9e3779b97f4a7c15) >> 63 ? INT64_MIN : INT64_MAX;
+}
+
+// The textbook recurrence, with none of the library's code.
+template <class Cost>
+static cuts::Wide least_total(int64_t length, int64_t pieces, const Cost &cost) {
+  std::vector<std::optional<cuts::Wide>> totals(length + 1);
+  totals[0] = 0;
+  for (int64_t count = 0; count < pieces; count++) {
+    std::vector<std::optional<cuts::Wide>> next(length + 1);
+    for (int64_t begin = 0; begin < length; begin++) {
+      if (!totals[begin]) continue;
+      for (int64_t end = begin + 1; end <= length; end++) {
+        cuts::Wide total = *totals[begin] + cost(begin, end);
+        if (!next[end] || total < *next[end]) next[end] = total;
+      }
+    }
+    totals = next;
+  }
+  return totals[length].value();
+}
+
 int main() {
   constexpr int64_t million = 1'000'000;
   std::mt19937_64 random(1);
@@ -57,9 +110,8 @@ int main() {
   // Equal items are best cut as evenly as they can be, and long runs of numbers of pieces tie.
   auto squared_length = [](int64_t begin, int64_t end) { return (end - begin) * (end - begin); };
   for (int64_t pieces : {7, 300'001}) {
-    int64_t size = million / pieces, longer = million % pieces;
     EXPECT(run("equal items", million, pieces, squared_length, Method::penalty_search) ==
-           longer * (size + 1) * (size + 1) + (pieces - longer) * size * size);
+           even_total(million, pieces, [](int64_t size) { return size * size; }));
   }
 
   // Every partition ties, at each end of the range of costs.
@@ -67,4 +119,13 @@ int main() {
     auto constant = [=](int64_t, int64_t) { return extreme; };
     EXPECT(run("extreme costs", million, 500'000, constant, Method::penalty_search) == cuts::Wide{extreme} * 500'000);
   }
+
+  extreme_costs_are_cut_evenly(1000, 300, Method::plain, Check::full());
+  extreme_costs_are_cut_evenly(30'000, 70, Method::divide_and_conquer);
+  extreme_costs_are_cut_evenly(million, 300'001, Method::penalty_search, Check::sample(10'000));
+
+  // The shortcuts needn't be the cheapest here, but they still have to give their pieces and true total.
+  EXPECT(run("erratic extremes", 400, 350, erratic, Method::plain) == least_total(400, 350, erratic));
+  run("erratic extremes", 30'000, 70, erratic, Method::divide_and_conquer);
+  run("erratic extremes", million, 300'001, erratic, Method::penalty_search);
 }
