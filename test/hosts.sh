@@ -16,8 +16,12 @@ compile() {
 # The sanitizers report a leak, such as one after a cost function has thrown.
 # The second source file shows that two may include the header.
 echo '#include "cuts.hpp"' > dist/second.cpp
-compile tests -fsanitize=address,undefined -fno-sanitize-recover=all -Ihosts/cpp dist/second.cpp
+sanitizers='-fsanitize=address,undefined -fno-sanitize-recover=all'
+compile tests $sanitizers -Ihosts/cpp dist/second.cpp
 dist/tests
+
+compile memory $sanitizers
+dist/memory
 
 compile large
 dist/large

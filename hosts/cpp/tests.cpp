@@ -93,6 +93,12 @@ static void refuses_an_impossible_request() {
   }
 }
 
+// The library stops at a method that doesn't exist, as it would at a failed guard.
+static void reports_a_call_that_stopped() {
+  EXPECT(throws<std::runtime_error>([] { cuts::solve(8, 3, digits, static_cast<cuts::Method>(3)); }));
+  EXPECT(solve(8, 3, digits).total() == 341);
+}
+
 static void takes_the_longest_sequence() {
   EXPECT(solve(cuts_max_length, 1, squared_length, cuts::Check::skip()).bounds == Bounds{0, cuts_max_length});
 }
@@ -161,6 +167,7 @@ int main() {
     takes_any_callable();
     never_wraps_a_number();
     refuses_an_impossible_request();
+    reports_a_call_that_stopped();
     takes_the_longest_sequence();
     passes_on_what_the_cost_function_throws();
     a_cost_function_may_call_the_library();
