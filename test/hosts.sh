@@ -1,9 +1,21 @@
 #!/bin/sh
-# Builds the library for C++, and runs the programs in hosts/cpp/ against it.
+# Releases the library by README.md's own commands, and runs its examples and the programs in
+# hosts/cpp/ against that.
 set -e
 
-stet build hosts/c.stet --lib c --name cuts -o dist/c
-cc -O2 -c dist/c/cuts_rt.c -o dist/c/cuts_rt.o
+# readme_block LANGUAGE N prints README.md's Nth block of code in that language.
+readme_block() {
+  awk -v fence='```'"$1" -v n="$2" '/^```/ { inside = $0 == fence && ++seen == n; next } inside' README.md
+}
+
+rm -rf dist/c dist/mine dist/example
+mkdir -p dist
+readme_block cpp 1 > dist/mine.cpp
+readme_block sh 1 | sed 's| mine.cpp | dist/mine.cpp |' > dist/build.sh
+sh -e dist/build.sh
+echo
+dist/mine > dist/mine.txt
+printf '341\n0 4 6 8 ' | diff - dist/mine.txt
 
 # compile NAME [FLAG...]
 compile() {
@@ -47,11 +59,11 @@ done
 compile large
 dist/large
 
+# README.md's commands build this again, but without the warnings.
 compile example
 
-# These are README.md's examples.
-echo 8 3  3 1 4 1 5 9 2 6 | dist/example > dist/example.txt
-echo 8 3  3 1 4 -9 5 9 2 6 | dist/example >> dist/example.txt
+readme_block sh 2 > dist/example.sh
+sh -e dist/example.sh > dist/example.txt
 diff - dist/example.txt <<END
 plain: total 341, bounds 0 4 6 8, 36 + 36 calls
 divide and conquer: total 341, bounds 0 4 6 8, 36 + 31 calls
