@@ -1,6 +1,7 @@
 // Tests what crosses between C++ and the library. The methods themselves are tested in tests/.
 #include <functional>
 #include <random>
+#include <string>
 #include <thread>
 
 #include "cuts.hpp"
@@ -84,12 +85,33 @@ static void never_wraps_a_number() {
   EXPECT(throws<std::overflow_error>([] { solve(2, 1, [](int64_t, int64_t) { return UINT64_MAX; }); }));
 }
 
+static void narrows_exactly_at_64_bits() {
+  // The two pieces cost `first` and `second`.
+  auto total = [](auto first, decltype(first) second) {
+    return solve(2, 2, [=](int64_t begin, int64_t) { return begin == 0 ? first : second; }).total();
+  };
+  EXPECT(total(INT64_MAX, 0) == INT64_MAX && total(INT64_MIN, 0) == INT64_MIN);
+  EXPECT(throws<std::overflow_error>([&] { total(INT64_MAX, 1); }));
+  EXPECT(throws<std::overflow_error>([&] { total(INT64_MIN, -1); }));
+
+  auto only_piece = [](std::uint64_t cost) { return solve(1, 1, [=](int64_t, int64_t) { return cost; }).wide_total; };
+  EXPECT(only_piece(INT64_MAX) == INT64_MAX);
+  EXPECT(throws<std::overflow_error>([&] { only_piece(std::uint64_t{1} << 63); }));
+}
+
+static std::string refusal(int64_t length, int64_t pieces) try {
+  solve(length, pieces, digits);
+  return "none";
+} catch (const std::invalid_argument &error) {
+  return error.what();
+}
+
 static void refuses_an_impossible_request() {
   for (int64_t pieces : {-1, 0, 9}) {
-    EXPECT(throws<std::invalid_argument>([&] { solve(8, pieces, digits); }));
+    EXPECT(refusal(8, pieces) == "the number of pieces has to be from 1 to the length");
   }
   for (int64_t length : {int64_t{0}, int64_t{cuts_max_length} + 1}) {
-    EXPECT(throws<std::invalid_argument>([&] { solve(length, 1, digits); }));
+    EXPECT(refusal(length, 1) == "the length has to be from 1 to " + std::to_string(cuts_max_length));
   }
 }
 
@@ -166,6 +188,7 @@ int main() {
     samples_quadrangles();
     takes_any_callable();
     never_wraps_a_number();
+    narrows_exactly_at_64_bits();
     refuses_an_impossible_request();
     reports_a_call_that_stopped();
     takes_the_longest_sequence();
