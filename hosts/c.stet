@@ -3,6 +3,9 @@
 // The cost function is an operation here and not a callback, because only an operation can promise
 // to give the same answer each time, and the proofs rest on that.
 
+// README.md calls these claims proved, so a release refuses one that's only tested.
+must be proved
+
 import cuts { Options, Refusal, Solution }
 import ../src/rules { is_partition, keeps_inequality, none_is_cheaper, total_of }
 import ../src/sequence { Sequence }
