@@ -125,9 +125,7 @@ fn settle(
     middle_is_bracketed(prefixes, penalty, low, middle, high, early.total, sequence.length, cost)
   }
 
-  spec before = prefixes
   prefixes.record(middle, early, penalty)
-  proof if is_justified { stays_settled(before, prefixes, low, penalty, cost) }
   settle(edit sequence, edit prefixes, penalty, low, middle, cost)
 
   spec halfway = prefixes

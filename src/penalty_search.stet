@@ -56,8 +56,10 @@ pub fn partition(edit sequence: Sequence, pieces: Int, cost: fn(Int, Int) -> Int
   loop {
     // The wanted number is always strictly between the two.
     invariant few.pieces() < pieces < many.pieces()
+
+    // Both are partitions of the whole sequence, with their true totals.
     invariant is_partition(few.bounds, length, few.pieces())
-    invariant is_partition(many.bounds, length, many.pieces())
+      and is_partition(many.bounds, length, many.pieces())
     invariant few.total == total_of(few.bounds, cost) and many.total == total_of(many.bounds, cost)
     invariant if is_justified {
       is_on_hull(few.bounds, length, cost) and is_on_hull(many.bounds, length, cost)

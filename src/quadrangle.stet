@@ -26,6 +26,8 @@ pub fn search_all(edit sequence: Sequence, cost: fn(Int, Int) -> Int) -> Violati
   var shorter = List<Int>(), longer = List<Int>()
   for d in 1..sequence.length + 1 {
     invariant every begin, known in shorter { known == cost(begin, d - 1) }
+
+    // No violation ends before d.
     invariant thin_ones_are_sound(d - 1, cost)
 
     longer.clear()

@@ -46,11 +46,7 @@ pub fn Sequence.total(edit self, bounds: [Int], cost: fn(Int, Int) -> Int) -> i1
   claim @has_counted_since(old self)
 
   var total: i128 = 0
-  for at in 1..bounds.size {
-    invariant is_within(total, (at - 1) * cost_limit)
-
-    total += @ask(bounds[at - 1], bounds[at], cost)
-  }
+  for at in 1..bounds.size { total += @ask(bounds[at - 1], bounds[at], cost) }
 
   total
 }

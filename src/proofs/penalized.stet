@@ -79,7 +79,6 @@ proof fn raising_is_harmless(
   claim after.is_settled(low, penalty, cost), after.is_best(high, low + 1, penalty, cost)
 
   later_gains(before.scores, penalty.weight, earlier, raised, low, high, length, cost)
-  stays_settled(before, after, low, penalty, cost)
 }
 
 // Of the beginnings up to `low`, the middle needs none outside those of `low` and `high`.

@@ -119,7 +119,6 @@ proof fn chord_is_favored(
   require penalty.amount == total_of(few, cost) - total_of(many, cost)
   claim penalty.favors(few, length, cost) and penalty.favors(many, length, cost)
 
-  single_items(few, length, few.size - 1)
   single_items(many, length, many.size - 1)
   if found.size <= few.size {
     prove is_under_chord(few, found, many, cost)
