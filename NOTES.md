@@ -23,7 +23,8 @@
 - The check that's asked for is made even for the plain method, and stops at its first violation.
 - Nothing is remembered between calls, so a violation only affects the call that found it.
 - `solving_calls` includes one call for each piece of the answer, to add up the total.
+- A method's calls stay within README.md's bounds even if the inequality is false.
 - A sample tests the same quadrangles for the same length and seed.
 - Whatever the cost function throws is passed on. An unsigned cost above 2^63 - 1 is a
   `std::overflow_error`, a cost that isn't a whole number doesn't compile, and a failed allocation is a
-  `std::bad_alloc`.
+  `std::bad_alloc` that leaks nothing. Any other stop of the library is a `std::runtime_error`.

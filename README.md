@@ -74,25 +74,44 @@ holds.** And a violation in a long sequence costs you the plain method's time. T
 verdict, ask for one piece.
 
 ## What's proved
-These hold for every length, number of pieces and cost function that keeps to its answers, in any call
-that doesn't run out of memory or fail one of the checks below.
+These hold of the function that cuts.hpp calls, for every length, number of pieces, method and check.
+They assume that your cost function returns and keeps to its answers, and that the call doesn't run
+out of memory or stack.
 - A call gives exactly k nonempty pieces that cover the sequence, even if costs tie or the inequality
   is false. It's refused only if it doesn't have 1 <= k <= n < 2³¹. It can't loop forever.
 - The total is the sum of those pieces' costs.
+- No sum overflows and no index is out of range, whatever 64-bit costs you give. The one exception is
+  the count of calls, which would take 2⁶³ of them.
 - No other k pieces cost less, if the plain method was used, the check was full or the inequality
   holds. So all methods agree on the total whenever it holds.
 - A reported violation is real, and the answer that comes with it is the cheapest, and is marked as
-  the plain method's. A verdict of `holds` is true, and the full check always gives one or the other.
-- `ask`, the helper that calls your function, is only given stretches with 0 <= begin < end <= n. That
-  no call goes around it is only tested.
+  the plain method's. Any other answer is marked with the method that you asked for.
+- A verdict of `holds` is true, and the full check always gives that or a violation.
+- Your function is only asked about stretches with 0 <= begin < end <= n, and never by a call that's
+  refused.
+- Every call of your function is counted once: in `checking_calls` until the check ends, and in
+  `solving_calls` after it. The helper that counts them, `ask`, makes one call for each that it counts.
+  That the methods always hand it your function, and not one that answers for itself, is only tested.
 
-The claims are on `solve` in cuts.stet and hosts/c.stet, and on `ask` in src/sequence.stet. Their
-terms are defined in src/rules.stet.
+The claims are on `solve` in hosts/c.stet and cuts.stet, and on `ask` in src/sequence.stet. Their terms
+are defined in src/rules.stet, and src/limits.stet says why 128 bits are enough.
 
-The library's indexes and 128-bit sums are checked as it runs, wherever they aren't proved. A failed
-check would be an exception, and never a wrong number.
+## What's checked at run time
+Indexes and sums are still checked as the library runs, wherever the compiler doesn't see for itself
+that they're safe. A failed check, or a lack of stack, would be a `std::runtime_error`. Nothing checks
+that your function keeps to its answers.
 
-These are only tested: the call counts and how they grow, that the full check's violation is in the
-shortest prefix that has one, how good a sample is at finding faults, and all of hosts/cpp/cuts.hpp.
-tests/ also compares the answers with trying every partition and every quadrangle, and test/hosts.sh
-runs the C++ tests, with up to a million items.
+## What's only tested
+- All of hosts/cpp/cuts.hpp. That includes the exceptions, each allocation of a call failing in turn,
+  the types of cost that mustn't compile, and calls from several threads.
+- How many calls each method and check takes, whether or not the inequality holds. Penalty search
+  tries few penalties on the tests' inputs, but no such limit is proved.
+- That the method that's named is the one that ran, and so that a violation gets the very cuts that
+  the plain method gives.
+- That the full check's violation is in the shortest prefix that has one, and how good a sample is at
+  finding faults.
+- That a cost function that changes its answers still gets k nonempty pieces.
+
+tests/ also compares the answers with trying every partition and every quadrangle. test/hosts.sh
+builds the library and the examples by the commands above, and runs the C++ tests against that build,
+with up to a million items and with costs from both ends of the 64-bit range.
