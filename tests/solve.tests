@@ -115,6 +115,27 @@ test "a shortcut's calls are as few when the inequality is false" {
   expect cuts.solve(4000, 5, options, erratic).solving_calls <= 5 * 4000 * 12
 }
 
+// These costs break the inequality. Each block of four items in the first half hides a saving until
+// the penalty is high enough, and each saving raises the next penalty just enough to show one more.
+fn misleading(length: Int, begin: Int, end: Int) -> Int {
+  half = length / 2
+  match end - begin {
+    size if size == length => half * half
+    size if size == 1 or begin >= half => 0
+    2 if begin % 4 == 0 => half + begin / 4
+    3 if begin % 4 == 0 => half + begin + 2
+    size => 2 * length * size
+  }
+}
+
+test "penalty search isn't led from one penalty to the next by costs that break the inequality" {
+  options = Options { method: :penalty_search, check: :skip }
+  solution = cuts.solve(2048, 2, options, (begin, end) => misleading(2048, begin, end))
+  expect solution.solving_calls <= 64 * 2048 * 11
+  expect solution.bounds is [0, cut, 2048]
+    and solution.total == misleading(2048, 0, cut) + misleading(2048, cut, 2048)
+}
+
 test "a total that needs more than 64 bits is exact" {
   cost = each(Int.min_value(), Int.max_value())
   expect cuts.solve(9, 5, each_method(), (_, _) => cost).total == i128(cost) * 5
