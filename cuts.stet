@@ -8,7 +8,7 @@ pub module
 import ./src/layers
 import ./src/penalty_search
 import ./src/quadrangle
-import ./src/rules { is_partition, keeps_inequality, none_is_cheaper, total_of }
+import ./src/rules { is_partition, keeps_inequality, log2, none_is_cheaper, total_of }
 import ./src/sequence as sequences { Length, Sequence }
 
 pub const max_length = sequences.max_length
@@ -108,6 +108,11 @@ pub fn solve(length: Int, pieces: Int, options: Options, cost: fn(Int, Int) -> I
   }
 
   claim if fails { Sequence.ask never called }
+
+  // A shortcut is fast whatever the costs are.
+  claim if succeeds and result.method is :divide_and_conquer {
+    result.solving_calls <= pieces * length * (log2(length) + 2)
+  }
 
   var sequence = Sequence.new(Length.of(length) else fail :length_out_of_range)
   if not 1 <= pieces <= length { fail :pieces_out_of_range }

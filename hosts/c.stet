@@ -7,7 +7,7 @@
 must be proved
 
 import cuts { Options, Refusal, Solution }
-import ../src/rules { is_partition, keeps_inequality, none_is_cheaper, total_of }
+import ../src/rules { is_partition, keeps_inequality, log2, none_is_cheaper, total_of }
 import ../src/sequence { Sequence }
 
 // The host's own pointer, which is passed back to it with each question.
@@ -71,6 +71,11 @@ export fn solve(length: Int, pieces: Int, options: Options, context: Context) ->
   }
 
   claim if fails { Sequence.ask never called }
+
+  // A shortcut is fast whatever the costs are.
+  claim if succeeds and result.method is :divide_and_conquer {
+    result.solving_calls <= pieces * length * (log2(length) + 2)
+  }
 
   // The answer is passed on as it came, so the counts are divided as cuts.stet claims.
   claim if succeeds {

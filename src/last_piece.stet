@@ -25,6 +25,7 @@ pub fn choose(
   claim result.total == score(totals, weight, result.begin, end, cost)
   claim none_scores_less(result.total, totals, weight, first, last + 1, end, cost)
   claim sequence.has_counted_since(old sequence)
+  claim sequence.calls == old sequence.calls + last - first + 1
 
   var best = Choice {
     begin: first,

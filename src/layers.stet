@@ -5,8 +5,9 @@ part proofs/layers
 
 import ./last_piece { Choice, later_gains, none_scores_less, score }
 import ./limits { are_within_limits, is_within, piece_limit }
+import ./proofs/logarithms { halves_share_work, log2_grows }
 import ./proofs/partitions { without_last_piece }
-import ./rules { is_partition, keeps_inequality, none_is_cheaper, total_of }
+import ./rules { is_partition, keeps_inequality, log2, none_is_cheaper, total_of }
 import ./sequence { Sequence, max_length }
 
 // A layer only covers the prefixes that leave an item for each piece still to come, which end from
@@ -42,6 +43,10 @@ pub fn partition(
 
   claim before Sequence.ask(_, begin, end) { 0 <= begin < end <= old sequence.length }
   claim sequence.has_counted_since(old sequence)
+  spec layer_calls = old sequence.length * (log2(old sequence.length) + 2)
+  claim if filling is :by_halves {
+    sequence.calls - old sequence.calls <= (pieces - 1) * layer_calls
+  }
 
   length = sequence.length
   if pieces == 1 { return [0, length] }
@@ -51,6 +56,7 @@ pub fn partition(
   for end in 1..spare + 2 {
     invariant are_within_limits(totals)
     invariant sequence.has_counted_since(old sequence)
+    invariant sequence.calls - old sequence.calls == end - 1
 
     totals[end] = sequence.ask(0, end, cost)
   }
@@ -61,11 +67,18 @@ pub fn partition(
     invariant begins.size == count - 2 and leads_back(begins, spare)
     invariant are_within_limits(totals)
     invariant sequence.has_counted_since(old sequence)
+    invariant if filling is :by_halves {
+      sequence.calls - old sequence.calls <= length + (count - 2) * layer_calls
+    }
 
     // Each total so far belongs to a cheapest partition of its prefix.
     invariant if is_justified { is_solved(begins, totals, spare, cost) }
 
     layer.pieces = count
+    proof log2_grows(spare + 1, length)
+    proof mul_monotonic(log2(spare + 1) + 1, log2(length) + 1, spare)
+    proof mul_monotonic(spare, length, log2(length) + 1)
+    prove (log2(spare + 1) + 1) * spare + spare + 1 <= layer_calls
     match filling {
       :plainly => fill_plainly(edit sequence, totals, edit layer, cost)
       :by_halves => fill_by_halves(
@@ -144,6 +157,8 @@ fn fill_by_halves(
   claim if is_justified { layer.is_best(previous, low, high, cost) }
   claim before Sequence.ask(_, begin, end) { 0 <= begin < end <= old sequence.length }
   claim sequence.has_counted_since(old sequence)
+  claim sequence.calls - old sequence.calls
+    <= if low < high { (log2(high - low) + 1) * (last - first) + high - low } else { 0 }
   decreases high - low
 
   if low >= high { return }
@@ -158,6 +173,15 @@ fn fill_by_halves(
   layer.record(middle, best)
   fill_by_halves(edit sequence, previous, edit layer, low, middle, first, best.begin, cost)
   fill_by_halves(edit sequence, previous, edit layer, middle + 1, high, best.begin, last, cost)
+  proof if high - low >= 2 {
+    halves_share_work(
+      high - low,
+      middle - low,
+      high - middle - 1,
+      best.begin - first,
+      last - best.begin,
+    )
+  }
 }
 
 // Returns the bounds of the prefix that ends at `end`, given the `begins` of layers 2 and up.

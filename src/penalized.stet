@@ -6,7 +6,8 @@ part proofs/penalized
 
 import ./last_piece { Choice, later_gains, none_scores_less, score }
 import ./limits { are_within_limits, is_within, penalty_limit, piece_limit }
-import ./rules { is_partition, keeps_inequality, total_of }
+import ./proofs/logarithms { halves_share_work }
+import ./rules { is_partition, keeps_inequality, log2, total_of }
 import ./sequence { Sequence, max_length }
 
 // The fraction `amount / weight`. To stay in whole numbers, a piece is scored as
@@ -54,6 +55,8 @@ pub fn partition(
   claim if is_justified { penalty.favors(result, sequence.length, cost) }
   claim before Sequence.ask(_, begin, end) { 0 <= begin < end <= old sequence.length }
   claim sequence.has_counted_since(old sequence)
+  claim 2 * (sequence.calls - old sequence.calls)
+    <= sequence.length * (3 * log2(sequence.length) + 4)
 
   length = sequence.length
   var prefixes = Prefixes {
@@ -64,6 +67,7 @@ pub fn partition(
   whole = last_piece.choose(edit sequence, prefixes.scores, penalty.weight, 0, 0, length, cost)
   prefixes.record(length, whole, penalty)
   settle(edit sequence, edit prefixes, penalty, 0, length, cost)
+  proof mul_monotonic(2 * prefixes.begins[length] + length, 3 * length, log2(length))
   bounds = trace_back(prefixes.begins)
   proof if is_justified { traced_is_favored(prefixes, penalty, bounds, length, cost) }
   bounds
@@ -99,6 +103,13 @@ fn settle(
   claim if is_justified { prefixes.is_settled(high, penalty, cost) }
   claim before Sequence.ask(_, begin, end) { 0 <= begin < end <= old sequence.length }
   claim sequence.has_counted_since(old sequence)
+
+  // Each level of the recursion tries the beginnings between these two once, and half of the ends.
+  claim prefixes.begins[high] >= (old prefixes).begins[high]
+  claim high - low < 2 or prefixes.begins[high] >= prefixes.begins[low]
+  claim 2 * (sequence.calls - old sequence.calls)
+    <= log2(high - low) * (2 * (prefixes.begins[high] - prefixes.begins[low]) + high - low)
+      + 4 * (high - low - 1)
   decreases high - low
 
   if high - low < 2 { return }
@@ -134,6 +145,17 @@ fn settle(
   if late.total + penalty.amount < prefixes.scores[high] { prefixes.record(high, late, penalty) }
   proof if is_justified { stays_settled(halfway, prefixes, middle, penalty, cost) }
   settle(edit sequence, edit prefixes, penalty, middle, high, cost)
+  proof halves_share_work(
+    high - low,
+    middle - low,
+    high - middle,
+    2 * (prefixes.begins[middle] - first) + middle - low,
+    if high - middle < 2 {
+      0
+    } else {
+      2 * (prefixes.begins[high] - prefixes.begins[middle]) + high - middle
+    },
+  )
 }
 
 fn trace_back(begins: [u32]) -> List<Int> {

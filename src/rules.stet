@@ -48,3 +48,11 @@ pub spec fn keeps_inequality(length: Int, cost: fn(Int, Int) -> Int) -> Bool {
     }
   }
 }
+
+// The logarithm to base 2, rounded up, which the limits on calls are written in.
+pub spec fn log2(number: Int) -> Int {
+  claim result >= 0
+  decreases max(number, 0)
+
+  if number <= 1 { 0 } else { 1 + log2((number + 1) / 2) }
+}

@@ -23,6 +23,7 @@ pub fn Sequence.ask(edit self, begin: Int, end: Int, cost: fn(Int, Int) -> Int) 
   // The caller's arrays are never read out of bounds.
   proved require 0 <= begin < end <= @length
   claim result == cost(begin, end)
+  claim @calls == old @calls + 1
   claim before Sequence.count_question(_, b, e) { b == begin and e == end }
 
   @count_question(begin, end)
@@ -44,6 +45,7 @@ pub fn Sequence.total(edit self, bounds: [Int], cost: fn(Int, Int) -> Int) -> i1
   claim result == total_of(bounds, cost)
   claim is_within(result, (bounds.size - 1) * cost_limit)
   claim @has_counted_since(old self)
+  claim @calls == old @calls + bounds.size - 1
 
   var total: i128 = 0
   for at in 1..bounds.size { total += @ask(bounds[at - 1], bounds[at], cost) }
