@@ -114,6 +114,10 @@ pub fn solve(length: Int, pieces: Int, options: Options, cost: fn(Int, Int) -> I
     result.solving_calls <= pieces * length * (log2(length) + 2)
   }
 
+  claim if succeeds and result.method is :penalty_search {
+    result.solving_calls <= 100 * length * (log2(length) + 2)
+  }
+
   var sequence = Sequence.new(Length.of(length) else fail :length_out_of_range)
   if not 1 <= pieces <= length { fail :pieces_out_of_range }
 

@@ -77,6 +77,10 @@ export fn solve(length: Int, pieces: Int, options: Options, context: Context) ->
     result.solving_calls <= pieces * length * (log2(length) + 2)
   }
 
+  claim if succeeds and result.method is :penalty_search {
+    result.solving_calls <= 100 * length * (log2(length) + 2)
+  }
+
   // The answer is passed on as it came, so the counts are divided as cuts.stet claims.
   claim if succeeds {
     last cuts.solve returned answer and identical(answer, result)

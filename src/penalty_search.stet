@@ -11,7 +11,7 @@ part proofs/penalty_search
 import ./limits { cost_limit, is_within }
 import ./penalized { Penalty }
 import ./proofs/partitions { joined_is_partition, single_items }
-import ./rules { is_partition, is_sound, keeps_inequality, none_is_cheaper, total_of }
+import ./rules { is_partition, is_sound, keeps_inequality, log2, none_is_cheaper, total_of }
 import ./sequence { Sequence, max_length }
 
 type Partition { bounds: List<Int>, total: i128 }
@@ -43,6 +43,7 @@ pub fn partition(edit sequence: Sequence, pieces: Int, cost: fn(Int, Int) -> Int
 
   claim before Sequence.ask(_, begin, end) { 0 <= begin < end <= old sequence.length }
   claim sequence.has_counted_since(old sequence)
+  claim sequence.calls - old sequence.calls <= 99 * sequence.length * (log2(sequence.length) + 2)
 
   length = sequence.length
   if pieces == 1 { return [0, length] }
