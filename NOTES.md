@@ -16,6 +16,7 @@
 5. The full check never misses a violation.
 6. My cost function is only asked about nonempty stretches inside my sequence.
 7. The call counts are the calls that my cost function really got.
+8. A fast method keeps to README.md's limit on its calls, even if the inequality is false.
 
 ## Other rules
 - An empty sequence is refused, even for zero pieces. C++ gets `std::invalid_argument` for any refusal.
@@ -23,7 +24,6 @@
 - The check that's asked for is made even for the plain method, and stops at its first violation.
 - Nothing is remembered between calls, so a violation only affects the call that found it.
 - `solving_calls` includes one call for each piece of the answer, to add up the total.
-- A method's calls stay within README.md's bounds even if the inequality is false.
 - A sample tests the same quadrangles for the same length and seed.
 - Whatever the cost function throws is passed on. An unsigned cost above 2^63 - 1 is a
   `std::overflow_error`, a cost that isn't a whole number doesn't compile, and a failed allocation is a

@@ -59,7 +59,7 @@ The times are from one core, with a cost function as cheap as the one above.
 |-|-|-|-|
 | `plain` | O(k n²) | O(k n) | n = 3,000 and k = 40 in 1.2 s |
 | `divide_and_conquer` | O(k n log n) | O(k n) | n = 100,000 and k = 200 in 2.5 s |
-| `penalty_search` | O(n log n) for each penalty that it tries | O(n) | n = 1,000,000 and k = 12,345 in 1.6 s |
+| `penalty_search` | O(n log n) for each of up to 64 penalties | O(n) | n = 1,000,000 and k = 12,345 in 1.6 s |
 
 A fifth argument says how hard to look for a violation.
 
@@ -87,6 +87,8 @@ out of memory or stack.
 - A reported violation is real, and the answer that comes with it is the cheapest, and is marked as
   the plain method's. Any other answer is marked with the method that you asked for.
 - A verdict of `holds` is true, and the full check always gives that or a violation.
+- The fast methods stay fast even if the inequality is false. With L as log₂ n rounded up, divide and
+  conquer makes at most k n (L + 2) solving calls, and penalty search at most 100 n (L + 2).
 - Your function is only asked about stretches with 0 <= begin < end <= n, and never by a call that's
   refused.
 - Every call of your function is counted once: in `checking_calls` until the check ends, and in
@@ -104,8 +106,8 @@ that your function keeps to its answers.
 ## What's only tested
 - All of hosts/cpp/cuts.hpp. That includes the exceptions, each allocation of a call failing in turn,
   the types of cost that mustn't compile, and calls from several threads.
-- How many calls each method and check takes, whether or not the inequality holds. Penalty search
-  tries few penalties on the tests' inputs, but no such limit is proved.
+- How many calls the plain method and the checks take, and that penalty search usually needs far fewer
+  than its limit.
 - That the method that's named is the one that ran, and so that a violation gets the very cuts that
   the plain method gives.
 - That the full check's violation is in the shortest prefix that has one, and how good a sample is at

@@ -19,8 +19,8 @@ pub type Method =
   | plain
   // O(k n log n) calls. It relies on the quadrangle inequality.
   | divide_and_conquer
-  // O(n log n) calls for each penalty that it tries, however many pieces there are. It relies on
-  // the quadrangle inequality.
+  // O(n log n) calls for each penalty that it tries, and 64 penalties at most, however many pieces
+  // there are. It relies on the quadrangle inequality.
   | penalty_search
 
 pub type Count = Int where it >= 0

@@ -8,11 +8,15 @@
 
 part proofs/penalty_search
 
-import ./limits { cost_limit, is_within }
+import ./limits { cost_limit, is_within, penalty_limit }
 import ./penalized { Penalty }
 import ./proofs/partitions { joined_is_partition, single_items }
 import ./rules { is_partition, is_sound, keeps_inequality, log2, none_is_cheaper, total_of }
 import ./sequence { Sequence, max_length }
+
+// Under the inequality this many rounds are always enough, whatever the 64-bit costs are, as
+// proofs/penalty_search.stet shows. Costs that break it could lead the search on for n/8 rounds.
+const max_rounds = 64
 
 type Partition { bounds: List<Int>, total: i128 }
   claim 1 <= @bounds.size <= max_length + 1 and is_within(@total, (@bounds.size - 1) * cost_limit)
@@ -26,6 +30,7 @@ fn Partition.of(
 ) -> Partition {
   proved require is_partition(bounds, sequence.length, bounds.size - 1)
   claim result.bounds == old bounds and result.total == total_of(result.bounds, cost)
+  claim sequence.calls - old sequence.calls == result.pieces() <= sequence.length
 
   proof single_items(bounds, sequence.length, bounds.size - 1)
   total = sequence.total(bounds, cost)
@@ -49,12 +54,16 @@ pub fn partition(edit sequence: Sequence, pieces: Int, cost: fn(Int, Int) -> Int
   if pieces == 1 { return [0, length] }
 
   singles = List.filled_by(length + 1, at => at)
-  proof ends_of_hull(singles, length, cost)
+  proof singles_are_cheapest(singles, length, cost)
   if pieces == length { return singles }
 
   var few = Partition.of(edit sequence, [0, length], cost)
   var many = Partition.of(edit sequence, singles, cost)
-  loop {
+
+  spec var triangle = first_triangle(many.bounds, length)
+  proof first_triangle_fits(many.bounds, length, cost)
+  spec n_log_n = length * (log2(length) + 2)
+  for round in 0..max_rounds {
     // The wanted number is always strictly between the two.
     invariant few.pieces() < pieces < many.pieces()
 
@@ -62,34 +71,48 @@ pub fn partition(edit sequence: Sequence, pieces: Int, cost: fn(Int, Int) -> Int
     invariant is_partition(few.bounds, length, few.pieces())
       and is_partition(many.bounds, length, many.pieces())
     invariant few.total == total_of(few.bounds, cost) and many.total == total_of(many.bounds, cost)
-    invariant if is_justified {
-      is_on_hull(few.bounds, length, cost) and is_on_hull(many.bounds, length, cost)
-    }
 
-    decreases many.pieces() - few.pieces()
+    // The room below the chord shrinks fast enough to be gone by the last round.
+    invariant triangle.few == few.bounds and triangle.many == many.bounds
+    invariant if is_justified { triangle.fits(max_rounds - round, length, cost) }
+    invariant 2 * (sequence.calls - old sequence.calls) <= (2 + 3 * round) * n_log_n
 
-    penalty = Penalty { amount: few.total - many.total, weight: many.pieces() - few.pieces() }
+    penalty = chord(few, many)
     bounds = penalized.partition(edit sequence, penalty, cost)
     found = bounds.size - 1
-    proof if is_justified { favored_is_on_hull(penalty, bounds, length, cost) }
+    proof if is_justified {
+      favored_is_cheapest(penalty, bounds, length, cost)
+      round_ends_or_shrinks(triangle, max_rounds - round, penalty, bounds, length, cost)
+    }
+
     if found == pieces { return bounds }
+    if not few.pieces() < found < many.pieces() { break }
 
-    // Nothing is below the chord, so every number of pieces along it ties, and no penalty would
-    // single out the wanted one.
-    if not few.pieces() < found < many.pieces() {
-      spliced = splice(few.bounds, many.bounds, pieces)
-      proof if is_justified {
-        chord_is_favored(penalty, few.bounds, many.bounds, bounds, length, cost)
-        splice_is_favored(penalty, few.bounds, many.bounds, spliced, length, cost)
-        favored_is_on_hull(penalty, spliced, length, cost)
-      }
-
-      return spliced
+    spec triangle = if found < pieces {
+      triangle.after(bounds, penalty)
+    } else {
+      triangle.before(bounds, penalty)
     }
 
     closer = Partition.of(edit sequence, bounds, cost)
     if found < pieces { few = closer } else { many = closer }
   }
+
+  // Under the inequality nothing is below the chord now. So every number of pieces along it ties,
+  // and no penalty would single out the wanted one.
+  spliced = splice(few.bounds, many.bounds, pieces)
+  proof if is_justified {
+    no_room_is_flat(triangle, chord(few, many), length, cost)
+    splice_is_favored(chord(few, many), few.bounds, many.bounds, spliced, length, cost)
+    favored_is_cheapest(chord(few, many), spliced, length, cost)
+  }
+
+  spliced
+}
+
+// The penalty at which these two tie.
+fn chord(few: Partition, many: Partition) -> Penalty {
+  Penalty { amount: few.total - many.total, weight: many.pieces() - few.pieces() }
 }
 
 // Joins a start of `many` to an end of `few`, making exactly this many pieces. It crosses over

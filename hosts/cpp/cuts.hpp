@@ -37,7 +37,7 @@ inline std::int64_t narrow(Wide value, const char *complaint) {
 enum class Method {
   plain = cuts_Method_plain,                            // O(k n^2) calls
   divide_and_conquer = cuts_Method_divide_and_conquer,  // O(k n log n) calls
-  penalty_search = cuts_Method_penalty_search,          // O(n log n) calls for each penalty tried
+  penalty_search = cuts_Method_penalty_search,          // O(n log n) calls for each of up to 64 penalties
 };
 
 // How hard to look for a violation of the quadrangle inequality.

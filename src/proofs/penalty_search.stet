@@ -3,128 +3,318 @@
 
 part of penalty_search
 
-// Whether the point (x, y) is on or below the chord from (x0, y0) to (x1, y1).
-spec fn is_under(x: Int, y: Int, x0: Int, y0: Int, x1: Int, y1: Int) -> Bool {
-  (x1 - x0) * y <= (x1 - x) * y0 + (x - x0) * y1
+// A penalty that favors a partition is a line through its point, with no point below it. The lines
+// through `few` and `many` make a triangle with the chord between them, and any point below the
+// chord is in there. Each round keeps a quarter of its area at most. Coordinates are whole numbers,
+// so once the area is under a half, nothing is below the chord.
+spec data Triangle { few: List<Int>, many: List<Int>, high: Penalty, low: Penalty }
+
+// Whether `high` favors `few`, `low` favors `many`, and the area is at most 4^rounds / 4.
+spec fn Triangle.fits(self, rounds: Int, length: Int, cost: fn(Int, Int) -> Int) -> Bool {
+  is_partition(@few, length, @few.size - 1)
+    and is_partition(@many, length, @many.size - 1)
+    and @few.size < @many.size
+    and length <= max_length
+    and @high.weight > 0
+    and @low.weight > 0
+    and @high.favors(@few, length, cost)
+    and @low.favors(@many, length, cost)
+    and 2 * @above_high(@many, cost) * @above_low(@few, cost) <= 4.power(rounds) * @angle()
 }
 
-spec fn is_under_chord(
-  bounds: [Int],
-  left: [Int],
-  right: [Int],
-  cost: fn(Int, Int) -> Int,
-) -> Bool {
-  is_under(
-    bounds.size,
-    total_of(bounds, cost),
-    left.size,
-    total_of(left, cost),
-    right.size,
-    total_of(right, cost),
-  )
+// How far a point is above each of the two lines, times that penalty's weight.
+spec fn Triangle.above_high(self, point: [Int], cost: fn(Int, Int) -> Int) -> Int {
+  @high.score_of(point, cost) - @high.score_of(@few, cost)
 }
 
-spec fn surround(left: [Int], right: [Int], bounds: [Int], length: Int) -> Bool {
-  is_partition(left, length, left.size - 1)
-    and is_partition(right, length, right.size - 1)
-    and left.size <= bounds.size <= right.size
+spec fn Triangle.above_low(self, point: [Int], cost: fn(Int, Int) -> Int) -> Int {
+  @low.score_of(point, cost) - @low.score_of(@many, cost)
 }
 
-// Whether a partition is on the lower convex hull of them all.
-spec fn is_on_hull(bounds: [Int], length: Int, cost: fn(Int, Int) -> Int) -> Bool {
-  every left: List<Int> {
-    every right: List<Int> {
-      if surround(left, right, bounds, length) { is_under_chord(bounds, left, right, cost) }
-    }
-  }
+// How far a point is below the chord, times the chord's weight.
+spec fn Triangle.depth(self, penalty: Penalty, point: [Int], cost: fn(Int, Int) -> Int) -> Int {
+  penalty.score_of(@few, cost) - penalty.score_of(point, cost)
 }
 
-proof fn ends_of_hull(singles: [Int], length: Int, cost: fn(Int, Int) -> Int) {
+// The difference between the two penalties, times both their weights.
+spec fn Triangle.angle(self) -> Int { @high.amount * @low.weight - @low.amount * @high.weight }
+
+spec fn Triangle.has_chord(self, penalty: Penalty, cost: fn(Int, Int) -> Int) -> Bool {
+  penalty.weight == @many.size - @few.size
+    and penalty.amount == total_of(@few, cost) - total_of(@many, cost)
+}
+
+// Whether nothing is below the chord.
+spec fn Triangle.is_flat(self, penalty: Penalty, length: Int, cost: fn(Int, Int) -> Int) -> Bool {
+  penalty.favors(@few, length, cost) and penalty.favors(@many, length, cost)
+}
+
+// The corners that are left on each side of the point that a round has found.
+spec fn Triangle.before(self, found: List<Int>, penalty: Penalty) -> Triangle {
+  Triangle { ..self, many: found, low: penalty }
+}
+
+spec fn Triangle.after(self, found: List<Int>, penalty: Penalty) -> Triangle {
+  Triangle { ..self, few: found, high: penalty }
+}
+
+const favoring_one_piece = Penalty { amount: 3 * cost_limit, weight: 1 }
+const favoring_singles = Penalty { amount: -penalty_limit, weight: 1 }
+
+spec fn first_triangle(singles: List<Int>, length: Int) -> Triangle {
+  Triangle { few: [0, length], many: singles, high: favoring_one_piece, low: favoring_singles }
+}
+
+proof fn total_is_within(bounds: [Int], cost: fn(Int, Int) -> Int) {
+  require bounds.size >= 1
+  claim is_within(total_of(bounds, cost), (bounds.size - 1) * cost_limit)
+  decreases bounds.size
+
+  if bounds.size >= 2 { total_is_within(bounds[..bounds.size - 1], cost) }
+}
+
+proof fn singles_are_cheapest(singles: [Int], length: Int, cost: fn(Int, Int) -> Int) {
   require 1 <= length <= max_length, singles == range_list(0, length + 1)
-  claim is_on_hull([0, length], length, cost) and is_on_hull(singles, length, cost)
+  claim favoring_singles.favors(singles, length, cost)
   claim none_is_cheaper(total_of(singles, cost), length, length, cost)
 
+  total_is_within(singles, cost)
   prove every other: List<Int> {
     if is_partition(other, length, other.size - 1) {
-      (other.size > 2 or other == [0, length]) and (other.size <= length or other == singles)
+      favoring_singles.score_of(singles, cost) <= favoring_singles.score_of(other, cost)
+    }
+  } by {
+    if is_partition(other, length, other.size - 1) {
+      single_items(other, length, other.size - 1)
+      total_is_within(other, cost)
     }
   }
 }
 
-proof fn lowest_score_is_under(
-  weight: Int,
-  amount: Int,
-  x: Int,
-  y: Int,
-  x0: Int,
-  y0: Int,
-  x1: Int,
-  y1: Int,
-) {
-  spec own = weight * y + amount * (x - 1)
-  spec left = weight * y0 + amount * (x0 - 1)
-  spec right = weight * y1 + amount * (x1 - 1)
+proof fn first_triangle_fits(singles: List<Int>, length: Int, cost: fn(Int, Int) -> Int) {
+  require 2 <= length <= max_length, singles == range_list(0, length + 1)
+  claim first_triangle(singles, length).fits(max_rounds, length, cost)
 
-  require weight > 0, x0 <= x <= x1, own <= left, own <= right
+  triangle = first_triangle(singles, length)
+  singles_are_cheapest(singles, length, cost)
+  total_is_within(triangle.few, cost)
+  total_is_within(singles, cost)
+  prove every other: List<Int> {
+    if is_partition(other, length, other.size - 1) { triangle.above_high(other, cost) >= 0 }
+  } by {
+    if is_partition(other, length, other.size - 1) {
+      prove other.size > 2 or other == triangle.few
+      total_is_within(other, cost)
+    }
+  }
 
-  claim is_under(x, y, x0, y0, x1, y1)
+  // This is where the number of rounds comes from, since 2 * 2^96 * 2^31 is 4^64.
+  prove 0 <= triangle.above_high(singles, cost) <= 1 << 96
+  prove 0 <= triangle.above_low(triangle.few, cost) <= (1 << 31) * triangle.angle()
+  mul_monotonic(triangle.above_high(singles, cost), 1 << 96, triangle.above_low(triangle.few, cost))
+  prove 4.power(max_rounds) == 1 << 128
 }
 
-proof fn favored_is_on_hull(
+proof fn favored_is_cheapest(
   penalty: Penalty,
   bounds: [Int],
   length: Int,
   cost: fn(Int, Int) -> Int,
 ) {
   require penalty.weight > 0, penalty.favors(bounds, length, cost)
-  claim is_on_hull(bounds, length, cost)
   claim none_is_cheaper(total_of(bounds, cost), length, bounds.size - 1, cost)
+}
 
-  prove every left: List<Int> {
-    every right: List<Int> {
-      if surround(left, right, bounds, length) { is_under_chord(bounds, left, right, cost) }
-    }
-  } by {
-    if surround(left, right, bounds, length) {
-      lowest_score_is_under(
-        penalty.weight,
-        penalty.amount,
-        bounds.size,
-        total_of(bounds, cost),
-        left.size,
-        total_of(left, cost),
-        right.size,
-        total_of(right, cost),
-      )
-    }
+// `favors` only speaks of lists that code could hold, which every partition is.
+proof fn favored_scores_least(
+  penalty: Penalty,
+  bounds: [Int],
+  other: List<Int>,
+  length: Int,
+  cost: fn(Int, Int) -> Int,
+) {
+  require length <= max_length, penalty.favors(bounds, length, cost)
+  require is_partition(other, length, other.size - 1)
+  claim penalty.score_of(bounds, cost) <= penalty.score_of(other, cost)
+
+  single_items(other, length, other.size - 1)
+}
+
+// A point in the terms of a triangle. `x` and `y` are its heights above the two lines, and `full_x`
+// and `full_y` are those of the chord's far ends.
+spec data Place { depth: Int, x: Int, y: Int, full_x: Int, full_y: Int, angle: Int }
+
+spec fn Triangle.place(self, penalty: Penalty, point: [Int], cost: fn(Int, Int) -> Int) -> Place {
+  Place {
+    depth: @depth(penalty, point, cost),
+    x: @above_high(point, cost),
+    y: @above_low(point, cost),
+    full_x: @above_high(@many, cost),
+    full_y: @above_low(@few, cost),
+    angle: @angle(),
   }
 }
 
-// Beyond two points of the hull, nothing is below their line. So if the least score is found there,
-// they have it too.
-proof fn chord_is_favored(
+// Whether it's a point that isn't below either line, and any depth that it has is inside the
+// triangle.
+spec fn Place.is_possible(self) -> Bool {
+  min(@x, @y) >= 0
+    and min(@full_x, @full_y) >= if @depth > 0 { 1 } else { 0 }
+    and @depth * @angle + @y * @full_x + @x * @full_y == @full_x * @full_y
+}
+
+proof fn place_is_possible(
+  triangle: Triangle,
+  rounds: Int,
   penalty: Penalty,
-  few: List<Int>,
-  many: List<Int>,
+  point: List<Int>,
+  length: Int,
+  cost: fn(Int, Int) -> Int,
+) {
+  require triangle.fits(rounds, length, cost), triangle.has_chord(penalty, cost)
+  require is_partition(point, length, point.size - 1)
+  claim triangle.place(penalty, point, cost).is_possible()
+  claim if triangle.depth(penalty, point, cost) > 0 {
+    triangle.few.size < point.size < triangle.many.size
+  }
+
+  Place { depth, x, y, full_x, full_y, .. } = triangle.place(penalty, point, cost)
+  heights_add_up(triangle, penalty, point, cost)
+  favored_scores_least(triangle.high, triangle.few, point, length, cost)
+  favored_scores_least(triangle.high, triangle.few, triangle.many, length, cost)
+  favored_scores_least(triangle.low, triangle.many, point, length, cost)
+  favored_scores_least(triangle.low, triangle.many, triangle.few, length, cost)
+  if depth > 0 {
+    factors_are_positive(
+      depth,
+      triangle.high.weight,
+      x,
+      penalty.weight,
+      full_x,
+      point.size - triangle.few.size,
+    )
+    factors_are_positive(
+      depth,
+      triangle.low.weight,
+      y,
+      penalty.weight,
+      full_y,
+      triangle.many.size - point.size,
+    )
+  }
+}
+
+proof fn heights_add_up(
+  triangle: Triangle,
+  penalty: Penalty,
+  point: [Int],
+  cost: fn(Int, Int) -> Int,
+) {
+  spec place = triangle.place(penalty, point, cost)
+
+  require triangle.has_chord(penalty, cost)
+
+  claim place.depth * triangle.high.weight + place.x * penalty.weight
+    == place.full_x * (point.size - triangle.few.size)
+  claim place.depth * triangle.low.weight + place.y * penalty.weight
+    == place.full_y * (triangle.many.size - point.size)
+  claim place.depth * place.angle + place.y * place.full_x + place.x * place.full_y
+    == place.full_x * place.full_y
+}
+
+proof fn factors_are_positive(a: Int, b: Int, c: Int, d: Int, x: Int, y: Int) {
+  require a > 0, b > 0, c >= 0, d >= 0, x >= 0, a * b + c * d == x * y
+  claim x > 0 and y > 0
+}
+
+proof fn round_ends_or_shrinks(
+  triangle: Triangle,
+  rounds: Int,
+  penalty: Penalty,
   found: List<Int>,
   length: Int,
   cost: fn(Int, Int) -> Int,
 ) {
-  require length <= max_length
-  require is_partition(few, length, few.size - 1), is_on_hull(few, length, cost)
-  require is_partition(many, length, many.size - 1), is_on_hull(many, length, cost)
+  require rounds > 0, triangle.fits(rounds, length, cost), triangle.has_chord(penalty, cost)
   require is_partition(found, length, found.size - 1), penalty.favors(found, length, cost)
-  require few.size < many.size, not few.size < found.size < many.size
-  require penalty.weight == many.size - few.size
-  require penalty.amount == total_of(few, cost) - total_of(many, cost)
-  claim penalty.favors(few, length, cost) and penalty.favors(many, length, cost)
-
-  single_items(many, length, many.size - 1)
-  if found.size <= few.size {
-    prove is_under_chord(few, found, many, cost)
+  claim if triangle.few.size < found.size < triangle.many.size {
+    triangle.before(found, penalty).fits(rounds - 1, length, cost)
+      and triangle.after(found, penalty).fits(rounds - 1, length, cost)
   } else {
-    prove is_under_chord(many, few, found, cost)
+    triangle.is_flat(penalty, length, cost)
   }
+
+  place = triangle.place(penalty, found, cost)
+  place_is_possible(triangle, rounds, penalty, found, length, cost)
+  corners_are_measured(triangle, penalty, found, cost)
+  favored_scores_least(penalty, found, triangle.few, length, cost)
+  corner_is_a_quarter(place, 4.power(rounds - 1))
+  corner_is_a_quarter(
+    Place { ..place, x: place.y, y: place.x, full_x: place.full_y, full_y: place.full_x },
+    4.power(rounds - 1),
+  )
+}
+
+proof fn corners_are_measured(
+  triangle: Triangle,
+  penalty: Penalty,
+  found: List<Int>,
+  cost: fn(Int, Int) -> Int,
+) {
+  spec place = triangle.place(penalty, found, cost)
+  spec left = triangle.before(found, penalty)
+  spec right = triangle.after(found, penalty)
+
+  require triangle.has_chord(penalty, cost)
+
+  claim penalty.score_of(triangle.few, cost) == penalty.score_of(triangle.many, cost)
+  claim left.angle() == place.full_x and left.above_low(triangle.few, cost) == place.depth
+  claim right.angle() == place.full_y and right.above_high(triangle.many, cost) == place.depth
+}
+
+proof fn corner_is_a_quarter(place: Place, room: Int) {
+  require place.is_possible(), place.depth >= 0, room >= 0
+  require 2 * place.full_x * place.full_y <= 4 * room * place.angle
+  claim 2 * place.x * place.depth <= room * place.full_x
+
+  Place { depth, x, full_x, full_y, angle, .. } = place
+  if depth > 0 {
+    prove angle > 0
+    prove depth * angle <= full_y * (full_x - x)
+    mul_monotonic(depth * angle, full_y * (full_x - x), x)
+
+    // It comes down to 4t(1 - t) <= 1.
+    prove (full_x - 2 * x) * (full_x - 2 * x) >= 0
+    mul_monotonic(4 * x * (full_x - x), full_x * full_x, full_y)
+    mul_monotonic(2 * full_x * full_y, 4 * room * angle, full_x)
+    prove 2 * x * depth * angle <= room * full_x * angle
+  }
+}
+
+proof fn no_room_is_flat(
+  triangle: Triangle,
+  penalty: Penalty,
+  length: Int,
+  cost: fn(Int, Int) -> Int,
+) {
+  require triangle.has_chord(penalty, cost)
+  claim if triangle.fits(0, length, cost) { triangle.is_flat(penalty, length, cost) }
+
+  if triangle.fits(0, length, cost) {
+    prove every other: List<Int> {
+      if is_partition(other, length, other.size - 1) { triangle.depth(penalty, other, cost) <= 0 }
+    } by {
+      if is_partition(other, length, other.size - 1) {
+        place_is_possible(triangle, 0, penalty, other, length, cost)
+        depth_needs_room(triangle.place(penalty, other, cost))
+      }
+    }
+  }
+}
+
+proof fn depth_needs_room(place: Place) {
+  require place.is_possible(), 2 * place.full_x * place.full_y <= place.angle
+  claim place.depth <= 0
 }
 
 // Whether `spliced` leaves `many` in a piece that lies inside piece `at` of `few`, and goes on from
