@@ -53,19 +53,12 @@ pub fn partition(
 
   spare = length - pieces
   var totals = List.filled(length + 1, i128(0))
-  for end in 1..spare + 2 {
-    invariant are_within_limits(totals)
-    invariant sequence.has_counted_since(old sequence)
-    invariant sequence.calls - old sequence.calls == end - 1
-
-    totals[end] = sequence.ask(0, end, cost)
-  }
+  for end in 1..spare + 2 { totals[end] = sequence.ask(0, end, cost) }
 
   var layer = Layer { pieces: 1, totals: copy totals, begins: List.filled(spare + 1, u32(0)) }
   var begins = List<List<u32>>()
   for count in 2..pieces {
     invariant begins.size == count - 2 and leads_back(begins, spare)
-    invariant are_within_limits(totals)
     invariant sequence.has_counted_since(old sequence)
     invariant if filling is :by_halves {
       sequence.calls - old sequence.calls <= length + (count - 2) * layer_calls
@@ -76,9 +69,6 @@ pub fn partition(
 
     layer.pieces = count
     proof log2_grows(spare + 1, length)
-    proof mul_monotonic(log2(spare + 1) + 1, log2(length) + 1, spare)
-    proof mul_monotonic(spare, length, log2(length) + 1)
-    prove (log2(spare + 1) + 1) * spare + spare + 1 <= layer_calls
     match filling {
       :plainly => fill_plainly(edit sequence, totals, edit layer, cost)
       :by_halves => fill_by_halves(

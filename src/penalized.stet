@@ -67,7 +67,6 @@ pub fn partition(
   whole = last_piece.choose(edit sequence, prefixes.scores, penalty.weight, 0, 0, length, cost)
   prefixes.record(length, whole, penalty)
   settle(edit sequence, edit prefixes, penalty, 0, length, cost)
-  proof mul_monotonic(2 * prefixes.begins[length] + length, 3 * length, log2(length))
   bounds = trace_back(prefixes.begins)
   proof if is_justified { traced_is_favored(prefixes, penalty, bounds, length, cost) }
   bounds

@@ -32,7 +32,6 @@ fn Partition.of(
   claim result.bounds == old bounds and result.total == total_of(result.bounds, cost)
   claim sequence.calls - old sequence.calls == result.pieces() <= sequence.length
 
-  proof single_items(bounds, sequence.length, bounds.size - 1)
   total = sequence.total(bounds, cost)
   Partition { bounds, total }
 }
@@ -104,7 +103,6 @@ pub fn partition(edit sequence: Sequence, pieces: Int, cost: fn(Int, Int) -> Int
   proof if is_justified {
     no_room_is_flat(triangle, chord(few, many), length, cost)
     splice_is_favored(chord(few, many), few.bounds, many.bounds, spliced, length, cost)
-    favored_is_cheapest(chord(few, many), spliced, length, cost)
   }
 
   spliced

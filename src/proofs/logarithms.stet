@@ -15,9 +15,4 @@ pub proof fn halves_share_work(size: Int, left: Int, right: Int, left_work: Int,
   require size >= 2, 2 * left <= size + 1, 2 * right <= size + 1, left_work >= 0, right_work >= 0
   claim log2(left) * left_work + log2(right) * right_work + left_work + right_work
     <= log2(size) * (left_work + right_work)
-
-  log2_grows(left, (size + 1) / 2)
-  log2_grows(right, (size + 1) / 2)
-  mul_monotonic(log2(left) + 1, log2(size), left_work)
-  mul_monotonic(log2(right) + 1, log2(size), right_work)
 }

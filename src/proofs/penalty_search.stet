@@ -79,16 +79,6 @@ proof fn singles_are_cheapest(singles: [Int], length: Int, cost: fn(Int, Int) ->
   claim none_is_cheaper(total_of(singles, cost), length, length, cost)
 
   total_is_within(singles, cost)
-  prove every other: List<Int> {
-    if is_partition(other, length, other.size - 1) {
-      favoring_singles.score_of(singles, cost) <= favoring_singles.score_of(other, cost)
-    }
-  } by {
-    if is_partition(other, length, other.size - 1) {
-      single_items(other, length, other.size - 1)
-      total_is_within(other, cost)
-    }
-  }
 }
 
 proof fn first_triangle_fits(singles: List<Int>, length: Int, cost: fn(Int, Int) -> Int) {
@@ -99,20 +89,11 @@ proof fn first_triangle_fits(singles: List<Int>, length: Int, cost: fn(Int, Int)
   singles_are_cheapest(singles, length, cost)
   total_is_within(triangle.few, cost)
   total_is_within(singles, cost)
-  prove every other: List<Int> {
-    if is_partition(other, length, other.size - 1) { triangle.above_high(other, cost) >= 0 }
-  } by {
-    if is_partition(other, length, other.size - 1) {
-      prove other.size > 2 or other == triangle.few
-      total_is_within(other, cost)
-    }
-  }
 
   // This is where the number of rounds comes from, since 2 * 2^96 * 2^31 is 4^64.
   prove 0 <= triangle.above_high(singles, cost) <= 1 << 96
-  prove 0 <= triangle.above_low(triangle.few, cost) <= (1 << 31) * triangle.angle()
+    and 0 <= triangle.above_low(triangle.few, cost) <= (1 << 31) * triangle.angle()
   mul_monotonic(triangle.above_high(singles, cost), 1 << 96, triangle.above_low(triangle.few, cost))
-  prove 4.power(max_rounds) == 1 << 128
 }
 
 proof fn favored_is_cheapest(
@@ -136,8 +117,6 @@ proof fn favored_scores_least(
   require length <= max_length, penalty.favors(bounds, length, cost)
   require is_partition(other, length, other.size - 1)
   claim penalty.score_of(bounds, cost) <= penalty.score_of(other, cost)
-
-  single_items(other, length, other.size - 1)
 }
 
 // A point in the terms of a triangle. `x` and `y` are its heights above the two lines, and `full_x`
@@ -180,10 +159,13 @@ proof fn place_is_possible(
 
   Place { depth, x, y, full_x, full_y, .. } = triangle.place(penalty, point, cost)
   heights_add_up(triangle, penalty, point, cost)
+
+  // Neither the point nor the chord's far end is below either line.
   favored_scores_least(triangle.high, triangle.few, point, length, cost)
   favored_scores_least(triangle.high, triangle.few, triangle.many, length, cost)
   favored_scores_least(triangle.low, triangle.many, point, length, cost)
   favored_scores_least(triangle.low, triangle.many, triangle.few, length, cost)
+
   if depth > 0 {
     factors_are_positive(
       depth,
@@ -279,15 +261,10 @@ proof fn corner_is_a_quarter(place: Place, room: Int) {
 
   Place { depth, x, full_x, full_y, angle, .. } = place
   if depth > 0 {
-    prove angle > 0
-    prove depth * angle <= full_y * (full_x - x)
     mul_monotonic(depth * angle, full_y * (full_x - x), x)
 
     // It comes down to 4t(1 - t) <= 1.
     prove (full_x - 2 * x) * (full_x - 2 * x) >= 0
-    mul_monotonic(4 * x * (full_x - x), full_x * full_x, full_y)
-    mul_monotonic(2 * full_x * full_y, 4 * room * angle, full_x)
-    prove 2 * x * depth * angle <= room * full_x * angle
   }
 }
 
