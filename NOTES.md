@@ -7,6 +7,10 @@
 - **What if the inequality is false, and a sample or a skipped check misses that?** The fast
   method's answer is returned, marked `assumed`. It has the right number of pieces and its true
   total, but may not be the cheapest. That also lets a coach see whether a test defeats a shortcut.
+  The alternative is to refuse such a call, or to fall back when a method's own choices look out of order.
+- **Should a violation be reported when the plain method can't finish?** The spec asks for both, so a call
+  only returns once the plain method has. That's 16 s for n = 20,000 and k = 10, and would be half a day
+  for a million items. The alternative is a limit on calls, past which just the violation is returned.
 
 ## Rules that must always hold
 1. I get exactly the number of pieces that I asked for, none of them empty, even when costs tie.
