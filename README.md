@@ -71,8 +71,9 @@ A fifth argument says how hard to look for a violation.
 
 **If the verdict is `assumed`, a fast method's answer is only the cheapest if the inequality really
 holds.** A sample easily misses a fault that's confined to a few stretches, such as those that begin
-at 0. And a violation in a long sequence costs you the plain method's time. To get just the verdict,
-ask for one piece.
+at 0. And a violation in a long sequence costs you the plain method's time. If you can't wait, get
+just the verdict. `cuts::check_inequality(n, cost)` returns the `verdict`, `violation` and
+`checking_calls` that cutting would, and takes a `Check` as its last argument too.
 
 ## What's proved
 These hold of the function that cuts.hpp calls, for every length, number of pieces, method and check.

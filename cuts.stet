@@ -62,6 +62,9 @@ pub data Solution {
   solving_calls: Int,
 }
 
+// What a check by itself returns.
+pub data Report { verdict: Verdict, checking_calls: Int }
+
 pub type Refusal = length_out_of_range | pieces_out_of_range
 
 Refusal is Shown {
@@ -140,6 +143,23 @@ pub fn solve(length: Int, pieces: Int, options: Options, cost: fn(Int, Int) -> I
     checking_calls,
     solving_calls: sequence.calls - checking_calls,
   }
+}
+
+// Makes the check that `solve` would, without cutting anything.
+pub fn check_inequality(length: Int, check: Check, cost: fn(Int, Int) -> Int) -> Report
+    fails Refusal {
+  claim succeeds == (1 <= length <= 2_147_483_647)
+
+  // The verdict is true, and a full check always reaches one.
+  claim if succeeds and result.verdict is :violated(found) { found.is_real(length, cost) }
+  claim if succeeds and result.verdict is :holds { keeps_inequality(length, cost) }
+  claim if succeeds and check is :full { result.verdict is not :assumed }
+
+  claim Sequence.ask.calls.size == if succeeds { result.checking_calls } else { 0 }
+
+  var sequence = Sequence.new(Length.of(length) else fail :length_out_of_range)
+  verdict = judge(edit sequence, check, cost)
+  Report { verdict, checking_calls: sequence.calls }
 }
 
 fn judge(edit sequence: Sequence, check: Check, cost: fn(Int, Int) -> Int) -> Verdict {

@@ -6,7 +6,7 @@
 // README.md calls these claims proved, so a release refuses one that's only tested.
 must be proved
 
-import cuts { Options, Refusal, Solution }
+import cuts { Check, Options, Refusal, Report, Solution }
 import ../src/rules { is_partition, keeps_inequality, log2, none_is_cheaper, total_of }
 import ../src/sequence { Sequence }
 
@@ -87,6 +87,35 @@ export fn solve(length: Int, pieces: Int, options: Options, context: Context) ->
   }
 
   cuts.solve(length, pieces, options, (begin, end) => {
+    claim Costs.cost(_, begin, end) called
+
+    Costs.cost(context, begin, end)
+  })
+}
+
+// Makes the check that `solve` would, without cutting anything.
+export fn check_inequality(length: Int, check: Check, context: Context) -> Report fails Refusal {
+  claim terminates
+  claim never panics except [Sequence.count_question]
+
+  claim succeeds == (1 <= length <= 2_147_483_647)
+
+  // The verdict is true, and a full check always reaches one.
+  claim if succeeds and result.verdict is :violated(found) {
+    found.is_real(length, (b, e) => Costs.cost(context, b, e))
+  }
+
+  claim if succeeds and result.verdict is :holds {
+    keeps_inequality(length, (b, e) => Costs.cost(context, b, e))
+  }
+
+  claim if succeeds and check is :full { result.verdict is not :assumed }
+
+  // The host is only asked about nonempty stretches inside its sequence, and each call is counted.
+  claim before Sequence.ask(_, begin, end) { 0 <= begin < end <= length }
+  claim Sequence.ask.calls.size == if succeeds { result.checking_calls } else { 0 }
+
+  cuts.check_inequality(length, check, (begin, end) => {
     claim Costs.cost(_, begin, end) called
 
     Costs.cost(context, begin, end)

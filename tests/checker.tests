@@ -1,4 +1,4 @@
-import cuts { Options, Sample }
+import cuts { Check, Options, Report, Sample }
 import ./tables { Short, Spread, Table, any_table, quadrangle_table, table_of }
 
 fn expect_right_verdict(costs: Table) {
@@ -84,4 +84,20 @@ test "the longest sequence can be sampled" {
   solution = cuts.solve(cuts.max_length, 1, sampling(1000, 0), (begin, end) => (end - begin).pow(2))
   expect solution.verdict == :assumed and solution.checking_calls == 4000
   expect solution.total == cuts.max_length * cuts.max_length
+}
+
+test "the check alone gives what cutting would" (length: Short, spread: Spread, seed: u64) {
+  checks: List<Check> = [:full, :sample(Sample { quadrangles: 3, seed }), :skip]
+  for costs in [any_table(length, spread, seed), quadrangle_table(length, spread, seed)] {
+    for check in checks {
+      cut = costs.solve(length, Options { method: :plain, check })
+      expect costs.check(check)
+        == Report { verdict: cut.verdict, checking_calls: cut.checking_calls }
+    }
+  }
+}
+
+test "the check alone refuses a bad length without a call" {
+  length = each(Int.min_value(), 0, cuts.max_length + 1)
+  expect cuts.check_inequality(length, :full, (_, _) => panic("called")) fails :length_out_of_range
 }

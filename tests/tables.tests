@@ -1,6 +1,6 @@
 // Small cost tables, and slow models that judge an answer without any of the library's code.
 
-import cuts { Options, Solution, Violation }
+import cuts { Check, Options, Report, Solution, Violation }
 import random
 
 // Short enough to try every partition.
@@ -23,6 +23,10 @@ pub fn Table.cost(self, begin: Int, end: Int) -> Int {
 
 pub fn Table.solve(self, pieces: Int, options: Options) -> Solution {
   cuts.solve(@length, pieces, options, (begin, end) => @cost(begin, end))
+}
+
+pub fn Table.check(self, check: Check) -> Report {
+  cuts.check_inequality(@length, check, (begin, end) => @cost(begin, end))
 }
 
 pub fn table_of(length: Int, cost: fn(Int, Int) -> Int) -> Table {

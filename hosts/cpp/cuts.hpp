@@ -94,6 +94,13 @@ struct Solution {
   std::int64_t total() const { return detail::narrow(wide_total, "the total doesn't fit in 64 bits"); }
 };
 
+// What a check by itself returns. The fields are those of a Solution.
+struct Report {
+  Verdict verdict;
+  std::optional<Violation> violation;
+  std::int64_t checking_calls;
+};
+
 namespace detail {
 
 // A cost function of any type. This is the context that the library passes to cuts_Costs_cost.
@@ -157,6 +164,10 @@ inline Solution from_c(const cuts_Solution &solution) {
   };
 }
 
+inline Report from_c(const cuts_Report &report) {
+  return {static_cast<Verdict>(report.verdict.kind), violation_of(report.verdict), report.checking_calls};
+}
+
 }  // namespace detail
 
 // Cuts `length` items into exactly `pieces` nonempty pieces, at the least total cost.
@@ -175,6 +186,21 @@ Solution solve(std::int64_t length, std::int64_t pieces, Cost &&cost, Method met
   cuts_SolutionOrRefusal answer;
   call.run([&] { answer = cuts_solve(length, pieces, &options, &callback); });
   if (answer.kind == cuts_SolutionOrRefusal_failed) throw detail::error_of(answer.failed);
+  return detail::from_c(answer.ok);
+}
+
+// Makes the check that `solve` would, without cutting anything.
+//
+// Throws std::invalid_argument unless 1 <= length <= cuts_max_length.
+template <class Cost>
+Report check_inequality(std::int64_t length, Cost &&cost, Check check = Check::full()) {
+  auto ask = [&](std::int64_t begin, std::int64_t end) { return cost(begin, end); };
+  detail::Callback callback{detail::call_cost<decltype(ask)>, &ask};
+  cuts_Check c_check = check.to_c();
+  detail::Call call;
+  cuts_ReportOrRefusal answer;
+  call.run([&] { answer = cuts_check_inequality(length, &c_check, &callback); });
+  if (answer.kind == cuts_ReportOrRefusal_failed) throw detail::error_of(answer.failed);
   return detail::from_c(answer.ok);
 }
 

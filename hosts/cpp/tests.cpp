@@ -69,6 +69,23 @@ static void samples_quadrangles() {
   EXPECT(where(1) == where(1) && where(1) != where(2));
 }
 
+static void checks_without_cutting() {
+  auto holding = cuts::check_inequality(8, digits);
+  EXPECT(holding.verdict == cuts::Verdict::holds && !holding.violation && holding.checking_calls == 36);
+
+  auto violated = cuts::check_inequality(8, one_negative);
+  EXPECT(violated.verdict == cuts::Verdict::violated && violated.checking_calls == 10);
+  auto [a, b, c, d] = violated.violation.value();
+  EXPECT(a == 0 && b == 1 && c == 3 && d == 4);
+
+  auto sampled = cuts::check_inequality(100, squared_length, cuts::Check::sample(50, 7));
+  EXPECT(sampled.verdict == cuts::Verdict::assumed && sampled.checking_calls == 200);
+
+  struct Tired {};
+  EXPECT(throws<Tired>([] { cuts::check_inequality(8, [](int, int end) { return end < 5 ? 0 : throw Tired{}; }); }));
+  EXPECT(throws<std::invalid_argument>([] { cuts::check_inequality(0, digits); }));
+}
+
 static void takes_any_callable() {
   EXPECT(solve(6, 3, squared_length).total() == 12);
   EXPECT(solve(6, 3, std::function(squared_length)).total() == 12);
@@ -180,6 +197,7 @@ static void threads_may_call_at_once() {
 }
 
 int main() {
+  checks_without_cutting();
   for (auto each : {cuts::Method::plain, cuts::Method::divide_and_conquer, cuts::Method::penalty_search}) {
     method = each;
     returns_bounds_total_and_calls();
