@@ -5,6 +5,7 @@
 
 pub module
 
+import ./src/allowed
 import ./src/layers
 import ./src/penalty_search
 import ./src/quadrangle
@@ -34,6 +35,8 @@ pub type Check =
   | sample(Sample)
   // Takes the inequality on trust.
   | skip
+
+pub type Limits = allowed.Limits
 
 pub data Options { method: Method, check: Check = :full }
 
@@ -79,26 +82,27 @@ Refusal is Shown {
 // Cuts a sequence of `length` items into exactly `pieces` nonempty pieces.
 pub fn solve(length: Int, pieces: Int, options: Options, cost: fn(Int, Int) -> Int) -> Solution
     fails Refusal {
+  spec limits = Limits {}
   claim succeeds == (1 <= pieces <= length <= 2_147_483_647)
-  claim if succeeds { is_partition(result.bounds, length, pieces) }
+  claim if succeeds { is_partition(result.bounds, length, pieces, limits) }
   claim if succeeds { result.total == total_of(result.bounds, cost) }
 
   // The verdict is true, and a full check always reaches one.
-  claim if succeeds and result.verdict is :violated(found) { found.is_real(length, cost) }
-  claim if succeeds and result.verdict is :holds { keeps_inequality(length, cost) }
+  claim if succeeds and result.verdict is :violated(found) { found.is_real(length, limits, cost) }
+  claim if succeeds and result.verdict is :holds { keeps_inequality(length, limits, cost) }
   claim if succeeds and options.check is :full { result.verdict is not :assumed }
   claim if succeeds {
     result.method == if result.verdict is :violated(_) { :plain } else { options.method }
   }
 
   // It's the cheapest, unless the inequality is false and a shortcut was used all the same.
-  claim if succeeds and (result.method is :plain or keeps_inequality(length, cost)) {
-    none_is_cheaper(result.total, length, pieces, cost)
+  claim if succeeds and (result.method is :plain or keeps_inequality(length, limits, cost)) {
+    none_is_cheaper(result.total, length, pieces, limits, cost)
   }
 
   // A full check never lets a dearer answer through, whatever the costs are.
   claim if succeeds and options.check is :full {
-    none_is_cheaper(result.total, length, pieces, cost)
+    none_is_cheaper(result.total, length, pieces, limits, cost)
   }
 
   // The counts add up to the calls that were made, and those after the check are the solving ones.
@@ -121,7 +125,7 @@ pub fn solve(length: Int, pieces: Int, options: Options, cost: fn(Int, Int) -> I
     result.solving_calls <= 100 * length * (log2(length) + 2)
   }
 
-  var sequence = Sequence.new(Length.of(length) else fail :length_out_of_range)
+  var sequence = Sequence.new(Length.of(length) else fail :length_out_of_range, Limits {})
   if not 1 <= pieces <= length { fail :pieces_out_of_range }
 
   verdict = judge(edit sequence, options.check, cost)
@@ -148,16 +152,17 @@ pub fn solve(length: Int, pieces: Int, options: Options, cost: fn(Int, Int) -> I
 // Makes the check that `solve` would, without cutting anything.
 pub fn check_inequality(length: Int, check: Check, cost: fn(Int, Int) -> Int) -> Report
     fails Refusal {
+  spec limits = Limits {}
   claim succeeds == (1 <= length <= 2_147_483_647)
 
   // The verdict is true, and a full check always reaches one.
-  claim if succeeds and result.verdict is :violated(found) { found.is_real(length, cost) }
-  claim if succeeds and result.verdict is :holds { keeps_inequality(length, cost) }
+  claim if succeeds and result.verdict is :violated(found) { found.is_real(length, limits, cost) }
+  claim if succeeds and result.verdict is :holds { keeps_inequality(length, limits, cost) }
   claim if succeeds and check is :full { result.verdict is not :assumed }
 
   claim Sequence.ask.calls.size == if succeeds { result.checking_calls } else { 0 }
 
-  var sequence = Sequence.new(Length.of(length) else fail :length_out_of_range)
+  var sequence = Sequence.new(Length.of(length) else fail :length_out_of_range, Limits {})
   verdict = judge(edit sequence, check, cost)
   Report { verdict, checking_calls: sequence.calls }
 }

@@ -6,7 +6,7 @@
 // README.md calls these claims proved, so a release refuses one that's only tested.
 must be proved
 
-import cuts { Check, Options, Refusal, Report, Solution }
+import cuts { Check, Limits, Options, Refusal, Report, Solution }
 import ../src/rules { is_partition, keeps_inequality, log2, none_is_cheaper, total_of }
 import ../src/sequence { Sequence }
 
@@ -34,19 +34,20 @@ export fn solve(length: Int, pieces: Int, options: Options, context: Context) ->
   // `must` line, which would drop the guards that protect a host whose costs change between calls.
   claim never panics except [Sequence.count_question, "deep recursion"]
 
+  spec limits = Limits {}
   claim succeeds == (1 <= pieces <= length <= 2_147_483_647)
-  claim if succeeds { is_partition(result.bounds, length, pieces) }
+  claim if succeeds { is_partition(result.bounds, length, pieces, limits) }
   claim if succeeds {
     result.total == total_of(result.bounds, (b, e) => Costs.cost(context, b, e))
   }
 
   // The verdict is true, and a full check always reaches one.
   claim if succeeds and result.verdict is :violated(found) {
-    found.is_real(length, (b, e) => Costs.cost(context, b, e))
+    found.is_real(length, limits, (b, e) => Costs.cost(context, b, e))
   }
 
   claim if succeeds and result.verdict is :holds {
-    keeps_inequality(length, (b, e) => Costs.cost(context, b, e))
+    keeps_inequality(length, limits, (b, e) => Costs.cost(context, b, e))
   }
 
   claim if succeeds and options.check is :full { result.verdict is not :assumed }
@@ -58,8 +59,8 @@ export fn solve(length: Int, pieces: Int, options: Options, context: Context) ->
   claim if succeeds
       and (result.method is :plain
         or options.check is :full
-        or keeps_inequality(length, (b, e) => Costs.cost(context, b, e))) {
-    none_is_cheaper(result.total, length, pieces, (b, e) => Costs.cost(context, b, e))
+        or keeps_inequality(length, limits, (b, e) => Costs.cost(context, b, e))) {
+    none_is_cheaper(result.total, length, pieces, limits, (b, e) => Costs.cost(context, b, e))
   }
 
   // The host is only asked about nonempty stretches inside its sequence.
@@ -98,15 +99,16 @@ export fn check_inequality(length: Int, check: Check, context: Context) -> Repor
   claim terminates
   claim never panics except [Sequence.count_question]
 
+  spec limits = Limits {}
   claim succeeds == (1 <= length <= 2_147_483_647)
 
   // The verdict is true, and a full check always reaches one.
   claim if succeeds and result.verdict is :violated(found) {
-    found.is_real(length, (b, e) => Costs.cost(context, b, e))
+    found.is_real(length, limits, (b, e) => Costs.cost(context, b, e))
   }
 
   claim if succeeds and result.verdict is :holds {
-    keeps_inequality(length, (b, e) => Costs.cost(context, b, e))
+    keeps_inequality(length, limits, (b, e) => Costs.cost(context, b, e))
   }
 
   claim if succeeds and check is :full { result.verdict is not :assumed }

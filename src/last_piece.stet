@@ -1,5 +1,6 @@
 // The step that every method is made of: choosing where the last piece of a prefix begins.
 
+import ./allowed { Limits }
 import ./limits { are_within_limits, is_within, piece_limit, weighted_limit }
 import ./rules { is_sound, keeps_inequality }
 import ./sequence { Sequence, max_length }
@@ -73,9 +74,12 @@ pub proof fn later_gains(
   c: Int,
   d: Int,
   length: Int,
+  limits: Limits,
   cost: fn(Int, Int) -> Int,
 ) {
-  require 0 <= a <= b < c <= d <= length <= max_length, weight > 0, keeps_inequality(length, cost)
+  require 0 <= a <= b < c <= d <= length <= max_length,
+    weight > 0,
+    keeps_inequality(length, limits, cost)
   claim score(totals, weight, a, c, cost) + score(totals, weight, b, d, cost)
     <= score(totals, weight, a, d, cost) + score(totals, weight, b, c, cost)
 }

@@ -3,6 +3,7 @@
 
 part proofs/layers
 
+import ./allowed { Limits }
 import ./last_piece { Choice, later_gains, none_scores_less, score }
 import ./limits { are_within_limits, is_within, piece_limit }
 import ./proofs/logarithms { halves_share_work, log2_grows }
@@ -35,10 +36,11 @@ pub fn partition(
   cost: fn(Int, Int) -> Int,
 ) -> List<Int> {
   proved require 1 <= pieces <= sequence.length
-  spec is_justified = filling is :plainly or keeps_inequality(old sequence.length, cost)
-  claim is_partition(result, sequence.length, pieces)
+  spec is_justified =
+    filling is :plainly or keeps_inequality(old sequence.length, old sequence.limits, cost)
+  claim is_partition(result, sequence.length, pieces, sequence.limits)
   claim if is_justified {
-    none_is_cheaper(total_of(result, cost), sequence.length, pieces, cost)
+    none_is_cheaper(total_of(result, cost), sequence.length, pieces, sequence.limits, cost)
   }
 
   claim before Sequence.ask(_, begin, end) { 0 <= begin < end <= old sequence.length }
@@ -49,6 +51,7 @@ pub fn partition(
   }
 
   length = sequence.length
+  limits = sequence.limits
   if pieces == 1 { return [0, length] }
 
   spare = length - pieces
@@ -65,7 +68,7 @@ pub fn partition(
     }
 
     // Each total so far belongs to a cheapest partition of its prefix.
-    invariant if is_justified { is_solved(begins, totals, spare, cost) }
+    invariant if is_justified { is_solved(begins, totals, spare, limits, cost) }
 
     layer.pieces = count
     proof log2_grows(spare + 1, length)
@@ -83,7 +86,7 @@ pub fn partition(
       )
     }
 
-    proof if is_justified { next_layer(begins, totals, layer, spare, cost) }
+    proof if is_justified { next_layer(begins, totals, layer, spare, limits, cost) }
     begins.push(layer.begins)
     swap(edit totals, edit layer.totals)
   }
@@ -91,10 +94,10 @@ pub fn partition(
   // The last layer is only needed for the whole sequence.
   last = last_piece.choose(edit sequence, totals, 1, pieces - 1, length - 1, length, cost)
   proof if is_justified {
-    extend(begins, totals, spare, last.begin, last.total, length, cost)
+    extend(begins, totals, spare, last.begin, last.total, length, limits, cost)
   }
 
-  trace_back(begins, last.begin) + [length]
+  trace_back(begins, last.begin, limits) + [length]
 }
 
 fn fill_plainly(
@@ -142,7 +145,7 @@ fn fill_by_halves(
 
   claim every end, total in layer.totals { low <= end < high or total == (old layer).totals[end] }
   spec floor = old layer.pieces - 1
-  spec is_justified = keeps_inequality(old sequence.length, cost)
+  spec is_justified = keeps_inequality(old sequence.length, old sequence.limits, cost)
     and is_bracketed(previous, floor, low, high, first, last, cost)
   claim if is_justified { layer.is_best(previous, low, high, cost) }
   claim before Sequence.ask(_, begin, end) { 0 <= begin < end <= old sequence.length }
@@ -157,7 +160,10 @@ fn fill_by_halves(
   best = last_piece.choose(edit sequence, previous, 1, first, min(last, middle - 1), middle, cost)
   proof if is_justified {
     // This is where the inequality is needed.
-    split(previous, floor, low, middle, high, first, best.begin, last, sequence.length, cost)
+    split(
+      previous, floor, low, middle, high, first, best.begin, last, sequence.length, sequence.limits,
+      cost,
+    )
   }
 
   layer.record(middle, best)
@@ -175,9 +181,9 @@ fn fill_by_halves(
 }
 
 // Returns the bounds of the prefix that ends at `end`, given the `begins` of layers 2 and up.
-fn trace_back(begins: [List<u32>], end: Int) -> List<Int> {
+fn trace_back(begins: [List<u32>], end: Int, limits: Limits) -> List<Int> {
   proved require end > begins.size and leads_back(begins, end - begins.size - 1)
-  claim is_partition(result, end, begins.size + 1)
+  claim is_partition(result, end, begins.size + 1, limits)
   claim result == traced(begins, end)
 
   var bounds = List.filled(begins.size + 2, 0)

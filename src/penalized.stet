@@ -4,6 +4,7 @@
 
 part proofs/penalized
 
+import ./allowed { Limits }
 import ./last_piece { Choice, later_gains, none_scores_less, score }
 import ./limits { are_within_limits, is_within, penalty_limit, piece_limit }
 import ./proofs/logarithms { halves_share_work }
@@ -23,9 +24,15 @@ pub spec fn Penalty.score_of(self, bounds: [Int], cost: fn(Int, Int) -> Int) -> 
 }
 
 // Whether no partition, into any number of pieces, scores less than this one.
-pub spec fn Penalty.favors(self, bounds: [Int], length: Int, cost: fn(Int, Int) -> Int) -> Bool {
+pub spec fn Penalty.favors(
+  self,
+  bounds: [Int],
+  length: Int,
+  limits: Limits,
+  cost: fn(Int, Int) -> Int,
+) -> Bool {
   every other: List<Int> {
-    if is_partition(other, length, other.size - 1) {
+    if is_partition(other, length, other.size - 1, limits) {
       @score_of(bounds, cost) <= @score_of(other, cost)
     }
   }
@@ -50,15 +57,19 @@ pub fn partition(
   cost: fn(Int, Int) -> Int,
 ) -> List<Int> {
   proved require penalty.is_in_range()
-  spec is_justified = keeps_inequality(old sequence.length, cost)
-  claim is_partition(result, sequence.length, result.size - 1)
-  claim if is_justified { penalty.favors(result, sequence.length, cost) }
+  spec is_justified = keeps_inequality(old sequence.length, old sequence.limits, cost)
+  claim is_partition(result, sequence.length, result.size - 1, sequence.limits)
+  claim if is_justified {
+    penalty.favors(result, sequence.length, sequence.limits, cost)
+  }
+
   claim before Sequence.ask(_, begin, end) { 0 <= begin < end <= old sequence.length }
   claim sequence.has_counted_since(old sequence)
   claim 2 * (sequence.calls - old sequence.calls)
     <= sequence.length * (3 * log2(sequence.length) + 4)
 
   length = sequence.length
+  limits = sequence.limits
   var prefixes = Prefixes {
     scores: List.filled(length + 1, i128(0)),
     begins: List.filled(length + 1, u32(0)),
@@ -67,8 +78,11 @@ pub fn partition(
   whole = last_piece.choose(edit sequence, prefixes.scores, penalty.weight, 0, 0, length, cost)
   prefixes.record(length, whole, penalty)
   settle(edit sequence, edit prefixes, penalty, 0, length, cost)
-  bounds = trace_back(prefixes.begins)
-  proof if is_justified { traced_is_favored(prefixes, penalty, bounds, length, cost) }
+  bounds = trace_back(prefixes.begins, limits)
+  proof if is_justified {
+    traced_is_favored(prefixes, penalty, bounds, length, limits, cost)
+  }
+
   bounds
 }
 
@@ -96,7 +110,7 @@ fn settle(
     low < end <= high or known == (old prefixes).scores[end]
   }
 
-  spec is_justified = keeps_inequality(old sequence.length, cost)
+  spec is_justified = keeps_inequality(old sequence.length, old sequence.limits, cost)
     and (old prefixes).is_settled(low, penalty, cost)
     and (old prefixes).is_best(high, low + 1, penalty, cost)
   claim if is_justified { prefixes.is_settled(high, penalty, cost) }
@@ -122,7 +136,9 @@ fn settle(
     spec disordered = prefixes
     prefixes.record(high, raised, penalty)
     proof if is_justified {
-      raising_is_harmless(disordered, prefixes, penalty, low, high, sequence.length, cost)
+      raising_is_harmless(
+        disordered, prefixes, penalty, low, high, sequence.length, sequence.limits, cost,
+      )
     }
   }
 
@@ -132,7 +148,9 @@ fn settle(
   early =
     last_piece.choose(edit sequence, prefixes.scores, penalty.weight, first, last, middle, cost)
   proof if is_justified {
-    middle_is_bracketed(prefixes, penalty, low, middle, high, early.total, sequence.length, cost)
+    middle_is_bracketed(
+      prefixes, penalty, low, middle, high, early.total, sequence.length, sequence.limits, cost,
+    )
   }
 
   prefixes.record(middle, early, penalty)
@@ -157,9 +175,9 @@ fn settle(
   )
 }
 
-fn trace_back(begins: [u32]) -> List<Int> {
+fn trace_back(begins: [u32], limits: Limits) -> List<Int> {
   proved require begins.size > 0 and every end in 1..begins.size { begins[end] < end }
-  claim is_partition(result, begins.size - 1, result.size - 1)
+  claim is_partition(result, begins.size - 1, result.size - 1, limits)
   claim follows(result, begins)
 
   var end = begins.size - 1

@@ -8,6 +8,7 @@
 
 part proofs/penalty_search
 
+import ./allowed { Limits }
 import ./limits { cost_limit, is_within, penalty_limit }
 import ./penalized { Penalty }
 import ./proofs/partitions { joined_is_partition, single_items }
@@ -28,7 +29,7 @@ fn Partition.of(
   take bounds: List<Int>,
   cost: fn(Int, Int) -> Int,
 ) -> Partition {
-  proved require is_partition(bounds, sequence.length, bounds.size - 1)
+  proved require is_partition(bounds, sequence.length, bounds.size - 1, sequence.limits)
   claim result.bounds == old bounds and result.total == total_of(result.bounds, cost)
   claim sequence.calls - old sequence.calls == result.pieces() <= sequence.length
 
@@ -39,10 +40,10 @@ fn Partition.of(
 // Returns the bounds of a cheapest partition into this many pieces.
 pub fn partition(edit sequence: Sequence, pieces: Int, cost: fn(Int, Int) -> Int) -> List<Int> {
   proved require 1 <= pieces <= sequence.length
-  spec is_justified = keeps_inequality(old sequence.length, cost)
-  claim is_partition(result, sequence.length, pieces)
+  spec is_justified = keeps_inequality(old sequence.length, old sequence.limits, cost)
+  claim is_partition(result, sequence.length, pieces, sequence.limits)
   claim if is_justified {
-    none_is_cheaper(total_of(result, cost), sequence.length, pieces, cost)
+    none_is_cheaper(total_of(result, cost), sequence.length, pieces, sequence.limits, cost)
   }
 
   claim before Sequence.ask(_, begin, end) { 0 <= begin < end <= old sequence.length }
@@ -50,38 +51,39 @@ pub fn partition(edit sequence: Sequence, pieces: Int, cost: fn(Int, Int) -> Int
   claim sequence.calls - old sequence.calls <= 99 * sequence.length * (log2(sequence.length) + 2)
 
   length = sequence.length
+  limits = sequence.limits
   if pieces == 1 { return [0, length] }
 
   singles = List.filled_by(length + 1, at => at)
-  proof singles_are_cheapest(singles, length, cost)
+  proof singles_are_cheapest(singles, length, limits, cost)
   if pieces == length { return singles }
 
   var few = Partition.of(edit sequence, [0, length], cost)
   var many = Partition.of(edit sequence, singles, cost)
 
   spec var triangle = first_triangle(many.bounds, length)
-  proof first_triangle_fits(many.bounds, length, cost)
+  proof first_triangle_fits(many.bounds, length, limits, cost)
   spec n_log_n = length * (log2(length) + 2)
   for round in 0..max_rounds {
     // The wanted number is always strictly between the two.
     invariant few.pieces() < pieces < many.pieces()
 
     // Both are partitions of the whole sequence, with their true totals.
-    invariant is_partition(few.bounds, length, few.pieces())
-      and is_partition(many.bounds, length, many.pieces())
+    invariant is_partition(few.bounds, length, few.pieces(), limits)
+      and is_partition(many.bounds, length, many.pieces(), limits)
     invariant few.total == total_of(few.bounds, cost) and many.total == total_of(many.bounds, cost)
 
     // The room below the chord shrinks fast enough to be gone by the last round.
     invariant triangle.few == few.bounds and triangle.many == many.bounds
-    invariant if is_justified { triangle.fits(max_rounds - round, length, cost) }
+    invariant if is_justified { triangle.fits(max_rounds - round, length, limits, cost) }
     invariant 2 * (sequence.calls - old sequence.calls) <= (2 + 3 * round) * n_log_n
 
     penalty = chord(few, many)
     bounds = penalized.partition(edit sequence, penalty, cost)
     found = bounds.size - 1
     proof if is_justified {
-      favored_is_cheapest(penalty, bounds, length, cost)
-      round_ends_or_shrinks(triangle, max_rounds - round, penalty, bounds, length, cost)
+      favored_is_cheapest(penalty, bounds, length, limits, cost)
+      round_ends_or_shrinks(triangle, max_rounds - round, penalty, bounds, length, limits, cost)
     }
 
     if found == pieces { return bounds }
@@ -99,10 +101,10 @@ pub fn partition(edit sequence: Sequence, pieces: Int, cost: fn(Int, Int) -> Int
 
   // Under the inequality nothing is below the chord now. So every number of pieces along it ties,
   // and no penalty would single out the wanted one.
-  spliced = splice(few.bounds, many.bounds, pieces)
+  spliced = splice(few.bounds, many.bounds, pieces, limits)
   proof if is_justified {
-    no_room_is_flat(triangle, chord(few, many), length, cost)
-    splice_is_favored(chord(few, many), few.bounds, many.bounds, spliced, length, cost)
+    no_room_is_flat(triangle, chord(few, many), length, limits, cost)
+    splice_is_favored(chord(few, many), few.bounds, many.bounds, spliced, length, limits, cost)
   }
 
   spliced
@@ -116,12 +118,12 @@ fn chord(few: Partition, many: Partition) -> Penalty {
 // Joins a start of `many` to an end of `few`, making exactly this many pieces. It crosses over
 // where a piece of `many` lies inside one of `few`. By the inequality, the result and its leftovers
 // then cost no more than the two did, so if those tie for the least score, the result does too.
-fn splice(few: [Int], many: [Int], pieces: Int) -> List<Int> {
+fn splice(few: [Int], many: [Int], pieces: Int, limits: Limits) -> List<Int> {
   proved require 2 <= few.size <= pieces < many.size - 1
   spec length = few[few.size - 1]
-  proved require is_partition(few, length, few.size - 1)
-    and is_partition(many, length, many.size - 1)
-  claim is_partition(result, length, pieces)
+  proved require is_partition(few, length, few.size - 1, limits)
+    and is_partition(many, length, many.size - 1, limits)
+  claim is_partition(result, length, pieces, limits)
   claim any at in 0..few.size - 1 { is_splice(result, few, many, at) }
 
   extra = pieces - (few.size - 1)

@@ -3,13 +3,19 @@
 //     cost(a, c) + cost(b, d) <= cost(a, d) + cost(b, c)
 
 import random
+import ./allowed { Limits }
 import ./rules { is_sound, keeps_inequality }
 import ./sequence { Sequence, max_length }
 
 // Four positions a < b < c < d for which cost(a, c) + cost(b, d) > cost(a, d) + cost(b, c).
 pub data Violation { a: Int, b: Int, c: Int, d: Int }
 
-pub spec fn Violation.is_real(self, length: Int, cost: fn(Int, Int) -> Int) -> Bool {
+pub spec fn Violation.is_real(
+  self,
+  length: Int,
+  limits: Limits,
+  cost: fn(Int, Int) -> Int,
+) -> Bool {
   0 <= @a < @b < @c < @d <= length and not is_sound(@a, @b, @c, @d, cost)
 }
 
@@ -18,8 +24,8 @@ pub spec fn Violation.is_real(self, length: Int, cost: fn(Int, Int) -> Int) -> B
 // Any quadrangle's inequality is a sum of those in which b = a + 1 and d = c + 1, so it's enough to
 // test these.
 pub fn search_all(edit sequence: Sequence, cost: fn(Int, Int) -> Int) -> Violation? {
-  claim if result is some(found) { found.is_real(sequence.length, cost) }
-  claim if result is none { keeps_inequality(sequence.length, cost) }
+  claim if result is some(found) { found.is_real(sequence.length, sequence.limits, cost) }
+  claim if result is none { keeps_inequality(sequence.length, sequence.limits, cost) }
   claim sequence.has_counted_since(old sequence)
 
   // The costs of the stretches that end at d - 1 and at d, by where they begin.
@@ -28,7 +34,7 @@ pub fn search_all(edit sequence: Sequence, cost: fn(Int, Int) -> Int) -> Violati
     invariant every begin, known in shorter { known == cost(begin, d - 1) }
 
     // No violation ends before d.
-    invariant thin_ones_are_sound(d - 1, cost)
+    invariant thin_ones_are_sound(d - 1, sequence.limits, cost)
 
     longer.clear()
     for begin in 0..d { longer.push(sequence.ask(begin, d, cost)) }
@@ -42,7 +48,7 @@ pub fn search_all(edit sequence: Sequence, cost: fn(Int, Int) -> Int) -> Violati
     swap(edit shorter, edit longer)
   }
 
-  proof thin_ones_suffice(sequence.length, cost)
+  proof thin_ones_suffice(sequence.length, sequence.limits, cost)
   none
 }
 
@@ -53,7 +59,7 @@ pub fn search_sample(
   seed: u64,
   cost: fn(Int, Int) -> Int,
 ) -> Violation? {
-  claim if result is some(found) { found.is_real(sequence.length, cost) }
+  claim if result is some(found) { found.is_real(sequence.length, sequence.limits, cost) }
   claim sequence.has_counted_since(old sequence)
 
   if sequence.length < 3 { return none }
@@ -94,17 +100,17 @@ fn draw_gap(edit rng: random.Rng, edit room: Int) -> Int {
   1 + extra
 }
 
-spec fn thin_ones_are_sound(length: Int, cost: fn(Int, Int) -> Int) -> Bool {
+spec fn thin_ones_are_sound(length: Int, limits: Limits, cost: fn(Int, Int) -> Int) -> Bool {
   every d in 0..=length {
     every b in 1..d - 1 { is_sound(b - 1, b, d - 1, d, cost) }
   }
 }
 
-proof fn thin_ones_suffice(length: Int, cost: fn(Int, Int) -> Int) {
+proof fn thin_ones_suffice(length: Int, limits: Limits, cost: fn(Int, Int) -> Int) {
   require length <= max_length
-  claim if thin_ones_are_sound(length, cost) { keeps_inequality(length, cost) }
+  claim if thin_ones_are_sound(length, limits, cost) { keeps_inequality(length, limits, cost) }
 
-  if thin_ones_are_sound(length, cost) {
+  if thin_ones_are_sound(length, limits, cost) {
     prove every d in 0..=length {
       every c in 0..d {
         every b in 0..c {
@@ -113,21 +119,29 @@ proof fn thin_ones_suffice(length: Int, cost: fn(Int, Int) -> Int) {
       }
     } by {
       // A thick quadrangle's inequality is the sum of two thinner ones'.
-      add_up_thin_ones(a, b, c, d, length, cost)
+      add_up_thin_ones(a, b, c, d, length, limits, cost)
     }
   }
 }
 
-proof fn add_up_thin_ones(a: Int, b: Int, c: Int, d: Int, length: Int, cost: fn(Int, Int) -> Int) {
-  require 0 <= a < b < c < d <= length <= max_length, thin_ones_are_sound(length, cost)
+proof fn add_up_thin_ones(
+  a: Int,
+  b: Int,
+  c: Int,
+  d: Int,
+  length: Int,
+  limits: Limits,
+  cost: fn(Int, Int) -> Int,
+) {
+  require 0 <= a < b < c < d <= length <= max_length, thin_ones_are_sound(length, limits, cost)
   claim is_sound(a, b, c, d, cost)
   decreases b - a + d - c
 
   if b - a > 1 {
-    add_up_thin_ones(a, a + 1, c, d, length, cost)
-    add_up_thin_ones(a + 1, b, c, d, length, cost)
+    add_up_thin_ones(a, a + 1, c, d, length, limits, cost)
+    add_up_thin_ones(a + 1, b, c, d, length, limits, cost)
   } else if d - c > 1 {
-    add_up_thin_ones(a, b, c, c + 1, length, cost)
-    add_up_thin_ones(a, b, c + 1, d, length, cost)
+    add_up_thin_ones(a, b, c, c + 1, length, limits, cost)
+    add_up_thin_ones(a, b, c + 1, d, length, limits, cost)
   }
 }

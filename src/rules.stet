@@ -1,12 +1,20 @@
 // The problem's own terms, which the claims are written in. None of this is built.
 
-// Whether these bounds cut the first `length` items into exactly this many nonempty pieces.
-pub spec fn is_partition(bounds: [Int], length: Int, pieces: Int) -> Bool {
+import ./allowed { Limits }
+
+// Whether a stretch is neither too short nor too long to be a piece.
+pub spec fn is_allowed(begin: Int, end: Int, limits: Limits) -> Bool {
+  limits.shortest <= end - begin <= limits.longest
+}
+
+// Whether these bounds cut the first `length` items into exactly this many allowed pieces.
+pub spec fn is_partition(bounds: [Int], length: Int, pieces: Int, limits: Limits) -> Bool {
   pieces >= 0
     and bounds.size == pieces + 1
     and bounds[0] == 0
     and bounds[pieces] == length
     and (every at in 0..pieces { 0 <= bounds[at] < bounds[at + 1] <= length })
+    and (every at in 0..pieces { is_allowed(bounds[at], bounds[at + 1], limits) })
 }
 
 // The sum of the costs of the pieces between these bounds.
@@ -26,10 +34,11 @@ pub spec fn none_is_cheaper(
   total: Int,
   length: Int,
   pieces: Int,
+  limits: Limits,
   cost: fn(Int, Int) -> Int,
 ) -> Bool {
   every other: List<Int> {
-    if is_partition(other, length, pieces) { total <= total_of(other, cost) }
+    if is_partition(other, length, pieces, limits) { total <= total_of(other, cost) }
   }
 }
 
@@ -38,12 +47,22 @@ pub spec fn is_sound(a: Int, b: Int, c: Int, d: Int, cost: fn(Int, Int) -> Int) 
   cost(a, c) + cost(b, d) <= cost(a, d) + cost(b, c)
 }
 
-// The quadrangle inequality, for all of a sequence.
-pub spec fn keeps_inequality(length: Int, cost: fn(Int, Int) -> Int) -> Bool {
+// Whether all four of a quadrangle's stretches are allowed.
+pub spec fn is_allowed_quadrangle(a: Int, b: Int, c: Int, d: Int, limits: Limits) -> Bool {
+  is_allowed(a, c, limits)
+    and is_allowed(b, d, limits)
+    and is_allowed(a, d, limits)
+    and is_allowed(b, c, limits)
+}
+
+// The quadrangle inequality, for all of a sequence's allowed stretches.
+pub spec fn keeps_inequality(length: Int, limits: Limits, cost: fn(Int, Int) -> Int) -> Bool {
   every d in 0..=length {
     every c in 0..d {
       every b in 0..c {
-        every a in 0..b { is_sound(a, b, c, d, cost) }
+        every a in 0..b {
+          if is_allowed_quadrangle(a, b, c, d, limits) { is_sound(a, b, c, d, cost) }
+        }
       }
     }
   }

@@ -4,8 +4,9 @@
 // the items numbered `begin` to `end - 1`. A partition is a list of bounds, which are the positions
 // where its pieces begin, and then the one where the last of them ends.
 
+import ./allowed { Limits }
 import ./limits { cost_limit, is_within }
-import ./rules { is_partition, total_of }
+import ./rules { is_allowed, is_partition, total_of }
 
 // Up to this length a position fits in a u32, and no sum of 64-bit costs that a method works out
 // can overflow an i128 (limits.stet).
@@ -13,15 +14,23 @@ pub const max_length = 0x7fff_ffff
 
 pub type Length = Int where 1 <= it <= max_length
 
-pub type Sequence { pub readonly length: Length, pub readonly calls: Int = 0 }
-  claim @calls >= 0
+pub type Sequence {
+  pub readonly length: Length,
+  pub readonly limits: Limits,
+  pub readonly calls: Int = 0,
+}
+  claim @calls >= 0 and @limits.are_valid()
 
-pub fn Sequence.new(length: Length) -> Sequence { Sequence { length } }
+pub fn Sequence.new(length: Length, limits: Limits) -> Sequence {
+  proved require limits.are_valid()
+
+  Sequence { length, limits }
+}
 
 // Every call of the cost function goes through here, so that it's counted.
 pub fn Sequence.ask(edit self, begin: Int, end: Int, cost: fn(Int, Int) -> Int) -> Int {
-  // The caller's arrays are never read out of bounds.
-  proved require 0 <= begin < end <= @length
+  // The caller's arrays are never read out of bounds, and it may have no cost for other stretches.
+  proved require 0 <= begin < end <= @length and is_allowed(begin, end, @limits)
   claim result == cost(begin, end)
   claim @calls == old @calls + 1
   claim before Sequence.count_question(_, b, e) { b == begin and e == end }
@@ -41,7 +50,7 @@ pub spec fn Sequence.has_counted_since(self, start: Sequence) -> Bool {
 
 // Adds up the costs of a partition's pieces.
 pub fn Sequence.total(edit self, bounds: [Int], cost: fn(Int, Int) -> Int) -> i128 {
-  proved require is_partition(bounds, @length, bounds.size - 1)
+  proved require is_partition(bounds, @length, bounds.size - 1, @limits)
   claim result == total_of(bounds, cost)
   claim is_within(result, (bounds.size - 1) * cost_limit)
   claim @has_counted_since(old self)

@@ -71,12 +71,13 @@ proof fn split(
   best: Int,
   last: Int,
   length: Int,
+  limits: Limits,
   cost: fn(Int, Int) -> Int,
 ) {
   spec least = score(previous, 1, best, middle, cost)
 
   require 0 <= floor <= first <= best <= last, first < low <= middle < high <= length + 1
-  require best < middle, length <= max_length, keeps_inequality(length, cost)
+  require best < middle, length <= max_length, keeps_inequality(length, limits, cost)
   require is_bracketed(previous, floor, low, high, first, last, cost)
   require none_scores_less(least, previous, 1, first, min(last + 1, middle), middle, cost)
 
@@ -90,7 +91,7 @@ proof fn split(
     }
   } by {
     // A later beginning that loses at the middle loses at each earlier end.
-    later_gains(previous, 1, best, begin, end, middle, length, cost)
+    later_gains(previous, 1, best, begin, end, middle, length, limits, cost)
   }
 
   prove every end in middle + 1..high {
@@ -99,7 +100,7 @@ proof fn split(
     }
   } by {
     // An earlier beginning that loses at the middle loses at each later end.
-    later_gains(previous, 1, begin, best, middle, end, length, cost)
+    later_gains(previous, 1, begin, best, middle, end, length, limits, cost)
   }
 }
 
@@ -116,12 +117,13 @@ spec fn is_solved(
   begins: [List<u32>],
   totals: [i128],
   spare: Int,
+  limits: Limits,
   cost: fn(Int, Int) -> Int,
 ) -> Bool {
   pieces = begins.size + 1
   pieces + spare < totals.size <= max_length + 1 and every end in pieces..pieces + spare + 1 {
     totals[end] == total_of(traced(begins, end), cost)
-      and none_is_cheaper(totals[end], end, pieces, cost)
+      and none_is_cheaper(totals[end], end, pieces, limits, cost)
   }
 }
 
@@ -133,22 +135,23 @@ proof fn extend(
   begin: Int,
   total: Int,
   end: Int,
+  limits: Limits,
   cost: fn(Int, Int) -> Int,
 ) {
   spec pieces = begins.size + 2
 
-  require is_solved(begins, totals, spare, cost)
+  require is_solved(begins, totals, spare, limits, cost)
   require pieces - 1 <= begin < end <= pieces + spare, end <= max_length
   require total == score(totals, 1, begin, end, cost)
   require none_scores_less(total, totals, 1, pieces - 1, end, end, cost)
 
   claim total == total_of(traced(begins, begin) + [end], cost)
-  claim none_is_cheaper(total, end, pieces, cost)
+  claim none_is_cheaper(total, end, pieces, limits, cost)
 
   prove every other: List<Int> {
-    if is_partition(other, end, pieces) { total <= total_of(other, cost) }
+    if is_partition(other, end, pieces, limits) { total <= total_of(other, cost) }
   } by {
-    without_last_piece(other, end, pieces)
+    without_last_piece(other, end, pieces, limits)
   }
 }
 
@@ -157,23 +160,24 @@ proof fn next_layer(
   totals: [i128],
   layer: Layer,
   spare: Int,
+  limits: Limits,
   cost: fn(Int, Int) -> Int,
 ) {
   spec pieces = begins.size + 2
 
-  require is_solved(begins, totals, spare, cost)
+  require is_solved(begins, totals, spare, limits, cost)
   require layer.pieces == pieces,
     layer.begins.size == spare + 1,
     layer.totals.size <= max_length + 1
   require every at, begin in layer.begins { pieces - 1 <= begin < pieces + at }
   require layer.is_best(totals, pieces, pieces + spare + 1, cost)
 
-  claim is_solved(begins + [layer.begins], layer.totals, spare, cost)
+  claim is_solved(begins + [layer.begins], layer.totals, spare, limits, cost)
 
   prove every end in pieces..pieces + spare + 1 {
     layer.totals[end] == total_of(traced(begins + [layer.begins], end), cost)
-      and none_is_cheaper(layer.totals[end], end, pieces, cost)
+      and none_is_cheaper(layer.totals[end], end, pieces, limits, cost)
   } by {
-    extend(begins, totals, spare, layer.begins[end - pieces], layer.totals[end], end, cost)
+    extend(begins, totals, spare, layer.begins[end - pieces], layer.totals[end], end, limits, cost)
   }
 }

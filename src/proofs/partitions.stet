@@ -1,23 +1,32 @@
 // Facts about partitions that several methods' proofs use.
 
+import ../allowed { Limits }
 import ../rules { is_partition }
 
-pub proof fn without_last_piece(bounds: [Int], length: Int, pieces: Int) {
-  require is_partition(bounds, length, pieces), pieces >= 1
+pub proof fn without_last_piece(bounds: [Int], length: Int, pieces: Int, limits: Limits) {
+  require is_partition(bounds, length, pieces, limits), pieces >= 1
   claim pieces - 1 <= bounds[pieces - 1] < length
-  claim is_partition(bounds[..pieces], bounds[pieces - 1], pieces - 1)
+  claim is_partition(bounds[..pieces], bounds[pieces - 1], pieces - 1, limits)
 }
 
 // There's only one partition into as many pieces as there are items, and none into more.
-pub proof fn single_items(bounds: [Int], length: Int, pieces: Int) {
-  require is_partition(bounds, length, pieces)
+pub proof fn single_items(bounds: [Int], length: Int, pieces: Int, limits: Limits) {
+  require is_partition(bounds, length, pieces, limits)
   claim pieces <= length
   claim if pieces == length { bounds == range_list(0, length + 1) }
 }
 
 // A start of one partition and a later end of another make a partition.
-pub proof fn joined_is_partition(one: [Int], last: Int, other: [Int], first: Int, length: Int) {
-  require is_partition(one, length, one.size - 1), is_partition(other, length, other.size - 1)
+pub proof fn joined_is_partition(
+  one: [Int],
+  last: Int,
+  other: [Int],
+  first: Int,
+  length: Int,
+  limits: Limits,
+) {
+  require is_partition(one, length, one.size - 1, limits),
+    is_partition(other, length, other.size - 1, limits)
   require 0 <= last < one.size, 0 <= first < other.size, one[last] < other[first]
-  claim is_partition(one[..last + 1] + other[first..], length, last + other.size - first)
+  claim is_partition(one[..last + 1] + other[first..], length, last + other.size - first, limits)
 }

@@ -63,9 +63,12 @@ proof fn raising_is_harmless(
   low: Int,
   high: Int,
   length: Int,
+  limits: Limits,
   cost: fn(Int, Int) -> Int,
 ) {
-  require 0 < low < high <= length <= max_length, penalty.weight > 0, keeps_inequality(length, cost)
+  require 0 < low < high <= length <= max_length,
+    penalty.weight > 0,
+    keeps_inequality(length, limits, cost)
   require before.is_settled(low, penalty, cost), before.is_best(high, low + 1, penalty, cost)
   require every end in 0..low + 1 { before.agrees_at(after, end) }
 
@@ -78,7 +81,7 @@ proof fn raising_is_harmless(
 
   claim after.is_settled(low, penalty, cost), after.is_best(high, low + 1, penalty, cost)
 
-  later_gains(before.scores, penalty.weight, earlier, raised, low, high, length, cost)
+  later_gains(before.scores, penalty.weight, earlier, raised, low, high, length, limits, cost)
 }
 
 // Of the beginnings up to `low`, the middle needs none outside those of `low` and `high`.
@@ -90,6 +93,7 @@ proof fn middle_is_bracketed(
   high: Int,
   total: Int,
   length: Int,
+  limits: Limits,
   cost: fn(Int, Int) -> Int,
 ) {
   spec scores = prefixes.scores
@@ -97,7 +101,7 @@ proof fn middle_is_bracketed(
 
   require 0 <= low < middle < high <= length <= max_length,
     weight > 0,
-    keeps_inequality(length, cost)
+    keeps_inequality(length, limits, cost)
   require prefixes.is_settled(low, penalty, cost), prefixes.is_best(high, low + 1, penalty, cost)
 
   spec at_low = Int(prefixes.begins[low])
@@ -111,13 +115,13 @@ proof fn middle_is_bracketed(
     total <= score(scores, weight, begin, middle, cost)
   } by {
     // It loses to `at_high` at `high`, and so at the middle too.
-    later_gains(scores, weight, at_high, begin, middle, high, length, cost)
+    later_gains(scores, weight, at_high, begin, middle, high, length, limits, cost)
   }
 
   if low > 0 {
     prove every begin in 0..at_low { total <= score(scores, weight, begin, middle, cost) } by {
       // It loses to `at_low` at `low`, and so at the middle too.
-      later_gains(scores, weight, begin, at_low, low, middle, length, cost)
+      later_gains(scores, weight, begin, at_low, low, middle, length, limits, cost)
     }
   }
 }
@@ -135,12 +139,13 @@ proof fn settled_score_is_least(
   bounds: [Int],
   end: Int,
   length: Int,
+  limits: Limits,
   cost: fn(Int, Int) -> Int,
 ) {
   spec pieces = bounds.size - 1
 
   require prefixes.is_settled(length, penalty, cost), 0 <= end <= length < prefixes.scores.size
-  require is_partition(bounds, end, pieces)
+  require is_partition(bounds, end, pieces, limits)
 
   claim prefixes.scores[end] <= penalty.score_of(bounds, cost)
   claim if follows(bounds, prefixes.begins) {
@@ -151,7 +156,7 @@ proof fn settled_score_is_least(
 
   if pieces > 0 {
     begin = bounds[pieces - 1]
-    settled_score_is_least(prefixes, penalty, bounds[..pieces], begin, length, cost)
+    settled_score_is_least(prefixes, penalty, bounds[..pieces], begin, length, limits, cost)
   }
 }
 
@@ -160,18 +165,19 @@ proof fn traced_is_favored(
   penalty: Penalty,
   bounds: [Int],
   length: Int,
+  limits: Limits,
   cost: fn(Int, Int) -> Int,
 ) {
   require prefixes.is_settled(length, penalty, cost), 0 <= length < prefixes.scores.size
-  require is_partition(bounds, length, bounds.size - 1), follows(bounds, prefixes.begins)
-  claim penalty.favors(bounds, length, cost)
+  require is_partition(bounds, length, bounds.size - 1, limits), follows(bounds, prefixes.begins)
+  claim penalty.favors(bounds, length, limits, cost)
 
-  settled_score_is_least(prefixes, penalty, bounds, length, length, cost)
+  settled_score_is_least(prefixes, penalty, bounds, length, length, limits, cost)
   prove every other: List<Int> {
-    if is_partition(other, length, other.size - 1) {
+    if is_partition(other, length, other.size - 1, limits) {
       penalty.score_of(bounds, cost) <= penalty.score_of(other, cost)
     }
   } by {
-    settled_score_is_least(prefixes, penalty, other, length, length, cost)
+    settled_score_is_least(prefixes, penalty, other, length, length, limits, cost)
   }
 }

@@ -10,15 +10,21 @@ part of penalty_search
 spec data Triangle { few: List<Int>, many: List<Int>, high: Penalty, low: Penalty }
 
 // Whether `high` favors `few`, `low` favors `many`, and the area is at most 4^rounds / 4.
-spec fn Triangle.fits(self, rounds: Int, length: Int, cost: fn(Int, Int) -> Int) -> Bool {
-  is_partition(@few, length, @few.size - 1)
-    and is_partition(@many, length, @many.size - 1)
+spec fn Triangle.fits(
+  self,
+  rounds: Int,
+  length: Int,
+  limits: Limits,
+  cost: fn(Int, Int) -> Int,
+) -> Bool {
+  is_partition(@few, length, @few.size - 1, limits)
+    and is_partition(@many, length, @many.size - 1, limits)
     and @few.size < @many.size
     and length <= max_length
     and @high.weight > 0
     and @low.weight > 0
-    and @high.favors(@few, length, cost)
-    and @low.favors(@many, length, cost)
+    and @high.favors(@few, length, limits, cost)
+    and @low.favors(@many, length, limits, cost)
     and 2 * @above_high(@many, cost) * @above_low(@few, cost) <= 4.power(rounds) * @angle()
 }
 
@@ -45,8 +51,14 @@ spec fn Triangle.has_chord(self, penalty: Penalty, cost: fn(Int, Int) -> Int) ->
 }
 
 // Whether nothing is below the chord.
-spec fn Triangle.is_flat(self, penalty: Penalty, length: Int, cost: fn(Int, Int) -> Int) -> Bool {
-  penalty.favors(@few, length, cost) and penalty.favors(@many, length, cost)
+spec fn Triangle.is_flat(
+  self,
+  penalty: Penalty,
+  length: Int,
+  limits: Limits,
+  cost: fn(Int, Int) -> Int,
+) -> Bool {
+  penalty.favors(@few, length, limits, cost) and penalty.favors(@many, length, limits, cost)
 }
 
 // The corners that are left on each side of the point that a round has found.
@@ -73,20 +85,30 @@ proof fn total_is_within(bounds: [Int], cost: fn(Int, Int) -> Int) {
   if bounds.size >= 2 { total_is_within(bounds[..bounds.size - 1], cost) }
 }
 
-proof fn singles_are_cheapest(singles: [Int], length: Int, cost: fn(Int, Int) -> Int) {
+proof fn singles_are_cheapest(
+  singles: [Int],
+  length: Int,
+  limits: Limits,
+  cost: fn(Int, Int) -> Int,
+) {
   require 1 <= length <= max_length, singles == range_list(0, length + 1)
-  claim favoring_singles.favors(singles, length, cost)
-  claim none_is_cheaper(total_of(singles, cost), length, length, cost)
+  claim favoring_singles.favors(singles, length, limits, cost)
+  claim none_is_cheaper(total_of(singles, cost), length, length, limits, cost)
 
   total_is_within(singles, cost)
 }
 
-proof fn first_triangle_fits(singles: List<Int>, length: Int, cost: fn(Int, Int) -> Int) {
+proof fn first_triangle_fits(
+  singles: List<Int>,
+  length: Int,
+  limits: Limits,
+  cost: fn(Int, Int) -> Int,
+) {
   require 2 <= length <= max_length, singles == range_list(0, length + 1)
-  claim first_triangle(singles, length).fits(max_rounds, length, cost)
+  claim first_triangle(singles, length).fits(max_rounds, length, limits, cost)
 
   triangle = first_triangle(singles, length)
-  singles_are_cheapest(singles, length, cost)
+  singles_are_cheapest(singles, length, limits, cost)
   total_is_within(triangle.few, cost)
   total_is_within(singles, cost)
 
@@ -100,10 +122,11 @@ proof fn favored_is_cheapest(
   penalty: Penalty,
   bounds: [Int],
   length: Int,
+  limits: Limits,
   cost: fn(Int, Int) -> Int,
 ) {
-  require penalty.weight > 0, penalty.favors(bounds, length, cost)
-  claim none_is_cheaper(total_of(bounds, cost), length, bounds.size - 1, cost)
+  require penalty.weight > 0, penalty.favors(bounds, length, limits, cost)
+  claim none_is_cheaper(total_of(bounds, cost), length, bounds.size - 1, limits, cost)
 }
 
 // `favors` only speaks of lists that code could hold, which every partition is.
@@ -112,10 +135,11 @@ proof fn favored_scores_least(
   bounds: [Int],
   other: List<Int>,
   length: Int,
+  limits: Limits,
   cost: fn(Int, Int) -> Int,
 ) {
-  require length <= max_length, penalty.favors(bounds, length, cost)
-  require is_partition(other, length, other.size - 1)
+  require length <= max_length, penalty.favors(bounds, length, limits, cost)
+  require is_partition(other, length, other.size - 1, limits)
   claim penalty.score_of(bounds, cost) <= penalty.score_of(other, cost)
 }
 
@@ -148,10 +172,11 @@ proof fn place_is_possible(
   penalty: Penalty,
   point: List<Int>,
   length: Int,
+  limits: Limits,
   cost: fn(Int, Int) -> Int,
 ) {
-  require triangle.fits(rounds, length, cost), triangle.has_chord(penalty, cost)
-  require is_partition(point, length, point.size - 1)
+  require triangle.fits(rounds, length, limits, cost), triangle.has_chord(penalty, cost)
+  require is_partition(point, length, point.size - 1, limits)
   claim triangle.place(penalty, point, cost).is_possible()
   claim if triangle.depth(penalty, point, cost) > 0 {
     triangle.few.size < point.size < triangle.many.size
@@ -161,10 +186,10 @@ proof fn place_is_possible(
   heights_add_up(triangle, penalty, point, cost)
 
   // Neither the point nor the chord's far end is below either line.
-  favored_scores_least(triangle.high, triangle.few, point, length, cost)
-  favored_scores_least(triangle.high, triangle.few, triangle.many, length, cost)
-  favored_scores_least(triangle.low, triangle.many, point, length, cost)
-  favored_scores_least(triangle.low, triangle.many, triangle.few, length, cost)
+  favored_scores_least(triangle.high, triangle.few, point, length, limits, cost)
+  favored_scores_least(triangle.high, triangle.few, triangle.many, length, limits, cost)
+  favored_scores_least(triangle.low, triangle.many, point, length, limits, cost)
+  favored_scores_least(triangle.low, triangle.many, triangle.few, length, limits, cost)
 
   if depth > 0 {
     factors_are_positive(
@@ -215,21 +240,23 @@ proof fn round_ends_or_shrinks(
   penalty: Penalty,
   found: List<Int>,
   length: Int,
+  limits: Limits,
   cost: fn(Int, Int) -> Int,
 ) {
-  require rounds > 0, triangle.fits(rounds, length, cost), triangle.has_chord(penalty, cost)
-  require is_partition(found, length, found.size - 1), penalty.favors(found, length, cost)
+  require rounds > 0, triangle.fits(rounds, length, limits, cost), triangle.has_chord(penalty, cost)
+  require is_partition(found, length, found.size - 1, limits),
+    penalty.favors(found, length, limits, cost)
   claim if triangle.few.size < found.size < triangle.many.size {
-    triangle.before(found, penalty).fits(rounds - 1, length, cost)
-      and triangle.after(found, penalty).fits(rounds - 1, length, cost)
+    triangle.before(found, penalty).fits(rounds - 1, length, limits, cost)
+      and triangle.after(found, penalty).fits(rounds - 1, length, limits, cost)
   } else {
-    triangle.is_flat(penalty, length, cost)
+    triangle.is_flat(penalty, length, limits, cost)
   }
 
   place = triangle.place(penalty, found, cost)
-  place_is_possible(triangle, rounds, penalty, found, length, cost)
+  place_is_possible(triangle, rounds, penalty, found, length, limits, cost)
   corners_are_measured(triangle, penalty, found, cost)
-  favored_scores_least(penalty, found, triangle.few, length, cost)
+  favored_scores_least(penalty, found, triangle.few, length, limits, cost)
   corner_is_a_quarter(place, 4.power(rounds - 1))
   corner_is_a_quarter(
     Place { ..place, x: place.y, y: place.x, full_x: place.full_y, full_y: place.full_x },
@@ -272,17 +299,22 @@ proof fn no_room_is_flat(
   triangle: Triangle,
   penalty: Penalty,
   length: Int,
+  limits: Limits,
   cost: fn(Int, Int) -> Int,
 ) {
   require triangle.has_chord(penalty, cost)
-  claim if triangle.fits(0, length, cost) { triangle.is_flat(penalty, length, cost) }
+  claim if triangle.fits(0, length, limits, cost) {
+    triangle.is_flat(penalty, length, limits, cost)
+  }
 
-  if triangle.fits(0, length, cost) {
+  if triangle.fits(0, length, limits, cost) {
     prove every other: List<Int> {
-      if is_partition(other, length, other.size - 1) { triangle.depth(penalty, other, cost) <= 0 }
+      if is_partition(other, length, other.size - 1, limits) {
+        triangle.depth(penalty, other, cost) <= 0
+      }
     } by {
-      if is_partition(other, length, other.size - 1) {
-        place_is_possible(triangle, 0, penalty, other, length, cost)
+      if is_partition(other, length, other.size - 1, limits) {
+        place_is_possible(triangle, 0, penalty, other, length, limits, cost)
         depth_needs_room(triangle.place(penalty, other, cost))
       }
     }
@@ -311,13 +343,15 @@ proof fn splice_is_favored(
   many: [Int],
   spliced: [Int],
   length: Int,
+  limits: Limits,
   cost: fn(Int, Int) -> Int,
 ) {
-  require length <= max_length, keeps_inequality(length, cost), penalty.weight > 0
-  require is_partition(few, length, few.size - 1), penalty.favors(few, length, cost)
-  require is_partition(many, length, many.size - 1), penalty.favors(many, length, cost)
+  require length <= max_length, keeps_inequality(length, limits, cost), penalty.weight > 0
+  require is_partition(few, length, few.size - 1, limits), penalty.favors(few, length, limits, cost)
+  require is_partition(many, length, many.size - 1, limits),
+    penalty.favors(many, length, limits, cost)
   require any at in 0..few.size - 1 { is_splice(spliced, few, many, at) }
-  claim penalty.favors(spliced, length, cost)
+  claim penalty.favors(spliced, length, limits, cost)
 
   prove every at in 0..few.size - 1 {
     if is_splice(spliced, few, many, at) {
@@ -328,10 +362,10 @@ proof fn splice_is_favored(
     leftovers = few[..at + 1] + many[inner + 1..]
 
     // The leftovers are a partition too, so they can't score less than `many`.
-    joined_is_partition(few, at, many, inner + 1, length)
-    single_items(leftovers, length, leftovers.size - 1)
+    joined_is_partition(few, at, many, inner + 1, length, limits)
+    single_items(leftovers, length, leftovers.size - 1, limits)
     prove penalty.score_of(many, cost) <= penalty.score_of(leftovers, cost)
-    crossing_over_saves(few, at, many, inner, length, cost)
+    crossing_over_saves(few, at, many, inner, length, limits, cost)
   }
 }
 
@@ -341,9 +375,10 @@ proof fn crossing_over_saves(
   many: [Int],
   inner: Int,
   length: Int,
+  limits: Limits,
   cost: fn(Int, Int) -> Int,
 ) {
-  require length <= max_length, keeps_inequality(length, cost)
+  require length <= max_length, keeps_inequality(length, limits, cost)
   require 0 <= at < few.size - 1, 0 <= inner < many.size - 1
   require 0 <= few[at] <= many[inner] < many[inner + 1] <= few[at + 1] <= length
   claim total_of(many[..inner + 1] + few[at + 1..], cost)
