@@ -29,7 +29,8 @@ pub data Sample { quadrangles: Count, seed: u64 = 0 }
 
 // How hard to look for a violation of the quadrangle inequality.
 pub type Check =
-  // Finds one if there is one, in at most n(n + 1)/2 calls for n items.
+  // Finds one if there is one, in one call at most for each allowed stretch. With no limits, n
+  // items have n(n + 1)/2 of those.
   | full
   // Tests random quadrangles, in four calls each. It's a full check if that takes no more calls.
   | sample(Sample)
@@ -44,7 +45,7 @@ pub type Violation = quadrangle.Violation
 
 // What's known about the quadrangle inequality.
 pub type Verdict =
-  // It holds everywhere in this sequence.
+  // It holds for all of this sequence's allowed stretches.
   | holds
   // No violation was found, but not every quadrangle was tested.
   | assumed
@@ -68,13 +69,14 @@ pub data Solution {
 // What a check by itself returns.
 pub data Report { verdict: Verdict, checking_calls: Int }
 
-pub type Refusal = length_out_of_range | pieces_out_of_range
+pub type Refusal = length_out_of_range | pieces_out_of_range | bad_limits
 
 Refusal is Shown {
   fn text(self) -> Text {
     match self {
       :length_out_of_range => "the length has to be from 1 to {max_length}"
       :pieces_out_of_range => "the number of pieces has to be from 1 to the length"
+      :bad_limits => "the shortest piece has to be from 1 to the longest"
     }
   }
 }
@@ -150,10 +152,13 @@ pub fn solve(length: Int, pieces: Int, options: Options, cost: fn(Int, Int) -> I
 }
 
 // Makes the check that `solve` would, without cutting anything.
-pub fn check_inequality(length: Int, check: Check, cost: fn(Int, Int) -> Int) -> Report
-    fails Refusal {
-  spec limits = Limits {}
-  claim succeeds == (1 <= length <= 2_147_483_647)
+pub fn check_inequality(
+  length: Int,
+  limits: Limits,
+  check: Check,
+  cost: fn(Int, Int) -> Int,
+) -> Report fails Refusal {
+  claim succeeds == (1 <= length <= 2_147_483_647 and 1 <= limits.shortest <= limits.longest)
 
   // The verdict is true, and a full check always reaches one.
   claim if succeeds and result.verdict is :violated(found) { found.is_real(length, limits, cost) }
@@ -162,7 +167,10 @@ pub fn check_inequality(length: Int, check: Check, cost: fn(Int, Int) -> Int) ->
 
   claim Sequence.ask.calls.size == if succeeds { result.checking_calls } else { 0 }
 
-  var sequence = Sequence.new(Length.of(length) else fail :length_out_of_range, Limits {})
+  items = Length.of(length) else fail :length_out_of_range
+  if not limits.are_valid() { fail :bad_limits }
+
+  var sequence = Sequence.new(items, limits)
   verdict = judge(edit sequence, check, cost)
   Report { verdict, checking_calls: sequence.calls }
 }
@@ -170,7 +178,7 @@ pub fn check_inequality(length: Int, check: Check, cost: fn(Int, Int) -> Int) ->
 fn judge(edit sequence: Sequence, check: Check, cost: fn(Int, Int) -> Int) -> Verdict {
   claim sequence.has_counted_since(old sequence)
 
-  stretches = sequence.length * (sequence.length + 1) / 2
+  stretches = sequence.allowed_stretches()
   match check {
     :skip => :assumed
     :sample(Sample { quadrangles, seed }) if 4 * i128(quadrangles) < stretches => {

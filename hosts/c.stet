@@ -7,7 +7,7 @@
 must be proved
 
 import cuts { Check, Limits, Options, Refusal, Report, Solution }
-import ../src/rules { is_partition, keeps_inequality, log2, none_is_cheaper, total_of }
+import ../src/rules { is_allowed, is_partition, keeps_inequality, log2, none_is_cheaper, total_of }
 import ../src/sequence { Sequence }
 
 // The host's own pointer, which is passed back to it with each question.
@@ -63,8 +63,10 @@ export fn solve(length: Int, pieces: Int, options: Options, context: Context) ->
     none_is_cheaper(result.total, length, pieces, limits, (b, e) => Costs.cost(context, b, e))
   }
 
-  // The host is only asked about nonempty stretches inside its sequence.
-  claim before Sequence.ask(_, begin, end) { 0 <= begin < end <= length }
+  // The host is only asked about allowed stretches inside its sequence.
+  claim before Sequence.ask(_, begin, end) {
+    0 <= begin < end <= length and is_allowed(begin, end, limits)
+  }
 
   // The counts add up to the calls that were made.
   claim if succeeds {
@@ -95,12 +97,12 @@ export fn solve(length: Int, pieces: Int, options: Options, context: Context) ->
 }
 
 // Makes the check that `solve` would, without cutting anything.
-export fn check_inequality(length: Int, check: Check, context: Context) -> Report fails Refusal {
+export fn check_inequality(length: Int, limits: Limits, check: Check, context: Context) -> Report
+    fails Refusal {
   claim terminates
   claim never panics except [Sequence.count_question]
 
-  spec limits = Limits {}
-  claim succeeds == (1 <= length <= 2_147_483_647)
+  claim succeeds == (1 <= length <= 2_147_483_647 and 1 <= limits.shortest <= limits.longest)
 
   // The verdict is true, and a full check always reaches one.
   claim if succeeds and result.verdict is :violated(found) {
@@ -113,11 +115,14 @@ export fn check_inequality(length: Int, check: Check, context: Context) -> Repor
 
   claim if succeeds and check is :full { result.verdict is not :assumed }
 
-  // The host is only asked about nonempty stretches inside its sequence, and each call is counted.
-  claim before Sequence.ask(_, begin, end) { 0 <= begin < end <= length }
+  // The host is only asked about allowed stretches inside its sequence, and each call is counted.
+  claim before Sequence.ask(_, begin, end) {
+    0 <= begin < end <= length and is_allowed(begin, end, limits)
+  }
+
   claim Sequence.ask.calls.size == if succeeds { result.checking_calls } else { 0 }
 
-  cuts.check_inequality(length, check, (begin, end) => {
+  cuts.check_inequality(length, limits, check, (begin, end) => {
     claim Costs.cost(_, begin, end) called
 
     Costs.cost(context, begin, end)
@@ -127,7 +132,7 @@ export fn check_inequality(length: Int, check: Check, context: Context) -> Repor
 // Nothing calls this. It's here to prove that `ask` does call the function that it's given, which a
 // claim on `ask` itself can't name. So no call is counted that the host didn't get.
 fn ask_host(edit sequence: Sequence, begin: Int, end: Int, context: Context) -> Int {
-  proved require 0 <= begin < end <= sequence.length
+  proved require 0 <= begin < end <= sequence.length and is_allowed(begin, end, sequence.limits)
   claim Costs.cost.calls.size == 1
   claim before Costs.cost(_, b, e) { b == begin and e == end }
 

@@ -1,10 +1,13 @@
 // Looks for counterexamples to the quadrangle inequality, which says that for a < b < c < d,
 //
 //     cost(a, c) + cost(b, d) <= cost(a, d) + cost(b, c)
+//
+// It only concerns quadrangles whose four stretches are allowed. That's so if the one from b to c
+// isn't too short, and the one from a to d isn't too long.
 
 import random
 import ./allowed { Limits }
-import ./rules { is_sound, keeps_inequality }
+import ./rules { is_allowed_quadrangle, is_sound, keeps_inequality }
 import ./sequence { Sequence, max_length }
 
 // Four positions a < b < c < d for which cost(a, c) + cost(b, d) > cost(a, d) + cost(b, c).
@@ -16,10 +19,13 @@ pub spec fn Violation.is_real(
   limits: Limits,
   cost: fn(Int, Int) -> Int,
 ) -> Bool {
-  0 <= @a < @b < @c < @d <= length and not is_sound(@a, @b, @c, @d, cost)
+  0 <= @a < @b < @c < @d <= length
+    and is_allowed_quadrangle(@a, @b, @c, @d, limits)
+    and not is_sound(@a, @b, @c, @d, cost)
 }
 
-// Returns a violation in the shortest prefix that has one. It asks about each stretch once at most.
+// Returns a violation in the shortest prefix that has one. It asks about each allowed stretch once
+// at most.
 //
 // Any quadrangle's inequality is a sum of those in which b = a + 1 and d = c + 1, so it's enough to
 // test these.
@@ -28,20 +34,26 @@ pub fn search_all(edit sequence: Sequence, cost: fn(Int, Int) -> Int) -> Violati
   claim if result is none { keeps_inequality(sequence.length, sequence.limits, cost) }
   claim sequence.has_counted_since(old sequence)
 
-  // The costs of the stretches that end at d - 1 and at d, by where they begin.
+  // The costs of the allowed stretches that end at d - 1 and at d, in the order of where they
+  // begin.
   var shorter = List<Int>(), longer = List<Int>()
-  for d in 1..sequence.length + 1 {
-    invariant every begin, known in shorter { known == cost(begin, d - 1) }
+  for d in sequence.limits.shortest..sequence.length + 1 {
+    invariant shorter.size == sequence.last_begin(d - 1) + 1 - sequence.first_begin(d - 1)
+    invariant every at, known in shorter { known == cost(sequence.first_begin(d - 1) + at, d - 1) }
 
     // No violation ends before d.
     invariant thin_ones_are_sound(d - 1, sequence.limits, cost)
 
+    first = sequence.first_begin(d)
+    last = sequence.last_begin(d)
     longer.clear()
-    for begin in 0..d { longer.push(sequence.ask(begin, d, cost)) }
+    for begin in first..last + 1 { longer.push(sequence.ask(begin, d, cost)) }
 
-    for b in 1..d - 1 {
-      if i128(shorter[b - 1]) + longer[b] > i128(longer[b - 1]) + shorter[b] {
-        return Violation { a: b - 1, b, c: d - 1, d }
+    // `shorter` may have one more stretch at its start, which would be too long if it ended at d.
+    overlap = shorter[first - sequence.first_begin(d - 1)..]
+    for at in 1..overlap.size {
+      if i128(overlap[at - 1]) + longer[at] > i128(longer[at - 1]) + overlap[at] {
+        return Violation { a: first + at - 1, b: first + at, c: d - 1, d }
       }
     }
 
@@ -62,7 +74,10 @@ pub fn search_sample(
   claim if result is some(found) { found.is_real(sequence.length, sequence.limits, cost) }
   claim sequence.has_counted_since(old sequence)
 
-  if sequence.length < 3 { return none }
+  // The smallest quadrangle has a shortest stretch in the middle, and one item on each side of it.
+  shortest = sequence.limits.shortest
+  longest = sequence.longest()
+  if longest - 2 < shortest { return none }
 
   var rng = random.new(seed)
   for index in 0..count {
@@ -71,12 +86,12 @@ pub fn search_sample(
     // A thin quadrangle shows a small fault that the slack in a thick one would hide. A thick one
     // covers many thin ones at once, and so shows a large fault that's rare.
     is_thin = index % 2 == 0
-    var room = sequence.length - 3
-    middle = draw_gap(edit rng, edit room)
+    var room = longest - 2 - shortest
+    middle = shortest - 1 + draw_gap(edit rng, edit room)
     left = if is_thin { 1 } else { draw_gap(edit rng, edit room) }
     right = if is_thin { 1 } else { draw_gap(edit rng, edit room) }
 
-    a = rng.below(room + 1)
+    a = rng.below(room + sequence.length - longest + 1)
     b = a + left
     c = b + middle
     d = c + right
@@ -102,7 +117,9 @@ fn draw_gap(edit rng: random.Rng, edit room: Int) -> Int {
 
 spec fn thin_ones_are_sound(length: Int, limits: Limits, cost: fn(Int, Int) -> Int) -> Bool {
   every d in 0..=length {
-    every b in 1..d - 1 { is_sound(b - 1, b, d - 1, d, cost) }
+    every b in 1..d - 1 {
+      if is_allowed_quadrangle(b - 1, b, d - 1, d, limits) { is_sound(b - 1, b, d - 1, d, cost) }
+    }
   }
 }
 
@@ -114,7 +131,9 @@ proof fn thin_ones_suffice(length: Int, limits: Limits, cost: fn(Int, Int) -> In
     prove every d in 0..=length {
       every c in 0..d {
         every b in 0..c {
-          every a in 0..b { is_sound(a, b, c, d, cost) }
+          every a in 0..b {
+            if is_allowed_quadrangle(a, b, c, d, limits) { is_sound(a, b, c, d, cost) }
+          }
         }
       }
     } by {
@@ -134,7 +153,7 @@ proof fn add_up_thin_ones(
   cost: fn(Int, Int) -> Int,
 ) {
   require 0 <= a < b < c < d <= length <= max_length, thin_ones_are_sound(length, limits, cost)
-  claim is_sound(a, b, c, d, cost)
+  claim if is_allowed_quadrangle(a, b, c, d, limits) { is_sound(a, b, c, d, cost) }
   decreases b - a + d - c
 
   if b - a > 1 {

@@ -27,6 +27,31 @@ pub fn Sequence.new(length: Length, limits: Limits) -> Sequence {
   Sequence { length, limits }
 }
 
+// The allowed stretches that end at `end` begin from the first of these positions to the last.
+pub fn Sequence.first_begin(self, end: Int) -> Int {
+  proved require end >= 0
+
+  max(end - @limits.longest, 0)
+}
+
+pub fn Sequence.last_begin(self, end: Int) -> Int {
+  proved require end >= 0
+
+  end - @limits.shortest
+}
+
+// The most items that an allowed stretch can have.
+pub fn Sequence.longest(self) -> Int { min(@limits.longest, @length) }
+
+pub fn Sequence.allowed_stretches(self) -> i128 {
+  if @limits.shortest > @length { return 0 }
+
+  // Each size has one stretch fewer than the size before it.
+  most = @length - @limits.shortest + 1
+  fewest = @length - @longest() + 1
+  i128(most + fewest) * (most - fewest + 1) / 2
+}
+
 // Every call of the cost function goes through here, so that it's counted.
 pub fn Sequence.ask(edit self, begin: Int, end: Int, cost: fn(Int, Int) -> Int) -> Int {
   // The caller's arrays are never read out of bounds, and it may have no cost for other stretches.

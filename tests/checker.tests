@@ -1,8 +1,8 @@
-import cuts { Check, Options, Report, Sample }
+import cuts { Check, Limits, Options, Report, Sample, Violation }
 import ./tables { Short, Spread, Table, any_table, quadrangle_table, table_of }
 
 fn expect_right_verdict(costs: Table) {
-  verdict = costs.solve(1, Options { method: :plain }).verdict
+  verdict = costs.check(:full).verdict
   if costs.violations().first() is some(earliest) {
     expect verdict is :violated(found) and costs.is_violation(found) and found.d == earliest.d
   } else {
@@ -99,5 +99,86 @@ test "the check alone gives what cutting would" (length: Short, spread: Spread, 
 
 test "the check alone refuses a bad length without a call" {
   length = each(Int.min_value(), 0, cuts.max_length + 1)
-  expect cuts.check_inequality(length, :full, (_, _) => panic("called")) fails :length_out_of_range
+  expect cuts.check_inequality(
+    length,
+    Limits { shortest: 0 },
+    :full,
+    (_, _) => panic("called"),
+  ) fails :length_out_of_range
+}
+
+test "the check alone refuses bad limits without a call" {
+  (shortest, longest) = each((0, 8), (Int.min_value(), 8), (3, 2), (1, Int.min_value()))
+  expect cuts.check_inequality(
+    8,
+    Limits { shortest, longest },
+    :full,
+    (_, _) => panic("called"),
+  ) fails :bad_limits
+}
+
+test "within limits, the full check agrees with trying every quadrangle" (
+  length: Short,
+  spread: Spread,
+  seed: u64,
+) {
+  for costs in any_table(length, spread, seed).within_all_limits() { expect_right_verdict(costs) }
+}
+
+test "within limits, the full check notices a cost that's off by one, wherever it is" {
+  end = each(1..8)
+  odd_one = (each(0..end), end)
+  change = each(-1, 1)
+  whole = table_of(7, (a, b) => if (a, b) == odd_one { change } else { 0 })
+  for costs in whole.within_all_limits() { expect_right_verdict(costs) }
+}
+
+test "the full check asks once about each allowed stretch" {
+  for costs in quadrangle_table(each(1..10), :wide, 1).within_all_limits() {
+    var asked = List<(Int, Int)>()
+    report = cuts.check_inequality(costs.length, costs.limits, :full, (begin, end) => {
+      asked.push((begin, end))
+      costs.cost(begin, end)
+    })
+
+    expect asked.sorted() == costs.costs.keys().sorted()
+    expect report == Report { verdict: :holds, checking_calls: asked.size }
+  }
+}
+
+test "a sample becomes a full check when it could ask about every allowed stretch" {
+  for costs in quadrangle_table(each(1..10), :wide, 1).within_all_limits() {
+    enough = costs.costs.size.ceil_div(4)
+    expect costs.check(:sample(Sample { quadrangles: enough })) == costs.check(:full)
+    if enough > 0 {
+      has_quadrangles = min(costs.limits.longest, costs.length) - costs.limits.shortest >= 2
+      expect costs.check(:sample(Sample { quadrangles: enough - 1 })) == Report {
+        verdict: :assumed,
+        checking_calls: if has_quadrangles { 4 * (enough - 1) } else { 0 },
+      }
+    }
+  }
+}
+
+test "a sample reaches every thin quadrangle that's allowed, and no other" {
+  // These costs break the inequality in every quadrangle, so the first that's drawn is reported.
+  costs = table_of(9, (begin, end) => -(end - begin) * (end - begin))
+    .within(Limits { shortest: 3, longest: 6 })
+  var drawn = Set<Violation>()
+  for seed in 0..300 {
+    :violated(found) =
+      costs.check(:sample(Sample { quadrangles: 1, seed: u64(seed) })).verdict else panic("missed")
+    expect costs.is_violation(found)
+    drawn.add(found)
+  }
+
+  // The first of a sample is a thin one.
+  expect drawn == Set.of(costs.violations().filter(v => v.b == v.a + 1 and v.d == v.c + 1))
+}
+
+test "the full check spends no time on stretches that aren't allowed" {
+  (shortest, calls) =
+    each((cuts.max_length - 3, 10), (cuts.max_length + 1, 0), (Int.max_value(), 0))
+  expect cuts.check_inequality(cuts.max_length, Limits { shortest }, :full, (_, _) => 0)
+    == Report { verdict: :holds, checking_calls: calls }
 }

@@ -40,10 +40,20 @@ enum class Method {
   penalty_search = cuts_Method_penalty_search,          // O(n log n) calls for each of up to 64 penalties
 };
 
+// How short and how long a piece may be, in items and inclusive, as in Limits{150, 300}. A stretch
+// that's within them is allowed, and the inequality only concerns those.
+struct Limits {
+  std::int64_t shortest = 1;
+  std::int64_t longest = std::numeric_limits<std::int64_t>::max();
+
+  static Limits at_least(std::int64_t shortest) { return {shortest}; }
+  static Limits at_most(std::int64_t longest) { return {1, longest}; }
+};
+
 // How hard to look for a violation of the quadrangle inequality.
 class Check {
  public:
-  // Finds one if there is one, in at most n(n + 1)/2 calls for n items.
+  // Finds one if there is one, in one call at most for each allowed stretch.
   static Check full() { return Check(cuts_Check_full); }
   // Tests random quadrangles, in four calls each. It's a full check if that takes no more calls.
   static Check sample(std::int64_t quadrangles, std::uint64_t seed = 0) {
@@ -69,7 +79,7 @@ struct Violation {
 
 // What's known about the quadrangle inequality.
 enum class Verdict {
-  holds = cuts_Verdict_holds,      // everywhere in this sequence
+  holds = cuts_Verdict_holds,      // for all of this sequence's allowed stretches
   assumed = cuts_Verdict_assumed,  // No violation was found, but not every quadrangle was tested.
   violated = cuts_Verdict_violated,
 };
@@ -143,6 +153,8 @@ inline std::invalid_argument error_of(cuts_Refusal refusal) {
       return std::invalid_argument("the length has to be from 1 to 2147483647");
     case cuts_Refusal_pieces_out_of_range:
       return std::invalid_argument("the number of pieces has to be from 1 to the length");
+    case cuts_Refusal_bad_limits:
+      return std::invalid_argument("the shortest piece has to be from 1 to the longest");
   }
   throw std::logic_error("cuts.hpp is older than the library");
 }
@@ -191,17 +203,23 @@ Solution solve(std::int64_t length, std::int64_t pieces, Cost &&cost, Method met
 
 // Makes the check that `solve` would, without cutting anything.
 //
-// Throws std::invalid_argument unless 1 <= length <= cuts_max_length.
+// Throws std::invalid_argument unless 1 <= length <= cuts_max_length and 1 <= shortest <= longest.
 template <class Cost>
-Report check_inequality(std::int64_t length, Cost &&cost, Check check = Check::full()) {
+Report check_inequality(std::int64_t length, Cost &&cost, Limits limits, Check check = Check::full()) {
   auto ask = [&](std::int64_t begin, std::int64_t end) { return cost(begin, end); };
   detail::Callback callback{detail::call_cost<decltype(ask)>, &ask};
+  cuts_Limits c_limits{limits.shortest, limits.longest};
   cuts_Check c_check = check.to_c();
   detail::Call call;
   cuts_ReportOrRefusal answer;
-  call.run([&] { answer = cuts_check_inequality(length, &c_check, &callback); });
+  call.run([&] { answer = cuts_check_inequality(length, &c_limits, &c_check, &callback); });
   if (answer.kind == cuts_ReportOrRefusal_failed) throw detail::error_of(answer.failed);
   return detail::from_c(answer.ok);
+}
+
+template <class Cost>
+Report check_inequality(std::int64_t length, Cost &&cost, Check check = Check::full()) {
+  return cuts::check_inequality(length, cost, Limits{}, check);
 }
 
 }  // namespace cuts

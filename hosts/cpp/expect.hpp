@@ -6,6 +6,8 @@
 #include <cstdlib>
 #include <vector>
 
+#include "cuts.hpp"
+
 #define EXPECT(...)                                                                \
   do {                                                                             \
     if (!(__VA_ARGS__)) {                                                          \
@@ -22,6 +24,15 @@ bool throws(Body body) {
     return true;
   }
   return false;
+}
+
+// The same costs, for a caller that has none outside the limits.
+template <class Cost>
+auto only_within(cuts::Limits limits, const Cost &cost) {
+  return [limits, &cost](std::int64_t begin, std::int64_t end) {
+    if (end - begin < limits.shortest || end - begin > limits.longest) throw std::domain_error("not allowed");
+    return cost(begin, end);
+  };
 }
 
 // A stretch costs the square of its sum. That keeps the inequality if no item is negative.

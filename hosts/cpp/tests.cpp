@@ -86,6 +86,20 @@ static void checks_without_cutting() {
   EXPECT(throws<std::invalid_argument>([] { cuts::check_inequality(0, digits); }));
 }
 
+static void checks_within_limits() {
+  auto check = [](cuts::Limits limits, auto... kind) {
+    return cuts::check_inequality(8, only_within(limits, one_negative), limits, kind...);
+  };
+  auto [a, b, c, d] = check({3, 5}).violation.value();
+  EXPECT(a == 3 && b == 4 && c == 7 && d == 8);
+  EXPECT(check({3, 5}, cuts::Check::skip()).verdict == cuts::Verdict::assumed);
+  EXPECT(check(cuts::Limits::at_most(2)).checking_calls == 8 + 7);
+
+  auto empty = check(cuts::Limits::at_least(9));
+  EXPECT(empty.verdict == cuts::Verdict::holds && empty.checking_calls == 0);
+  EXPECT(throws<std::invalid_argument>([&] { check({3, 2}); }));
+}
+
 static void takes_any_callable() {
   EXPECT(solve(6, 3, squared_length).total() == 12);
   EXPECT(solve(6, 3, std::function(squared_length)).total() == 12);
@@ -198,6 +212,7 @@ static void threads_may_call_at_once() {
 
 int main() {
   checks_without_cutting();
+  checks_within_limits();
   for (auto each : {cuts::Method::plain, cuts::Method::divide_and_conquer, cuts::Method::penalty_search}) {
     method = each;
     returns_bounds_total_and_calls();
