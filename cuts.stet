@@ -9,7 +9,9 @@ import ./src/allowed
 import ./src/layers
 import ./src/penalty_search
 import ./src/quadrangle
-import ./src/rules { is_partition, keeps_inequality, log2, none_is_cheaper, total_of }
+import ./src/rules {
+  has_no_partition, is_partition, keeps_inequality, log2, none_is_cheaper, total_of,
+}
 import ./src/sequence as sequences { Length, Sequence }
 
 pub const max_length = sequences.max_length
@@ -39,7 +41,7 @@ pub type Check =
 
 pub type Limits = allowed.Limits
 
-pub data Options { method: Method, check: Check = :full }
+pub data Options { method: Method, check: Check = :full, limits: Limits? = none }
 
 pub type Violation = quadrangle.Violation
 
@@ -69,7 +71,7 @@ pub data Solution {
 // What a check by itself returns.
 pub data Report { verdict: Verdict, checking_calls: Int }
 
-pub type Refusal = length_out_of_range | pieces_out_of_range | bad_limits
+pub type Refusal = length_out_of_range | pieces_out_of_range | bad_limits | nothing_fits
 
 Refusal is Shown {
   fn text(self) -> Text {
@@ -77,15 +79,23 @@ Refusal is Shown {
       :length_out_of_range => "the length has to be from 1 to {max_length}"
       :pieces_out_of_range => "the number of pieces has to be from 1 to the length"
       :bad_limits => "the shortest piece has to be from 1 to the longest"
+      :nothing_fits => "that many pieces within the limits can't add up to the length"
     }
   }
 }
 
-// Cuts a sequence of `length` items into exactly `pieces` nonempty pieces.
+// Cuts a sequence of `length` items into exactly `pieces` pieces, each of them within any limits.
 pub fn solve(length: Int, pieces: Int, options: Options, cost: fn(Int, Int) -> Int) -> Solution
     fails Refusal {
-  spec limits = Limits {}
-  claim succeeds == (1 <= pieces <= length <= 2_147_483_647)
+  spec limits = options.limits else Limits {}
+  spec is_sensible =
+    1 <= pieces <= length <= 2_147_483_647 and 1 <= limits.shortest <= limits.longest
+  claim succeeds == (is_sensible and pieces * limits.shortest <= length <= pieces * limits.longest)
+
+  // A sensible call is only refused if there's no answer to give, and then it's told so.
+  claim (fails :nothing_fits) == (is_sensible and fails)
+  claim if fails :nothing_fits { has_no_partition(length, pieces, limits) }
+
   claim if succeeds { is_partition(result.bounds, length, pieces, limits) }
   claim if succeeds { result.total == total_of(result.bounds, cost) }
 
@@ -127,13 +137,20 @@ pub fn solve(length: Int, pieces: Int, options: Options, cost: fn(Int, Int) -> I
     result.solving_calls <= 100 * length * (log2(length) + 2)
   }
 
-  var sequence = Sequence.new(Length.of(length) else fail :length_out_of_range, Limits {})
+  items = Length.of(length) else fail :length_out_of_range
   if not 1 <= pieces <= length { fail :pieces_out_of_range }
 
+  sizes = options.limits else Limits {}
+  if not sizes.are_valid() { fail :bad_limits }
+  if not sizes.fit(length, pieces) { fail :nothing_fits }
+
+  var sequence = Sequence.new(items, sizes)
   verdict = judge(edit sequence, options.check, cost)
   checking_calls = sequence.calls
 
-  method: Method = if verdict is :violated(_) { :plain } else { options.method }
+  // Penalty search doesn't keep to limits yet.
+  is_unsupported = options.method is :penalty_search and options.limits is not none
+  method: Method = if verdict is :violated(_) or is_unsupported { :plain } else { options.method }
   bounds = match method {
     :plain => layers.partition(edit sequence, pieces, :plainly, cost)
     :divide_and_conquer => layers.partition(edit sequence, pieces, :by_halves, cost)

@@ -7,7 +7,9 @@
 must be proved
 
 import cuts { Check, Limits, Options, Refusal, Report, Solution }
-import ../src/rules { is_allowed, is_partition, keeps_inequality, log2, none_is_cheaper, total_of }
+import ../src/rules {
+  has_no_partition, is_allowed, is_partition, keeps_inequality, log2, none_is_cheaper, total_of,
+}
 import ../src/sequence { Sequence }
 
 // The host's own pointer, which is passed back to it with each question.
@@ -25,7 +27,7 @@ claim before Costs.cost(_, begin, end) inside Sequence.ask {
   not Costs.cost called and Sequence.count_question(_, begin, end) called
 }
 
-// Cuts a sequence of `length` items into exactly `pieces` nonempty pieces.
+// Cuts a sequence of `length` items into exactly `pieces` allowed pieces.
 export fn solve(length: Int, pieces: Int, options: Options, context: Context) -> Solution
     fails Refusal {
   claim terminates
@@ -34,8 +36,15 @@ export fn solve(length: Int, pieces: Int, options: Options, context: Context) ->
   // `must` line, which would drop the guards that protect a host whose costs change between calls.
   claim never panics except [Sequence.count_question, "deep recursion"]
 
-  spec limits = Limits {}
-  claim succeeds == (1 <= pieces <= length <= 2_147_483_647)
+  spec limits = options.limits else Limits {}
+  spec is_sensible =
+    1 <= pieces <= length <= 2_147_483_647 and 1 <= limits.shortest <= limits.longest
+  claim succeeds == (is_sensible and pieces * limits.shortest <= length <= pieces * limits.longest)
+
+  // A sensible call is only refused if there's no answer to give, and then it's told so.
+  claim (fails :nothing_fits) == (is_sensible and fails)
+  claim if fails :nothing_fits { has_no_partition(length, pieces, limits) }
+
   claim if succeeds { is_partition(result.bounds, length, pieces, limits) }
   claim if succeeds {
     result.total == total_of(result.bounds, (b, e) => Costs.cost(context, b, e))

@@ -4,3 +4,8 @@
 pub data Limits { shortest: Int = 1, longest: Int = Int.max_value() }
 
 pub fn Limits.are_valid(self) -> Bool { 1 <= @shortest <= @longest }
+
+// Whether this many pieces within the limits can add up to the length.
+pub fn Limits.fit(self, length: Int, pieces: Int) -> Bool {
+  i128(pieces) * @shortest <= length <= i128(pieces) * @longest
+}

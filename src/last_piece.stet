@@ -2,7 +2,7 @@
 
 import ./allowed { Limits }
 import ./limits { are_within_limits, is_within, piece_limit, weighted_limit }
-import ./rules { is_sound, keeps_inequality }
+import ./rules { is_allowed, is_sound, keeps_inequality }
 import ./sequence { Sequence, max_length }
 
 pub data Choice { begin: Int, total: i128 }
@@ -20,6 +20,7 @@ pub fn choose(
   cost: fn(Int, Int) -> Int,
 ) -> Choice {
   proved require 0 <= first <= last < end <= sequence.length and last < totals.size
+  proved require is_allowed(first, end, sequence.limits) and is_allowed(last, end, sequence.limits)
   proved require 1 <= weight <= max_length and are_within_limits(totals)
   claim first <= result.begin <= last
   claim is_within(result.total, (end - 1) * piece_limit + weighted_limit)
@@ -80,6 +81,7 @@ pub proof fn later_gains(
   require 0 <= a <= b < c <= d <= length <= max_length,
     weight > 0,
     keeps_inequality(length, limits, cost)
+  require is_allowed(a, d, limits), is_allowed(b, c, limits)
   claim score(totals, weight, a, c, cost) + score(totals, weight, b, d, cost)
     <= score(totals, weight, a, d, cost) + score(totals, weight, b, c, cost)
 }

@@ -7,22 +7,62 @@ import ./allowed { Limits }
 import ./last_piece { Choice, later_gains, none_scores_less, score }
 import ./limits { are_within_limits, is_within, piece_limit }
 import ./proofs/logarithms { halves_share_work, log2_grows }
-import ./proofs/partitions { without_last_piece }
-import ./rules { is_partition, keeps_inequality, log2, none_is_cheaper, total_of }
+import ./proofs/partitions { sizes_add_up, without_last_piece }
+import ./rules { is_allowed, is_partition, keeps_inequality, log2, none_is_cheaper, total_of }
 import ./sequence { Sequence, max_length }
 
-// A layer only covers the prefixes that leave an item for each piece still to come, which end from
-// `pieces` to `pieces + spare`. `totals` is indexed by that end, and `begins`, which says where the
-// last piece begins, by `end - pieces`.
-type Layer { pieces: Int, totals: List<i128>, begins: List<u32> }
+// The positions from `first` to `last`.
+data Span { first: Int, last: Int }
+
+fn Span.size(self) -> Int {
+  proved require 0 <= @first <= @last <= max_length
+
+  @last - @first + 1
+}
+
+// Where the first `count` pieces can end, if the other pieces have to make up the rest.
+fn ends_of(count: Int, pieces: Int, length: Int, limits: Limits) -> Span {
+  proved require 1 <= count <= pieces <= length <= max_length
+  proved require limits.are_valid() and limits.fit(length, pieces)
+  claim result.is_layer(count, pieces, length, limits)
+  claim count <= result.first <= result.last <= length
+
+  done = i128(count)
+  left = i128(pieces - count)
+  Span {
+    first: Int(max(done * limits.shortest, length - left * limits.longest)),
+    last: Int(min(done * limits.longest, length - left * limits.shortest)),
+  }
+}
+
+// Where the last piece of each prefix begins, for the prefixes that end at `first` and after it.
+data Row { first: Int, begins: List<u32> }
+
+// A layer covers the prefixes in `ends`, and the one before it those in `sources`. `totals` is
+// indexed by the end, and `begins`, which says where the last piece begins, by `end - ends.first`.
+type Layer { sources: Span, ends: Span, totals: List<i128>, begins: List<u32> }
   claim are_within_limits(@totals)
 
 fn Layer.record(edit self, end: Int, choice: Choice) {
-  proved require 0 <= @pieces <= end < min(@totals.size, @pieces + @begins.size)
+  proved require 0 <= @ends.first <= end < min(@totals.size, @ends.first + @begins.size)
   proved require 0 <= choice.begin <= max_length and is_within(choice.total, end * piece_limit)
 
   @totals[end] = choice.total
-  @begins[end - @pieces] = u32(choice.begin)
+  @begins[end - @ends.first] = u32(choice.begin)
+}
+
+// Chooses the last piece from those that are allowed, and begin from `first` to `last`.
+fn choose(
+  edit sequence: Sequence,
+  previous: [i128],
+  first: Int,
+  last: Int,
+  end: Int,
+  cost: fn(Int, Int) -> Int,
+) -> Choice {
+  earliest = max(first, sequence.first_begin(end))
+  latest = min(last, sequence.last_begin(end))
+  last_piece.choose(edit sequence, previous, 1, earliest, latest, end, cost)
 }
 
 // How a layer is filled. Doing it by halves relies on the quadrangle inequality.
@@ -35,7 +75,7 @@ pub fn partition(
   filling: Filling,
   cost: fn(Int, Int) -> Int,
 ) -> List<Int> {
-  proved require 1 <= pieces <= sequence.length
+  proved require 1 <= pieces <= sequence.length and sequence.limits.fit(sequence.length, pieces)
   spec is_justified =
     filling is :plainly or keeps_inequality(old sequence.length, old sequence.limits, cost)
   claim is_partition(result, sequence.length, pieces, sequence.limits)
@@ -43,61 +83,84 @@ pub fn partition(
     none_is_cheaper(total_of(result, cost), sequence.length, pieces, sequence.limits, cost)
   }
 
-  claim before Sequence.ask(_, begin, end) { 0 <= begin < end <= old sequence.length }
+  claim before Sequence.ask(_, begin, end) {
+    0 <= begin < end <= old sequence.length and is_allowed(begin, end, old sequence.limits)
+  }
+
   claim sequence.has_counted_since(old sequence)
-  spec layer_calls = old sequence.length * (log2(old sequence.length) + 2)
+  spec layer_calls =
+    widest_layer(pieces, old sequence.length, old sequence.limits) * (log2(old sequence.length) + 2)
   claim if filling is :by_halves {
-    sequence.calls - old sequence.calls <= (pieces - 1) * layer_calls
+    sequence.calls - old sequence.calls <= pieces * (layer_calls - 1)
   }
 
   length = sequence.length
   limits = sequence.limits
   if pieces == 1 { return [0, length] }
 
-  spare = length - pieces
+  ends = ends_of(1, pieces, length, limits)
   var totals = List.filled(length + 1, i128(0))
-  for end in 1..spare + 2 { totals[end] = sequence.ask(0, end, cost) }
+  for end in ends.first..ends.last + 1 { totals[end] = sequence.ask(0, end, cost) }
 
-  var layer = Layer { pieces: 1, totals: copy totals, begins: List.filled(spare + 1, u32(0)) }
-  var begins = List<List<u32>>()
+  var layer = Layer { sources: ends, ends, totals: List.filled(length + 1, i128(0)), begins: [] }
+  var rows = List<Row>()
   for count in 2..pieces {
-    invariant begins.size == count - 2 and leads_back(begins, spare)
+    invariant layer.ends.is_layer(count - 1, pieces, length, limits)
+    invariant rows.size == count - 2 and leads_back(rows, limits)
+    invariant covers(rows, rows.size, layer.ends.first, limits)
+      and covers(rows, rows.size, layer.ends.last, limits)
     invariant sequence.has_counted_since(old sequence)
     invariant if filling is :by_halves {
-      sequence.calls - old sequence.calls <= length + (count - 2) * layer_calls
+      sequence.calls - old sequence.calls <= (count - 1) * (layer_calls - 1)
     }
 
     // Each total so far belongs to a cheapest partition of its prefix.
-    invariant if is_justified { is_solved(begins, totals, spare, limits, cost) }
+    invariant if is_justified { is_solved(rows, totals, layer.ends, limits, cost) }
 
-    layer.pieces = count
-    proof log2_grows(spare + 1, length)
+    layer.sources = layer.ends
+    layer.ends = ends_of(count, pieces, length, limits)
+    layer.begins = List.filled(layer.ends.size(), u32(0))
+    proof layers_follow(layer.sources, layer.ends, count, pieces, length, limits)
     match filling {
       :plainly => fill_plainly(edit sequence, totals, edit layer, cost)
       :by_halves => fill_by_halves(
         edit sequence,
         totals,
         edit layer,
-        count,
-        count + spare + 1,
-        count - 1,
-        count + spare - 1,
+        layer.ends.first,
+        layer.ends.last + 1,
+        layer.sources.first,
+        layer.sources.last,
         cost,
       )
     }
 
-    proof if is_justified { next_layer(begins, totals, layer, spare, limits, cost) }
-    begins.push(layer.begins)
+    proof if is_justified { next_layer(rows, totals, layer, limits, cost) }
+    rows.push(Row { first: layer.ends.first, begins: replace(edit layer.begins, []) })
     swap(edit totals, edit layer.totals)
   }
 
   // The last layer is only needed for the whole sequence.
-  last = last_piece.choose(edit sequence, totals, 1, pieces - 1, length - 1, length, cost)
+  proof layers_follow(
+    layer.ends,
+    Span { first: length, last: length },
+    pieces,
+    pieces,
+    length,
+    limits,
+  )
+  last = choose(edit sequence, totals, layer.ends.first, layer.ends.last, length, cost)
   proof if is_justified {
-    extend(begins, totals, spare, last.begin, last.total, length, limits, cost)
+    extend(rows, totals, layer.ends, last.begin, last.total, length, limits, cost)
   }
 
-  trace_back(begins, last.begin, limits) + [length]
+  trace_back(rows, last.begin, limits) + [length]
+}
+
+// No layer has more prefixes than this. It's small if the pieces all have to be about as short, or
+// about as long, as the limits allow.
+pub spec fn widest_layer(pieces: Int, length: Int, limits: Limits) -> Int {
+  min(length - pieces * limits.shortest, pieces * limits.longest - length) + 1
 }
 
 fn fill_plainly(
@@ -106,14 +169,18 @@ fn fill_plainly(
   edit layer: Layer,
   cost: fn(Int, Int) -> Int,
 ) {
-  proved require layer.fits(previous, sequence.length) and are_within_limits(previous)
+  proved require layer.fits(previous, sequence.length, sequence.limits)
+    and are_within_limits(previous)
   claim layer.has_shape_of(old layer)
-  claim every at, begin in layer.begins { layer.pieces - 1 <= begin < layer.pieces + at }
-  claim layer.is_best(previous, layer.pieces, layer.pieces + layer.begins.size, cost)
+  claim every at, begin in layer.begins {
+    layer.can_begin(begin, layer.ends.first + at, sequence.limits)
+  }
+
+  claim layer.is_best(previous, layer.ends.first, layer.ends.last + 1, sequence.limits, cost)
   claim sequence.has_counted_since(old sequence)
 
-  for end in layer.pieces..layer.pieces + layer.begins.size {
-    best = last_piece.choose(edit sequence, previous, 1, layer.pieces - 1, end - 1, end, cost)
+  for end in layer.ends.first..layer.ends.last + 1 {
+    best = choose(edit sequence, previous, layer.sources.first, layer.sources.last, end, cost)
     layer.record(end, best)
   }
 }
@@ -131,24 +198,30 @@ fn fill_by_halves(
   last: Int,
   cost: fn(Int, Int) -> Int,
 ) {
-  proved require layer.fits(previous, sequence.length) and are_within_limits(previous)
-  proved require layer.pieces - 1 <= first < low <= high <= layer.pieces + layer.begins.size
-    and first <= last
+  proved require layer.fits(previous, sequence.length, sequence.limits)
+    and are_within_limits(previous)
+  proved require layer.ends.first <= low <= high <= layer.ends.last + 1
+  proved require layer.sources.first <= first <= last <= layer.sources.last
+  proved require first + sequence.limits.shortest <= low
+    and high - 1 <= last + sequence.limits.longest
   claim layer.has_shape_of(old layer)
   claim every at, begin in layer.begins {
-    if low <= layer.pieces + at < high {
-      layer.pieces - 1 <= begin < layer.pieces + at
+    if low <= layer.ends.first + at < high {
+      layer.can_begin(begin, layer.ends.first + at, sequence.limits)
     } else {
       begin == (old layer).begins[at]
     }
   }
 
   claim every end, total in layer.totals { low <= end < high or total == (old layer).totals[end] }
-  spec floor = old layer.pieces - 1
+  spec sources = old layer.sources
   spec is_justified = keeps_inequality(old sequence.length, old sequence.limits, cost)
-    and is_bracketed(previous, floor, low, high, first, last, cost)
-  claim if is_justified { layer.is_best(previous, low, high, cost) }
-  claim before Sequence.ask(_, begin, end) { 0 <= begin < end <= old sequence.length }
+    and is_bracketed(previous, sources, low, high, first, last, old sequence.limits, cost)
+  claim if is_justified { layer.is_best(previous, low, high, sequence.limits, cost) }
+  claim before Sequence.ask(_, begin, end) {
+    0 <= begin < end <= old sequence.length and is_allowed(begin, end, old sequence.limits)
+  }
+
   claim sequence.has_counted_since(old sequence)
   claim sequence.calls - old sequence.calls
     <= if low < high { (log2(high - low) + 1) * (last - first) + high - low } else { 0 }
@@ -157,12 +230,12 @@ fn fill_by_halves(
   if low >= high { return }
 
   middle = low + (high - low) / 2
-  best = last_piece.choose(edit sequence, previous, 1, first, min(last, middle - 1), middle, cost)
+  best = choose(edit sequence, previous, first, last, middle, cost)
   proof if is_justified {
     // This is where the inequality is needed.
     split(
-      previous, floor, low, middle, high, first, best.begin, last, sequence.length, sequence.limits,
-      cost,
+      previous, sources, low, middle, high, first, best.begin, last, sequence.length,
+      sequence.limits, cost,
     )
   }
 
@@ -180,21 +253,27 @@ fn fill_by_halves(
   }
 }
 
-// Returns the bounds of the prefix that ends at `end`, given the `begins` of layers 2 and up.
-fn trace_back(begins: [List<u32>], end: Int, limits: Limits) -> List<Int> {
-  proved require end > begins.size and leads_back(begins, end - begins.size - 1)
-  claim is_partition(result, end, begins.size + 1, limits)
-  claim result == traced(begins, end)
+// Returns the bounds of the prefix that ends at `end`, given the rows of layers 2 and up.
+fn trace_back(rows: [Row], end: Int, limits: Limits) -> List<Int> {
+  proved require limits.are_valid()
+    and leads_back(rows, limits)
+    and covers(rows, rows.size, end, limits)
+  claim is_partition(result, end, rows.size + 1, limits)
+  claim result == traced(rows, end)
 
-  var bounds = List.filled(begins.size + 2, 0)
-  bounds[begins.size + 1] = end
-  for count in reverse 2..begins.size + 2 {
-    invariant bounds.size == begins.size + 2 and bounds[0] == 0 and bounds[begins.size + 1] == end
-    invariant traced(begins[..count - 2], bounds[count - 1]) + bounds[count..]
-      == traced(begins, end)
-    invariant every at in count - 1..begins.size + 1 { 0 <= bounds[at] < bounds[at + 1] <= end }
+  var bounds = List.filled(rows.size + 2, 0)
+  bounds[rows.size + 1] = end
+  for count in reverse 2..rows.size + 2 {
+    invariant bounds.size == rows.size + 2 and bounds[0] == 0 and bounds[rows.size + 1] == end
+    invariant covers(rows, count - 2, bounds[count - 1], limits) and bounds[count - 1] <= end
+    invariant traced(rows[..count - 2], bounds[count - 1]) + bounds[count..] == traced(rows, end)
+    invariant every at in count - 1..rows.size + 1 { 0 <= bounds[at] < bounds[at + 1] <= end }
+    invariant every at in count - 1..rows.size + 1 {
+      is_allowed(bounds[at], bounds[at + 1], limits)
+    }
 
-    bounds[count - 1] = begins[count - 2][bounds[count] - count]
+    row = rows[count - 2]
+    bounds[count - 1] = row.begins[bounds[count] - row.first]
   }
 
   bounds

@@ -17,6 +17,10 @@ pub spec fn is_partition(bounds: [Int], length: Int, pieces: Int, limits: Limits
     and (every at in 0..pieces { is_allowed(bounds[at], bounds[at + 1], limits) })
 }
 
+pub spec fn has_no_partition(length: Int, pieces: Int, limits: Limits) -> Bool {
+  every bounds: List<Int> { not is_partition(bounds, length, pieces, limits) }
+}
+
 // The sum of the costs of the pieces between these bounds.
 pub spec fn total_of(bounds: [Int], cost: fn(Int, Int) -> Int) -> Int {
   if bounds.size < 2 { return 0 }

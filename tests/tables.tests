@@ -22,7 +22,12 @@ pub fn Table.cost(self, begin: Int, end: Int) -> Int {
 }
 
 pub fn Table.solve(self, pieces: Int, options: Options) -> Solution {
-  cuts.solve(@length, pieces, options, (begin, end) => @cost(begin, end))
+  cuts.solve(
+    @length,
+    pieces,
+    Options { ..options, limits: if @limits == Limits {} { none } else { @limits } },
+    (begin, end) => @cost(begin, end),
+  )
 }
 
 pub fn Table.check(self, check: Check) -> Report {
@@ -108,6 +113,11 @@ pub fn Table.violations(self) -> List<Violation> {
 
 // Tries every set of cuts.
 pub fn Table.least_total(self, pieces: Int) -> i128 {
+  @all_totals(pieces).min() else panic("there's no partition into {pieces} pieces")
+}
+
+// The total of each partition whose pieces all have a cost.
+pub fn Table.all_totals(self, pieces: Int) -> List<i128> {
   var totals = List<i128>()
   for cut_set in 0..1 << (@length - 1) {
     var bounds: List<Int> = [0]
@@ -116,10 +126,13 @@ pub fn Table.least_total(self, pieces: Int) -> i128 {
     }
 
     bounds.push(@length)
-    if bounds.size == pieces + 1 { totals.push(@total(bounds)) }
+    if bounds.size == pieces + 1
+        and every at in 0..pieces { @costs.has((bounds[at], bounds[at + 1])) } {
+      totals.push(@total(bounds))
+    }
   }
 
-  totals.min() else panic("there's no partition into {pieces} pieces")
+  totals
 }
 
 pub fn Table.total(self, bounds: [Int]) -> i128 {
@@ -128,12 +141,12 @@ pub fn Table.total(self, bounds: [Int]) -> i128 {
   total
 }
 
-// Whether a solution has exactly this many nonempty pieces, and gives their real total.
+// Whether a solution has exactly this many allowed pieces, and gives their real total.
 pub fn Table.is_well_formed(self, solution: Solution, pieces: Int) -> Bool {
   bounds = solution.bounds
   if bounds.size != pieces + 1 or bounds[0] != 0 or bounds[pieces] != @length { return false }
   for at in 0..pieces {
-    if bounds[at] >= bounds[at + 1] { return false }
+    if not @costs.has((bounds[at], bounds[at + 1])) { return false }
   }
 
   solution.total == @total(bounds)

@@ -2,24 +2,108 @@
 
 part of layers
 
-spec fn Layer.fits(self, previous: [i128], length: Int) -> Bool {
-  2 <= @pieces
-    and @pieces + @begins.size <= length + 1
+// Whether these are the ends of the first `count` pieces.
+spec fn Span.is_layer(self, count: Int, pieces: Int, length: Int, limits: Limits) -> Bool {
+  @first == max(count * limits.shortest, length - (pieces - count) * limits.longest)
+    and @last == min(count * limits.longest, length - (pieces - count) * limits.shortest)
+}
+
+// Whether each of these ends has an allowed piece that begins in this span.
+spec fn Span.leads_to(self, ends: Span, limits: Limits) -> Bool {
+  0 <= @first <= @last
+    and @first + limits.shortest <= ends.first <= ends.last <= @last + limits.longest
+}
+
+// Whether this span has each position that's `count` pieces from the start, and one from `end`.
+spec fn Span.misses_nothing(self, count: Int, end: Int, limits: Limits) -> Bool {
+  @first <= max(count * limits.shortest, end - limits.longest)
+    and @last >= min(count * limits.longest, end - limits.shortest)
+}
+
+proof fn layers_follow(
+  sources: Span,
+  ends: Span,
+  count: Int,
+  pieces: Int,
+  length: Int,
+  limits: Limits,
+) {
+  require 2 <= count <= pieces <= length <= max_length,
+    limits.are_valid(),
+    limits.fit(length, pieces)
+  require sources.is_layer(count - 1, pieces, length, limits),
+    ends.is_layer(count, pieces, length, limits)
+
+  spec widest = widest_layer(pieces, length, limits)
+  spec most_calls = widest * (log2(length) + 2) - 1
+
+  claim sources.leads_to(ends, limits), sources.last < length
+  claim sources.misses_nothing(count - 1, ends.first, limits),
+    sources.misses_nothing(count - 1, ends.last, limits)
+  claim sources.last - sources.first + 1 <= most_calls
+  claim (log2(ends.last + 1 - ends.first) + 1) * (sources.last - sources.first)
+      + ends.last
+      + 1
+      - ends.first
+    <= most_calls
+
+  mul_monotonic(limits.shortest, limits.longest, count - 1)
+  mul_monotonic(limits.shortest, limits.longest, pieces - count)
+  log2_grows(ends.last + 1 - ends.first, length)
+  mul_monotonic(
+    log2(ends.last + 1 - ends.first) + 1,
+    log2(length) + 1,
+    sources.last - sources.first,
+  )
+  mul_monotonic(sources.last - sources.first, widest - 1, log2(length) + 1)
+}
+
+spec fn Layer.fits(self, previous: [i128], length: Int, limits: Limits) -> Bool {
+  @sources.leads_to(@ends, limits)
+    and max(@sources.last, @ends.last) <= length
+    and @begins.size == @ends.last - @ends.first + 1
     and @totals.size == length + 1
     and previous.size == length + 1
 }
 
 spec fn Layer.has_shape_of(self, other: Layer) -> Bool {
-  @pieces == other.pieces
+  @sources == other.sources
+    and @ends == other.ends
     and @totals.size == other.totals.size
     and @begins.size == other.begins.size
 }
 
-// Whether each of these layers leads to a shorter prefix that the layer before it covers.
-spec fn leads_back(begins: [List<u32>], spare: Int) -> Bool {
-  every index, row in begins {
-    row.size > spare and every at, begin in row { index + 1 <= begin <= index + 1 + at }
+spec fn Layer.can_begin(self, begin: Int, end: Int, limits: Limits) -> Bool {
+  @sources.first <= begin <= @sources.last and is_allowed(begin, end, limits)
+}
+
+// Whether the last of the first `count` rows has this end. The first layer has no row.
+spec fn covers(rows: [Row], count: Int, end: Int, limits: Limits) -> Bool {
+  row = rows.get(count - 1) else return is_allowed(0, end, limits)
+  0 < row.first <= end < row.first + row.begins.size
+}
+
+// Whether each row leads, by an allowed piece, to a prefix that the layer before it covers.
+spec fn leads_back(rows: [Row], limits: Limits) -> Bool {
+  every index, row in rows {
+    every at, begin in row.begins {
+      is_allowed(begin, row.first + at, limits) and covers(rows, index, begin, limits)
+    }
   }
+}
+
+// Whether no allowed last piece that begins in this span scores less than `total`.
+spec fn Span.has_none_below(
+  self,
+  total: Int,
+  previous: [i128],
+  end: Int,
+  limits: Limits,
+  cost: fn(Int, Int) -> Int,
+) -> Bool {
+  low = max(@first, end - limits.longest)
+  high = min(@last, end - limits.shortest) + 1
+  none_scores_less(total, previous, 1, low, high, end, cost)
 }
 
 // Whether each end in `low..high` has the best choice that the previous layer offers.
@@ -28,33 +112,35 @@ spec fn Layer.is_best(
   previous: [i128],
   low: Int,
   high: Int,
+  limits: Limits,
   cost: fn(Int, Int) -> Int,
 ) -> Bool {
-  0 <= @pieces <= low
-    and high <= @pieces + @begins.size
+  0 <= @ends.first <= low
+    and high <= @ends.first + @begins.size
     and high <= @totals.size
     and every end in low..high {
-      @totals[end] == score(previous, 1, @begins[end - @pieces], end, cost)
-        and none_scores_less(@totals[end], previous, 1, @pieces - 1, end, end, cost)
+      @totals[end] == score(previous, 1, @begins[end - @ends.first], end, cost)
+        and @sources.has_none_below(@totals[end], previous, end, limits, cost)
     }
 }
 
-// Whether, for each end in `low..high`, a beginning outside `first..=last` is no better than the
-// nearest one inside.
+// Whether, for each end in `low..high`, an allowed beginning outside `first..=last` is no better
+// than the nearest one inside.
 spec fn is_bracketed(
   previous: [i128],
-  floor: Int,
+  sources: Span,
   low: Int,
   high: Int,
   first: Int,
   last: Int,
+  limits: Limits,
   cost: fn(Int, Int) -> Int,
 ) -> Bool {
   every end in low..high {
-    (every begin in floor..first {
+    (every begin in max(sources.first, end - limits.longest)..first {
       score(previous, 1, first, end, cost) <= score(previous, 1, begin, end, cost)
     })
-      and every begin in last + 1..end {
+      and every begin in last + 1..min(sources.last, end - limits.shortest) + 1 {
         score(previous, 1, last, end, cost) <= score(previous, 1, begin, end, cost)
       }
   }
@@ -63,7 +149,7 @@ spec fn is_bracketed(
 // The best beginning in the middle end's bracket is its best of all, and brackets both halves.
 proof fn split(
   previous: [i128],
-  floor: Int,
+  sources: Span,
   low: Int,
   middle: Int,
   high: Int,
@@ -76,17 +162,21 @@ proof fn split(
 ) {
   spec least = score(previous, 1, best, middle, cost)
 
-  require 0 <= floor <= first <= best <= last, first < low <= middle < high <= length + 1
-  require best < middle, length <= max_length, keeps_inequality(length, limits, cost)
-  require is_bracketed(previous, floor, low, high, first, last, cost)
-  require none_scores_less(least, previous, 1, first, min(last + 1, middle), middle, cost)
+  require 0 <= sources.first <= first <= best <= last <= sources.last,
+    low <= middle < high <= length + 1
+  require first + limits.shortest <= low, high - 1 <= last + limits.longest
+  require limits.are_valid(), is_allowed(best, middle, limits)
+  require length <= max_length, keeps_inequality(length, limits, cost)
+  require is_bracketed(previous, sources, low, high, first, last, limits, cost)
+  require Span { first, last }.has_none_below(least, previous, middle, limits, cost)
 
-  claim none_scores_less(least, previous, 1, floor, middle, middle, cost)
-  claim is_bracketed(previous, floor, low, middle, first, best, cost)
-  claim is_bracketed(previous, floor, middle + 1, high, best, last, cost)
+  claim sources.has_none_below(least, previous, middle, limits, cost)
+  claim is_bracketed(previous, sources, low, middle, first, best, limits, cost)
+  claim is_bracketed(previous, sources, middle + 1, high, best, last, limits, cost)
 
+  prove sources.has_none_below(least, previous, middle, limits, cost)
   prove every end in low..middle {
-    every begin in best + 1..end {
+    every begin in best + 1..min(sources.last, end - limits.shortest) + 1 {
       score(previous, 1, best, end, cost) <= score(previous, 1, begin, end, cost)
     }
   } by {
@@ -95,7 +185,7 @@ proof fn split(
   }
 
   prove every end in middle + 1..high {
-    every begin in floor..best {
+    every begin in max(sources.first, end - limits.longest)..best {
       score(previous, 1, best, end, cost) <= score(previous, 1, begin, end, cost)
     }
   } by {
@@ -104,80 +194,93 @@ proof fn split(
   }
 }
 
-// The bounds that these layers lead back through from `end`.
-spec fn traced(begins: [List<u32>], end: Int) -> [Int] {
-  claim result.size == begins.size + 2 and result[begins.size + 1] == end
+// The bounds that these rows lead back through from `end`.
+spec fn traced(rows: [Row], end: Int) -> [Int] {
+  claim result.size == rows.size + 2 and result[rows.size + 1] == end
 
-  row = begins.last() else return [0, end]
-  traced(begins[..begins.size - 1], row.get(end - begins.size - 1) else 0) + [end]
+  row = rows.last() else return [0, end]
+  traced(rows[..rows.size - 1], row.begins.get(end - row.first) else 0) + [end]
 }
 
 // Whether each of the latest layer's totals is reached by tracing back, and can't be beaten.
 spec fn is_solved(
-  begins: [List<u32>],
+  rows: [Row],
   totals: [i128],
-  spare: Int,
+  ends: Span,
   limits: Limits,
   cost: fn(Int, Int) -> Int,
 ) -> Bool {
-  pieces = begins.size + 1
-  pieces + spare < totals.size <= max_length + 1 and every end in pieces..pieces + spare + 1 {
-    totals[end] == total_of(traced(begins, end), cost)
-      and none_is_cheaper(totals[end], end, pieces, limits, cost)
-  }
+  0 <= ends.first
+    and ends.last < totals.size <= max_length + 1
+    and every end in ends.first..ends.last + 1 {
+      totals[end] == total_of(traced(rows, end), cost)
+        and none_is_cheaper(totals[end], end, rows.size + 1, limits, cost)
+    }
 }
 
 // Any partition is a shorter one and a last piece, so the best last piece gives the cheapest.
 proof fn extend(
-  begins: [List<u32>],
+  rows: [Row],
   totals: [i128],
-  spare: Int,
+  sources: Span,
   begin: Int,
   total: Int,
   end: Int,
   limits: Limits,
   cost: fn(Int, Int) -> Int,
 ) {
-  spec pieces = begins.size + 2
+  spec pieces = rows.size + 2
 
-  require is_solved(begins, totals, spare, limits, cost)
-  require pieces - 1 <= begin < end <= pieces + spare, end <= max_length
+  require is_solved(rows, totals, sources, limits, cost),
+    sources.misses_nothing(pieces - 1, end, limits)
+  require sources.first <= begin <= sources.last, begin < end <= max_length
   require total == score(totals, 1, begin, end, cost)
-  require none_scores_less(total, totals, 1, pieces - 1, end, end, cost)
+  require sources.has_none_below(total, totals, end, limits, cost)
 
-  claim total == total_of(traced(begins, begin) + [end], cost)
+  claim total == total_of(traced(rows, begin) + [end], cost)
   claim none_is_cheaper(total, end, pieces, limits, cost)
 
   prove every other: List<Int> {
     if is_partition(other, end, pieces, limits) { total <= total_of(other, cost) }
   } by {
     without_last_piece(other, end, pieces, limits)
+    sizes_add_up(other[..pieces], other[pieces - 1], pieces - 1, limits)
   }
 }
 
 proof fn next_layer(
-  begins: [List<u32>],
+  rows: [Row],
   totals: [i128],
   layer: Layer,
-  spare: Int,
   limits: Limits,
   cost: fn(Int, Int) -> Int,
 ) {
-  spec pieces = begins.size + 2
+  spec pieces = rows.size + 2
+  spec ends = layer.ends
+  spec row = Row { first: ends.first, begins: layer.begins }
 
-  require is_solved(begins, totals, spare, limits, cost)
-  require layer.pieces == pieces,
-    layer.begins.size == spare + 1,
-    layer.totals.size <= max_length + 1
-  require every at, begin in layer.begins { pieces - 1 <= begin < pieces + at }
-  require layer.is_best(totals, pieces, pieces + spare + 1, cost)
+  require limits.are_valid(), is_solved(rows, totals, layer.sources, limits, cost)
+  require layer.sources.misses_nothing(pieces - 1, ends.first, limits),
+    layer.sources.misses_nothing(pieces - 1, ends.last, limits)
+  require layer.begins.size == ends.last - ends.first + 1, layer.totals.size <= max_length + 1
+  require every at, begin in layer.begins { layer.can_begin(begin, ends.first + at, limits) }
+  require layer.is_best(totals, ends.first, ends.last + 1, limits, cost)
 
-  claim is_solved(begins + [layer.begins], layer.totals, spare, limits, cost)
+  claim is_solved(rows + [row], layer.totals, ends, limits, cost)
 
-  prove every end in pieces..pieces + spare + 1 {
-    layer.totals[end] == total_of(traced(begins + [layer.begins], end), cost)
+  prove every end in ends.first..ends.last + 1 {
+    layer.totals[end] == total_of(traced(rows + [row], end), cost)
       and none_is_cheaper(layer.totals[end], end, pieces, limits, cost)
   } by {
-    extend(begins, totals, spare, layer.begins[end - pieces], layer.totals[end], end, limits, cost)
+    extend(
+      rows,
+      totals,
+      layer.sources,
+      layer.begins[end - ends.first],
+      layer.totals[end],
+      end,
+      limits,
+      cost,
+    )
   }
 }

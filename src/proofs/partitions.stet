@@ -1,12 +1,23 @@
 // Facts about partitions that several methods' proofs use.
 
 import ../allowed { Limits }
-import ../rules { is_partition }
+import ../rules { is_allowed, is_partition }
 
 pub proof fn without_last_piece(bounds: [Int], length: Int, pieces: Int, limits: Limits) {
   require is_partition(bounds, length, pieces, limits), pieces >= 1
   claim pieces - 1 <= bounds[pieces - 1] < length
   claim is_partition(bounds[..pieces], bounds[pieces - 1], pieces - 1, limits)
+}
+
+pub proof fn sizes_add_up(bounds: [Int], length: Int, pieces: Int, limits: Limits) {
+  require is_partition(bounds, length, pieces, limits)
+  claim pieces * limits.shortest <= length <= pieces * limits.longest
+  decreases pieces
+
+  if pieces > 0 {
+    without_last_piece(bounds, length, pieces, limits)
+    sizes_add_up(bounds[..pieces], bounds[pieces - 1], pieces - 1, limits)
+  }
 }
 
 // There's only one partition into as many pieces as there are items, and none into more.
@@ -28,5 +39,6 @@ pub proof fn joined_is_partition(
   require is_partition(one, length, one.size - 1, limits),
     is_partition(other, length, other.size - 1, limits)
   require 0 <= last < one.size, 0 <= first < other.size, one[last] < other[first]
+  require is_allowed(one[last], other[first], limits)
   claim is_partition(one[..last + 1] + other[first..], length, last + other.size - first, limits)
 }
