@@ -1,15 +1,15 @@
 // The step that every method is made of: choosing where the last piece of a prefix begins.
 
 import ./allowed { Limits }
-import ./limits { are_within_limits, is_within, piece_limit, weighted_limit }
+import ./limits { is_within, unreachable, weighted_limit }
 import ./rules { is_allowed, is_sound, keeps_inequality }
 import ./sequence { Sequence, max_length }
 
 pub data Choice { begin: Int, total: i128 }
 
-// Tries each beginning from `first` to `last` for a piece that ends at `end`, where `totals[begin]`
-// is the cost of all that comes before it, and the piece's own cost counts `weight` times. The
-// earliest wins a tie.
+// Tries each allowed piece that begins from `first` to `last` and ends at `end`, where
+// `totals[begin]` is the cost of all that comes before it, and the piece's own cost counts `weight`
+// times. The earliest wins a tie.
 pub fn choose(
   edit sequence: Sequence,
   totals: [i128],
@@ -19,22 +19,28 @@ pub fn choose(
   end: Int,
   cost: fn(Int, Int) -> Int,
 ) -> Choice {
-  proved require 0 <= first <= last < end <= sequence.length and last < totals.size
-  proved require is_allowed(first, end, sequence.limits) and is_allowed(last, end, sequence.limits)
-  proved require 1 <= weight <= max_length and are_within_limits(totals)
-  claim first <= result.begin <= last
-  claim is_within(result.total, (end - 1) * piece_limit + weighted_limit)
-  claim result.total == score(totals, weight, result.begin, end, cost)
-  claim none_scores_less(result.total, totals, weight, first, last + 1, end, cost)
-  claim sequence.has_counted_since(old sequence)
-  claim sequence.calls == old sequence.calls + last - first + 1
+  spec limits = old sequence.limits
+  spec choices = min(last, end - limits.shortest) - max(first, end - limits.longest) + 1
 
+  proved require 0 <= first <= last < totals.size and end <= sequence.length
+  proved require first + sequence.limits.shortest <= end <= last + sequence.limits.longest
+  proved require 1 <= weight <= max_length
+  proved require every begin in first..last + 1 { is_within(totals[begin], unreachable) }
+  claim first <= result.begin <= last and is_allowed(result.begin, end, limits)
+  claim is_within(result.total - totals[result.begin], weighted_limit)
+  claim result.total == score(totals, weight, result.begin, end, cost)
+  claim none_scores_less(result.total, totals, weight, first, last + 1, end, limits, cost)
+  claim sequence.has_counted_since(old sequence)
+  claim sequence.calls == old sequence.calls + choices
+
+  earliest = max(first, sequence.first_begin(end))
+  latest = min(last, sequence.last_begin(end))
   var best = Choice {
-    begin: first,
-    total: totals[first] + i128(weight) * sequence.ask(first, end, cost),
+    begin: earliest,
+    total: totals[earliest] + i128(weight) * sequence.ask(earliest, end, cost),
   }
 
-  for begin in first + 1..last + 1 {
+  for begin in earliest + 1..latest + 1 {
     total = totals[begin] + i128(weight) * sequence.ask(begin, end, cost)
     if total < best.total { best = Choice { begin, total } }
   }
@@ -52,7 +58,7 @@ pub spec fn score(
   (totals.get(begin) else 0) + weight * cost(begin, end)
 }
 
-// Whether no beginning in `low..high` scores less than `total`.
+// Whether no allowed beginning in `low..high` scores less than `total`.
 pub spec fn none_scores_less(
   total: Int,
   totals: [i128],
@@ -60,9 +66,12 @@ pub spec fn none_scores_less(
   low: Int,
   high: Int,
   end: Int,
+  limits: Limits,
   cost: fn(Int, Int) -> Int,
 ) -> Bool {
-  every begin in low..high { total <= score(totals, weight, begin, end, cost) }
+  every begin in max(low, end - limits.longest)..min(high, end - limits.shortest + 1) {
+    total <= score(totals, weight, begin, end, cost)
+  }
 }
 
 // What both shortcuts rely on: the later beginning only gains on the earlier one as the end moves

@@ -51,20 +51,6 @@ fn Layer.record(edit self, end: Int, choice: Choice) {
   @begins[end - @ends.first] = u32(choice.begin)
 }
 
-// Chooses the last piece from those that are allowed, and begin from `first` to `last`.
-fn choose(
-  edit sequence: Sequence,
-  previous: [i128],
-  first: Int,
-  last: Int,
-  end: Int,
-  cost: fn(Int, Int) -> Int,
-) -> Choice {
-  earliest = max(first, sequence.first_begin(end))
-  latest = min(last, sequence.last_begin(end))
-  last_piece.choose(edit sequence, previous, 1, earliest, latest, end, cost)
-}
-
 // How a layer is filled. Doing it by halves relies on the quadrangle inequality.
 pub type Filling = plainly | by_halves
 
@@ -149,7 +135,8 @@ pub fn partition(
     length,
     limits,
   )
-  last = choose(edit sequence, totals, layer.ends.first, layer.ends.last, length, cost)
+  last =
+    last_piece.choose(edit sequence, totals, 1, layer.ends.first, layer.ends.last, length, cost)
   proof if is_justified {
     extend(rows, totals, layer.ends, last.begin, last.total, length, limits, cost)
   }
@@ -180,7 +167,15 @@ fn fill_plainly(
   claim sequence.has_counted_since(old sequence)
 
   for end in layer.ends.first..layer.ends.last + 1 {
-    best = choose(edit sequence, previous, layer.sources.first, layer.sources.last, end, cost)
+    best = last_piece.choose(
+      edit sequence,
+      previous,
+      1,
+      layer.sources.first,
+      layer.sources.last,
+      end,
+      cost,
+    )
     layer.record(end, best)
   }
 }
@@ -230,7 +225,7 @@ fn fill_by_halves(
   if low >= high { return }
 
   middle = low + (high - low) / 2
-  best = choose(edit sequence, previous, first, last, middle, cost)
+  best = last_piece.choose(edit sequence, previous, 1, first, last, middle, cost)
   proof if is_justified {
     // This is where the inequality is needed.
     split(

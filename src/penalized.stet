@@ -6,9 +6,10 @@ part proofs/penalized
 
 import ./allowed { Limits }
 import ./last_piece { Choice, later_gains, none_scores_less, score }
-import ./limits { are_within_limits, is_within, penalty_limit, piece_limit }
-import ./proofs/logarithms { halves_share_work }
-import ./rules { is_partition, keeps_inequality, log2, total_of }
+import ./limits { is_within, penalty_limit, piece_limit, unreachable, weighted_limit }
+import ./proofs/logarithms { halves_share_work, log2_grows }
+import ./proofs/partitions { without_last_piece }
+import ./rules { allows_every_stretch, is_allowed, is_partition, keeps_inequality, log2, total_of }
 import ./sequence { Sequence, max_length }
 
 // The fraction `amount / weight`. To stay in whole numbers, a piece is scored as
@@ -38,35 +39,51 @@ pub spec fn Penalty.favors(
   }
 }
 
-// For each prefix, the least score that's been found, and where its last piece begins.
+// For each settled prefix, the least score, and where its last piece begins. A prefix that's
+// `unreachable` has a best beginning all the same, which brackets those of its neighbors.
 type Prefixes { scores: List<i128>, begins: List<u32> }
-  claim are_within_limits(@scores)
+  claim every end, known in @scores { known == unreachable or is_within(known, end * piece_limit) }
 
 fn Prefixes.record(edit self, end: Int, choice: Choice, penalty: Penalty) {
   proved require 0 <= choice.begin < end < min(@scores.size, @begins.size) and end <= max_length
-  proved require is_within(choice.total + penalty.amount, end * piece_limit)
+  proved require penalty.is_in_range()
+    and is_within(choice.total - @scores[choice.begin], weighted_limit)
 
-  @scores[end] = choice.total + penalty.amount
+  is_reached = @scores[choice.begin] != unreachable
+  @scores[end] = if is_reached { choice.total + penalty.amount } else { unreachable }
   @begins[end] = u32(choice.begin)
 }
 
-// Returns the bounds of a partition with the least score.
+// Returns the bounds of a partition with the least score. If the inequality is false, it may not
+// find any whose pieces are all allowed.
 pub fn partition(
   edit sequence: Sequence,
   penalty: Penalty,
   cost: fn(Int, Int) -> Int,
-) -> List<Int> {
-  proved require penalty.is_in_range()
+) -> List<Int>? {
+  proved require penalty.is_in_range() and sequence.limits.shortest <= sequence.length
   spec is_justified = keeps_inequality(old sequence.length, old sequence.limits, cost)
-  claim is_partition(result, sequence.length, result.size - 1, sequence.limits)
-  claim if is_justified {
-    penalty.favors(result, sequence.length, sequence.limits, cost)
+  claim if result is some(bounds) {
+    is_partition(bounds, sequence.length, bounds.size - 1, sequence.limits)
   }
 
-  claim before Sequence.ask(_, begin, end) { 0 <= begin < end <= old sequence.length }
+  claim if is_justified and result is some(bounds) {
+    penalty.favors(bounds, sequence.length, sequence.limits, cost)
+  }
+
+  claim if is_justified and result is none {
+    every other: List<Int> {
+      not is_partition(other, sequence.length, other.size - 1, sequence.limits)
+    }
+  }
+
+  claim before Sequence.ask(_, begin, end) {
+    0 <= begin < end <= old sequence.length and is_allowed(begin, end, old sequence.limits)
+  }
+
   claim sequence.has_counted_since(old sequence)
   claim 2 * (sequence.calls - old sequence.calls)
-    <= sequence.length * (3 * log2(sequence.length) + 4)
+    <= twice_most_calls(sequence.length, sequence.limits)
 
   length = sequence.length
   limits = sequence.limits
@@ -75,10 +92,35 @@ pub fn partition(
     begins: List.filled(length + 1, u32(0)),
   }
 
-  whole = last_piece.choose(edit sequence, prefixes.scores, penalty.weight, 0, 0, length, cost)
-  prefixes.record(length, whole, penalty)
-  settle(edit sequence, edit prefixes, penalty, 0, length, cost)
-  bounds = trace_back(prefixes.begins, limits)
+  for end in 1..limits.shortest { prefixes.scores[end] = unreachable }
+
+  // The ends are settled in blocks no longer than a piece, so each has a beginning before its
+  // block.
+  var low = limits.shortest - 1
+  while low < length {
+    invariant limits.shortest - 1 <= low <= length
+    invariant prefixes.is_linked(low, length, limits)
+    invariant if is_justified { prefixes.is_settled(low, penalty, limits, cost) }
+    invariant sequence.has_counted_since(old sequence)
+    invariant 2 * (sequence.calls - old sequence.calls)
+      <= twice_calls_up_to(low, prefixes.begins[low], length, limits)
+    decreases length - low
+
+    high = low + min(limits.longest, length - low)
+    spec begin_at_low = Int(prefixes.begins[low])
+    so_far = last_piece.choose(edit sequence, prefixes.scores, penalty.weight, 0, low, high, cost)
+    settle(edit sequence, edit prefixes, penalty, low, high, so_far, cost)
+    proof blocks_share_work(low, high, begin_at_low, prefixes.begins[high], length, limits)
+    low = high
+  }
+
+  proof if is_justified {
+    partitions_are_reached(prefixes, penalty, length, limits, cost)
+  }
+
+  if prefixes.scores[length] == unreachable { return none }
+
+  bounds = prefixes.trace_back(limits)
   proof if is_justified {
     traced_is_favored(prefixes, penalty, bounds, length, limits, cost)
   }
@@ -86,82 +128,102 @@ pub fn partition(
   bounds
 }
 
-// Settles the prefixes up to `high`, given that those up to `low` are settled, and that `high` has
-// its best beginning among those.
+pub spec fn twice_most_calls(length: Int, limits: Limits) -> Int {
+  length * (3 * log2(length) + if allows_every_stretch(length, limits) { 4 } else { 6 })
+}
+
+// Settles the prefixes up to `high`, given that those up to `low` are settled, and that `so_far` is
+// the best choice for `high` among those.
 fn settle(
   edit sequence: Sequence,
   edit prefixes: Prefixes,
   penalty: Penalty,
   low: Int,
   high: Int,
+  so_far: Choice,
   cost: fn(Int, Int) -> Int,
 ) {
-  proved require 0 <= low < high <= sequence.length and penalty.is_in_range()
-  proved require prefixes.scores.size == sequence.length + 1
-    and prefixes.begins.size == sequence.length + 1
-  proved require prefixes.begins[low] <= low and prefixes.begins[high] <= low
-  claim prefixes.scores.size == old prefixes.scores.size
-    and prefixes.begins.size == old prefixes.begins.size
-  claim every end, begin in prefixes.begins {
-    if low < end <= high { begin < end } else { begin == (old prefixes).begins[end] }
+  spec length = old sequence.length
+  spec limits = old sequence.limits
+
+  proved require sequence.limits.shortest - 1 <= low < high <= sequence.length
+    and penalty.is_in_range()
+  proved require prefixes.is_linked(low, sequence.length, sequence.limits)
+  proved require 0 <= so_far.begin <= low and is_allowed(so_far.begin, high, sequence.limits)
+  proved require is_within(so_far.total - prefixes.scores[so_far.begin], weighted_limit)
+  claim prefixes.is_linked(high, length, limits)
+  claim prefixes.agrees_up_to(old prefixes, low)
+
+  spec is_justified = keeps_inequality(length, limits, cost)
+    and (old prefixes).is_settled(low, penalty, limits, cost)
+    and (old prefixes).is_best(so_far, high, low + 1, penalty, limits, cost)
+  claim if is_justified { prefixes.is_settled(high, penalty, limits, cost) }
+  claim before Sequence.ask(_, begin, end) {
+    0 <= begin < end <= length and is_allowed(begin, end, limits)
   }
 
-  claim every end, known in prefixes.scores {
-    low < end <= high or known == (old prefixes).scores[end]
-  }
-
-  spec is_justified = keeps_inequality(old sequence.length, old sequence.limits, cost)
-    and (old prefixes).is_settled(low, penalty, cost)
-    and (old prefixes).is_best(high, low + 1, penalty, cost)
-  claim if is_justified { prefixes.is_settled(high, penalty, cost) }
-  claim before Sequence.ask(_, begin, end) { 0 <= begin < end <= old sequence.length }
   claim sequence.has_counted_since(old sequence)
 
   // Each level of the recursion tries the beginnings between these two once, and half of the ends.
-  claim prefixes.begins[high] >= (old prefixes).begins[high]
+  claim prefixes.begins[high] >= so_far.begin
   claim high - low < 2 or prefixes.begins[high] >= prefixes.begins[low]
   claim 2 * (sequence.calls - old sequence.calls)
     <= log2(high - low) * (2 * (prefixes.begins[high] - prefixes.begins[low]) + high - low)
       + 4 * (high - low - 1)
   decreases high - low
 
-  if high - low < 2 { return }
+  spec start = prefixes
+  if high - low < 2 {
+    prefixes.record(high, so_far, penalty)
+    proof one_more_is_linked(start, prefixes, high, length, limits)
+    proof if is_justified {
+      one_more_is_settled(start, prefixes, so_far, high, penalty, length, limits, cost)
+    }
+
+    return
+  }
 
   // Unless the inequality is false, `high` begins no earlier than `low`. It's made to in any case,
   // or the same beginnings could be tried again and again, in O(n^2) calls.
   first = Int(prefixes.begins[low])
-  if prefixes.begins[high] < first {
-    raised =
+  var best = so_far
+  if best.begin < first {
+    best =
       last_piece.choose(edit sequence, prefixes.scores, penalty.weight, first, first, high, cost)
-    spec disordered = prefixes
-    prefixes.record(high, raised, penalty)
     proof if is_justified {
-      raising_is_harmless(
-        disordered, prefixes, penalty, low, high, sequence.length, sequence.limits, cost,
-      )
+      raising_is_harmless(prefixes, so_far, best, penalty, low, high, length, limits, cost)
     }
   }
 
   // Of the beginnings up to `low`, the best for the middle lies between those two.
   middle = (low + high) / 2
-  last = Int(prefixes.begins[high])
-  early =
-    last_piece.choose(edit sequence, prefixes.scores, penalty.weight, first, last, middle, cost)
+  early = last_piece.choose(
+    edit sequence,
+    prefixes.scores,
+    penalty.weight,
+    first,
+    best.begin,
+    middle,
+    cost,
+  )
   proof if is_justified {
     middle_is_bracketed(
-      prefixes, penalty, low, middle, high, early.total, sequence.length, sequence.limits, cost,
+      prefixes, best, penalty, low, middle, high, early.total, length, limits, cost,
     )
   }
 
-  prefixes.record(middle, early, penalty)
-  settle(edit sequence, edit prefixes, penalty, low, middle, cost)
+  settle(edit sequence, edit prefixes, penalty, low, middle, early, cost)
+  proof if is_justified {
+    stays_best(start, prefixes, best, high, low, penalty, limits, cost)
+  }
 
-  spec halfway = prefixes
-  late =
-    last_piece.choose(edit sequence, prefixes.scores, penalty.weight, low + 1, middle, high, cost)
-  if late.total + penalty.amount < prefixes.scores[high] { prefixes.record(high, late, penalty) }
-  proof if is_justified { stays_settled(halfway, prefixes, middle, penalty, cost) }
-  settle(edit sequence, edit prefixes, penalty, middle, high, cost)
+  if low < sequence.last_begin(high) {
+    late =
+      last_piece.choose(edit sequence, prefixes.scores, penalty.weight, low + 1, middle, high, cost)
+    if late.total < best.total { best = late }
+  }
+
+  settle(edit sequence, edit prefixes, penalty, middle, high, best, cost)
   proof halves_share_work(
     high - low,
     middle - low,
@@ -175,19 +237,25 @@ fn settle(
   )
 }
 
-fn trace_back(begins: [u32], limits: Limits) -> List<Int> {
-  proved require begins.size > 0 and every end in 1..begins.size { begins[end] < end }
-  claim is_partition(result, begins.size - 1, result.size - 1, limits)
-  claim follows(result, begins)
+fn Prefixes.trace_back(self, limits: Limits) -> List<Int> {
+  spec length = @begins.size - 1
 
-  var end = begins.size - 1
+  proved require limits.are_valid()
+    and @is_linked(length, length, limits)
+    and @scores[length] != unreachable
+  claim is_partition(result, length, result.size - 1, limits)
+  claim follows(result, @begins)
+
+  var end = @begins.size - 1
   var bounds: List<Int> = [end]
   while end > 0 {
-    invariant bounds.size > 0 and bounds[0] == begins.size - 1 and bounds[bounds.size - 1] == end
-    invariant every at in 1..bounds.size { 0 <= bounds[at] < bounds[at - 1] < begins.size }
-    invariant every at in 1..bounds.size { bounds[at] == begins[bounds[at - 1]] }
+    invariant bounds.size > 0 and bounds[0] == length and bounds[bounds.size - 1] == end
+    invariant 0 <= end <= length and @scores[end] != unreachable
+    invariant every at in 1..bounds.size { 0 <= bounds[at] < bounds[at - 1] <= length }
+    invariant every at in 1..bounds.size { is_allowed(bounds[at], bounds[at - 1], limits) }
+    invariant every at in 1..bounds.size { bounds[at] == @begins[bounds[at - 1]] }
 
-    end = begins[end]
+    end = @begins[end]
     bounds.push(end)
   }
 

@@ -79,7 +79,7 @@ pub fn partition(edit sequence: Sequence, pieces: Int, cost: fn(Int, Int) -> Int
     invariant 2 * (sequence.calls - old sequence.calls) <= (2 + 3 * round) * n_log_n
 
     penalty = chord(few, many)
-    bounds = penalized.partition(edit sequence, penalty, cost)
+    bounds = penalized.partition(edit sequence, penalty, cost) else break
     found = bounds.size - 1
     proof if is_justified {
       favored_is_cheapest(penalty, bounds, length, limits, cost)

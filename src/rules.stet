@@ -7,6 +7,10 @@ pub spec fn is_allowed(begin: Int, end: Int, limits: Limits) -> Bool {
   limits.shortest <= end - begin <= limits.longest
 }
 
+pub spec fn allows_every_stretch(length: Int, limits: Limits) -> Bool {
+  limits.shortest == 1 and limits.longest >= length
+}
+
 // Whether these bounds cut the first `length` items into exactly this many allowed pieces.
 pub spec fn is_partition(bounds: [Int], length: Int, pieces: Int, limits: Limits) -> Bool {
   pieces >= 0

@@ -101,9 +101,7 @@ spec fn Span.has_none_below(
   limits: Limits,
   cost: fn(Int, Int) -> Int,
 ) -> Bool {
-  low = max(@first, end - limits.longest)
-  high = min(@last, end - limits.shortest) + 1
-  none_scores_less(total, previous, 1, low, high, end, cost)
+  none_scores_less(total, previous, 1, @first, @last + 1, end, limits, cost)
 }
 
 // Whether each end in `low..high` has the best choice that the previous layer offers.

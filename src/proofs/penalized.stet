@@ -2,63 +2,130 @@
 
 part of penalized
 
-// Whether `end` has the best of the beginnings below `limit`.
+// Whether each prefix up to `last` ends in an allowed piece, unless it's too short for one, and is
+// reached if the prefix before that piece is. This doesn't rely on the inequality.
+spec fn Prefixes.is_linked(self, last: Int, length: Int, limits: Limits) -> Bool {
+  0 <= last <= length <= max_length
+    and @scores.size == length + 1
+    and @begins.size == length + 1
+    and @scores[0] == 0
+    and @begins[0] == 0
+    and every end in 1..last + 1 { @has_link(end, limits) }
+}
+
+spec fn Prefixes.has_link(self, end: Int, limits: Limits) -> Bool {
+  0 <= end < min(@scores.size, @begins.size)
+    and @begins[end] < end
+    and if end < limits.shortest {
+      @begins[end] == 0 and @scores[end] == unreachable
+    } else {
+      is_allowed(@begins[end], end, limits)
+        and (@scores[end] == unreachable) == (@scores[@begins[end]] == unreachable)
+    }
+}
+
+// Whether this choice for `end` is the best of the allowed beginnings below `limit`.
 spec fn Prefixes.is_best(
   self,
+  choice: Choice,
   end: Int,
   limit: Int,
   penalty: Penalty,
+  limits: Limits,
   cost: fn(Int, Int) -> Int,
 ) -> Bool {
-  0 < limit <= end < @scores.size <= max_length + 1
-    and @begins.size == @scores.size
-    and @begins[end] < limit
-    and @scores[end] - penalty.amount == score(@scores, penalty.weight, @begins[end], end, cost)
-    and none_scores_less(
-      @scores[end] - penalty.amount,
-      @scores,
-      penalty.weight,
-      0,
-      limit,
-      end,
-      cost,
-    )
+  0 <= choice.begin < limit <= end <= max_length
+    and is_allowed(choice.begin, end, limits)
+    and choice.total == score(@scores, penalty.weight, choice.begin, end, cost)
+    and none_scores_less(choice.total, @scores, penalty.weight, 0, limit, end, limits, cost)
 }
 
-spec fn Prefixes.is_settled(self, last: Int, penalty: Penalty, cost: fn(Int, Int) -> Int) -> Bool {
-  @scores.size > 0
-    and @scores[0] == 0
-    and every end in 1..last + 1 { @is_best(end, end, penalty, cost) }
+spec fn Prefixes.is_settled_at(
+  self,
+  end: Int,
+  penalty: Penalty,
+  limits: Limits,
+  cost: fn(Int, Int) -> Int,
+) -> Bool {
+  if not 0 <= end < min(@scores.size, @begins.size) or end > max_length { return false }
+
+  least = score(@scores, penalty.weight, @begins[end], end, cost)
+  (@scores[end] == unreachable or @scores[end] == least + penalty.amount)
+    and none_scores_less(least, @scores, penalty.weight, 0, end, end, limits, cost)
 }
 
-spec fn Prefixes.agrees_at(self, other: Prefixes, end: Int) -> Bool {
-  0 <= end < @scores.size
-    and @begins.size == @scores.size
-    and other.scores.size == @scores.size
-    and other.begins.size == @scores.size
-    and other.scores[end] == @scores[end]
-    and other.begins[end] == @begins[end]
-}
-
-proof fn stays_settled(
-  before: Prefixes,
-  after: Prefixes,
+spec fn Prefixes.is_settled(
+  self,
   last: Int,
   penalty: Penalty,
+  limits: Limits,
+  cost: fn(Int, Int) -> Int,
+) -> Bool {
+  every end in limits.shortest..last + 1 { @is_settled_at(end, penalty, limits, cost) }
+}
+
+spec fn Prefixes.agrees_up_to(self, other: Prefixes, last: Int) -> Bool {
+  last < min(@scores.size, @begins.size)
+    and other.scores.size == @scores.size
+    and other.begins.size == @begins.size
+    and (every end in 0..last + 1 { other.scores[end] == @scores[end] })
+    and (every end in 0..last + 1 { other.begins[end] == @begins[end] })
+}
+
+proof fn one_more_is_linked(
+  before: Prefixes,
+  after: Prefixes,
+  end: Int,
+  length: Int,
+  limits: Limits,
+) {
+  require end <= length,
+    before.is_linked(end - 1, length, limits),
+    after.agrees_up_to(before, end - 1)
+  require after.has_link(end, limits)
+  claim after.is_linked(end, length, limits)
+}
+
+proof fn one_more_is_settled(
+  before: Prefixes,
+  after: Prefixes,
+  choice: Choice,
+  end: Int,
+  penalty: Penalty,
+  length: Int,
+  limits: Limits,
   cost: fn(Int, Int) -> Int,
 ) {
-  require before.is_settled(last, penalty, cost), before.agrees_at(after, last)
-  require every end in 0..last {
-    after.scores[end] == before.scores[end] and after.begins[end] == before.begins[end]
-  }
+  require limits.are_valid(),
+    after.is_linked(end, length, limits),
+    after.agrees_up_to(before, end - 1)
+  require before.is_settled(end - 1, penalty, limits, cost),
+    before.is_best(choice, end, end, penalty, limits, cost)
+  require after.begins[end] == choice.begin
+  require after.scores[end] == unreachable or after.scores[end] == choice.total + penalty.amount
+  claim after.is_settled(end, penalty, limits, cost)
+}
 
-  claim after.is_settled(last, penalty, cost)
+proof fn stays_best(
+  before: Prefixes,
+  after: Prefixes,
+  choice: Choice,
+  end: Int,
+  low: Int,
+  penalty: Penalty,
+  limits: Limits,
+  cost: fn(Int, Int) -> Int,
+) {
+  require before.is_best(choice, end, low + 1, penalty, limits, cost),
+    after.agrees_up_to(before, low)
+  claim after.is_best(choice, end, low + 1, penalty, limits, cost)
 }
 
 // A beginning that's the best at `low` is no worse at `high` than an earlier one.
 proof fn raising_is_harmless(
-  before: Prefixes,
-  after: Prefixes,
+  prefixes: Prefixes,
+  earlier: Choice,
+  raised: Choice,
   penalty: Penalty,
   low: Int,
   high: Int,
@@ -66,27 +133,28 @@ proof fn raising_is_harmless(
   limits: Limits,
   cost: fn(Int, Int) -> Int,
 ) {
-  require 0 < low < high <= length <= max_length,
+  require low < high <= length,
     penalty.weight > 0,
+    limits.are_valid(),
     keeps_inequality(length, limits, cost)
-  require before.is_settled(low, penalty, cost), before.is_best(high, low + 1, penalty, cost)
-  require every end in 0..low + 1 { before.agrees_at(after, end) }
+  require prefixes.is_linked(low, length, limits), prefixes.is_settled(low, penalty, limits, cost)
+  require prefixes.is_best(earlier, high, low + 1, penalty, limits, cost)
+  require earlier.begin < raised.begin, raised.begin == prefixes.begins[low]
+  require raised.total == score(prefixes.scores, penalty.weight, raised.begin, high, cost)
 
-  spec earlier = Int(before.begins[high])
-  spec raised = Int(before.begins[low])
+  claim prefixes.is_best(raised, high, low + 1, penalty, limits, cost)
 
-  require earlier < raised, after.begins[high] == raised
-  require after.scores[high] - penalty.amount
-    == score(before.scores, penalty.weight, raised, high, cost)
+  prove prefixes.has_link(low, limits) and prefixes.is_settled_at(low, penalty, limits, cost)
 
-  claim after.is_settled(low, penalty, cost), after.is_best(high, low + 1, penalty, cost)
-
-  later_gains(before.scores, penalty.weight, earlier, raised, low, high, length, limits, cost)
+  later_gains(
+    prefixes.scores, penalty.weight, earlier.begin, raised.begin, low, high, length, limits, cost,
+  )
 }
 
 // Of the beginnings up to `low`, the middle needs none outside those of `low` and `high`.
 proof fn middle_is_bracketed(
   prefixes: Prefixes,
+  best: Choice,
   penalty: Penalty,
   low: Int,
   middle: Int,
@@ -99,31 +167,72 @@ proof fn middle_is_bracketed(
   spec scores = prefixes.scores
   spec weight = penalty.weight
 
-  require 0 <= low < middle < high <= length <= max_length,
+  require low < middle < high <= length,
     weight > 0,
+    limits.are_valid(),
     keeps_inequality(length, limits, cost)
-  require prefixes.is_settled(low, penalty, cost), prefixes.is_best(high, low + 1, penalty, cost)
+  require prefixes.is_linked(low, length, limits), prefixes.is_settled(low, penalty, limits, cost)
+  require prefixes.is_best(best, high, low + 1, penalty, limits, cost)
 
   spec at_low = Int(prefixes.begins[low])
-  spec at_high = Int(prefixes.begins[high])
 
-  require none_scores_less(total, scores, weight, min(at_low, at_high), at_high + 1, middle, cost)
+  require at_low <= best.begin
+  require none_scores_less(total, scores, weight, at_low, best.begin + 1, middle, limits, cost)
 
-  claim none_scores_less(total, scores, weight, 0, low + 1, middle, cost)
+  claim none_scores_less(total, scores, weight, 0, low + 1, middle, limits, cost)
 
-  prove every begin in at_high + 1..low + 1 {
+  prove every begin in best.begin + 1..min(low, middle - limits.shortest) + 1 {
     total <= score(scores, weight, begin, middle, cost)
   } by {
-    // It loses to `at_high` at `high`, and so at the middle too.
-    later_gains(scores, weight, at_high, begin, middle, high, length, limits, cost)
+    // It loses to `best` at `high`, and so at the middle too.
+    later_gains(scores, weight, best.begin, begin, middle, high, length, limits, cost)
   }
 
-  if low > 0 {
-    prove every begin in 0..at_low { total <= score(scores, weight, begin, middle, cost) } by {
+  if at_low > 0 {
+    prove prefixes.has_link(low, limits) and prefixes.is_settled_at(low, penalty, limits, cost)
+    prove every begin in max(0, middle - limits.longest)..at_low {
+      total <= score(scores, weight, begin, middle, cost)
+    } by {
       // It loses to `at_low` at `low`, and so at the middle too.
       later_gains(scores, weight, begin, at_low, low, middle, length, limits, cost)
     }
   }
+}
+
+// Twice the calls that the blocks up to `end` may have taken, if its last piece has this beginning.
+spec fn twice_calls_up_to(end: Int, begin: Int, length: Int, limits: Limits) -> Int {
+  if end < length {
+    log2(length) * (2 * begin + end) + 4 * end
+  } else {
+    twice_most_calls(length, limits)
+  }
+}
+
+// Only the last block can have more than one allowed beginning to start from.
+proof fn blocks_share_work(
+  low: Int,
+  high: Int,
+  at_low: Int,
+  at_high: Int,
+  length: Int,
+  limits: Limits,
+) {
+  spec choices = min(low, high - limits.shortest) - max(0, high - limits.longest) + 1
+  spec work = 2 * (at_high - at_low) + high - low
+
+  require limits.are_valid(), 0 <= at_low <= low < length, high == min(low + limits.longest, length)
+  require 0 <= at_high, is_allowed(at_high, high, limits), high - low < 2 or at_high >= at_low
+  require low == 0 or not allows_every_stretch(length, limits)
+
+  claim twice_calls_up_to(low, at_low, length, limits)
+      + 2 * choices
+      + log2(high - low) * work
+      + 4 * (high - low - 1)
+    <= twice_calls_up_to(high, at_high, length, limits)
+
+  log2_grows(high - low, length)
+  if work >= 0 { mul_monotonic(log2(high - low), log2(length), work) }
+  mul_monotonic(2 * max(at_low, at_high) + high, 3 * length, log2(length))
 }
 
 // Whether each piece begins where `begins` says that one with its end does.
@@ -144,10 +253,12 @@ proof fn settled_score_is_least(
 ) {
   spec pieces = bounds.size - 1
 
-  require prefixes.is_settled(length, penalty, cost), 0 <= end <= length < prefixes.scores.size
-  require is_partition(bounds, end, pieces, limits)
+  require prefixes.is_linked(length, length, limits),
+    prefixes.is_settled(length, penalty, limits, cost)
+  require penalty.is_in_range(), 0 <= end <= length, is_partition(bounds, end, pieces, limits)
 
-  claim prefixes.scores[end] <= penalty.score_of(bounds, cost)
+  claim prefixes.scores[end] != unreachable
+    and prefixes.scores[end] <= penalty.score_of(bounds, cost)
   claim if follows(bounds, prefixes.begins) {
     prefixes.scores[end] == penalty.score_of(bounds, cost)
   }
@@ -156,7 +267,37 @@ proof fn settled_score_is_least(
 
   if pieces > 0 {
     begin = bounds[pieces - 1]
+    without_last_piece(bounds, end, pieces, limits)
     settled_score_is_least(prefixes, penalty, bounds[..pieces], begin, length, limits, cost)
+
+    // A beginning that's reached beats any that isn't.
+    prove prefixes.has_link(end, limits) and prefixes.is_settled_at(end, penalty, limits, cost)
+    chosen = Int(prefixes.begins[end])
+    prove score(prefixes.scores, penalty.weight, chosen, end, cost)
+      <= score(prefixes.scores, penalty.weight, begin, end, cost)
+    prove is_within(penalty.weight * cost(chosen, end), weighted_limit)
+    prove is_within(penalty.weight * cost(begin, end), weighted_limit)
+    prove prefixes.scores[chosen] != unreachable
+  }
+}
+
+proof fn partitions_are_reached(
+  prefixes: Prefixes,
+  penalty: Penalty,
+  length: Int,
+  limits: Limits,
+  cost: fn(Int, Int) -> Int,
+) {
+  require prefixes.is_linked(length, length, limits),
+    prefixes.is_settled(length, penalty, limits, cost)
+  require penalty.is_in_range()
+  claim every other: List<Int> {
+    if is_partition(other, length, other.size - 1, limits) {
+      prefixes.scores[length] != unreachable
+        and prefixes.scores[length] <= penalty.score_of(other, cost)
+    }
+  } by {
+    settled_score_is_least(prefixes, penalty, other, length, length, limits, cost)
   }
 }
 
@@ -168,16 +309,13 @@ proof fn traced_is_favored(
   limits: Limits,
   cost: fn(Int, Int) -> Int,
 ) {
-  require prefixes.is_settled(length, penalty, cost), 0 <= length < prefixes.scores.size
-  require is_partition(bounds, length, bounds.size - 1, limits), follows(bounds, prefixes.begins)
+  require prefixes.is_linked(length, length, limits),
+    prefixes.is_settled(length, penalty, limits, cost)
+  require penalty.is_in_range(),
+    is_partition(bounds, length, bounds.size - 1, limits),
+    follows(bounds, prefixes.begins)
   claim penalty.favors(bounds, length, limits, cost)
 
   settled_score_is_least(prefixes, penalty, bounds, length, length, limits, cost)
-  prove every other: List<Int> {
-    if is_partition(other, length, other.size - 1, limits) {
-      penalty.score_of(bounds, cost) <= penalty.score_of(other, cost)
-    }
-  } by {
-    settled_score_is_least(prefixes, penalty, other, length, length, limits, cost)
-  }
+  partitions_are_reached(prefixes, penalty, length, limits, cost)
 }
