@@ -10,7 +10,8 @@ import ./src/layers
 import ./src/penalty_search
 import ./src/quadrangle
 import ./src/rules {
-  has_no_partition, is_partition, keeps_inequality, log2, none_is_cheaper, total_of,
+  allows_every_stretch, has_no_partition, is_partition, keeps_inequality, log2, none_is_cheaper,
+  total_of,
 }
 import ./src/sequence as sequences { Length, Sequence }
 
@@ -23,7 +24,7 @@ pub type Method =
   // O(k n log n) calls. It relies on the quadrangle inequality.
   | divide_and_conquer
   // O(n log n) calls for each penalty that it tries, and 64 penalties at most, however many pieces
-  // there are. It relies on the quadrangle inequality.
+  // there are, or 80 with a limit on the longest. It relies on the quadrangle inequality.
   | penalty_search
 
 pub type Count = Int where it >= 0
@@ -134,7 +135,9 @@ pub fn solve(length: Int, pieces: Int, options: Options, cost: fn(Int, Int) -> I
   }
 
   claim if succeeds and result.method is :penalty_search {
-    result.solving_calls <= 100 * length * (log2(length) + 2)
+    result.solving_calls
+      <= (if allows_every_stretch(length, limits) { 100 } else { 200 }) * length
+        * (log2(length) + 2)
   }
 
   items = Length.of(length) else fail :length_out_of_range
@@ -148,9 +151,7 @@ pub fn solve(length: Int, pieces: Int, options: Options, cost: fn(Int, Int) -> I
   verdict = judge(edit sequence, options.check, cost)
   checking_calls = sequence.calls
 
-  // Penalty search doesn't keep to limits yet.
-  is_unsupported = options.method is :penalty_search and options.limits is not none
-  method: Method = if verdict is :violated(_) or is_unsupported { :plain } else { options.method }
+  method: Method = if verdict is :violated(_) { :plain } else { options.method }
   bounds = match method {
     :plain => layers.partition(edit sequence, pieces, :plainly, cost)
     :divide_and_conquer => layers.partition(edit sequence, pieces, :by_halves, cost)

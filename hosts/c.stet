@@ -8,7 +8,8 @@ must be proved
 
 import cuts { Check, Limits, Options, Refusal, Report, Solution }
 import ../src/rules {
-  has_no_partition, is_allowed, is_partition, keeps_inequality, log2, none_is_cheaper, total_of,
+  allows_every_stretch, has_no_partition, is_allowed, is_partition, keeps_inequality, log2,
+  none_is_cheaper, total_of,
 }
 import ../src/sequence { Sequence }
 
@@ -90,7 +91,9 @@ export fn solve(length: Int, pieces: Int, options: Options, context: Context) ->
   }
 
   claim if succeeds and result.method is :penalty_search {
-    result.solving_calls <= 100 * length * (log2(length) + 2)
+    result.solving_calls
+      <= (if allows_every_stretch(length, limits) { 100 } else { 200 }) * length
+        * (log2(length) + 2)
   }
 
   // The answer is passed on as it came, so the counts are divided as cuts.stet claims.

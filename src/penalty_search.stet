@@ -9,15 +9,22 @@
 part proofs/penalty_search
 
 import ./allowed { Limits }
+import ./layers { widest_layer }
 import ./limits { cost_limit, is_within, penalty_limit }
-import ./penalized { Penalty }
-import ./proofs/partitions { joined_is_partition, single_items }
-import ./rules { is_partition, is_sound, keeps_inequality, log2, none_is_cheaper, total_of }
+import ./penalized { Penalty, twice_most_calls }
+import ./proofs/partitions { joined_is_partition, single_items, sizes_add_up }
+import ./rules {
+  allows_every_stretch, is_allowed, is_partition, is_sound, keeps_inequality, log2, none_is_cheaper,
+  total_of,
+}
 import ./sequence { Sequence, max_length }
 
 // Under the inequality this many rounds are always enough, whatever the 64-bit costs are, as
 // proofs/penalty_search.stet shows. Costs that break it could lead the search on for n/8 rounds.
-const max_rounds = 64
+// The curve can be steeper at its start if the limits rule out a single piece.
+fn max_rounds(fewest_pieces: Int) -> Int {
+  if fewest_pieces == 1 { 64 } else { 80 }
+}
 
 type Partition { bounds: List<Int>, total: i128 }
   claim 1 <= @bounds.size <= max_length + 1 and is_within(@total, (@bounds.size - 1) * cost_limit)
@@ -39,32 +46,41 @@ fn Partition.of(
 
 // Returns the bounds of a cheapest partition into this many pieces.
 pub fn partition(edit sequence: Sequence, pieces: Int, cost: fn(Int, Int) -> Int) -> List<Int> {
-  proved require 1 <= pieces <= sequence.length
+  proved require 1 <= pieces <= sequence.length and sequence.limits.fit(sequence.length, pieces)
   spec is_justified = keeps_inequality(old sequence.length, old sequence.limits, cost)
   claim is_partition(result, sequence.length, pieces, sequence.limits)
   claim if is_justified {
     none_is_cheaper(total_of(result, cost), sequence.length, pieces, sequence.limits, cost)
   }
 
-  claim before Sequence.ask(_, begin, end) { 0 <= begin < end <= old sequence.length }
+  claim before Sequence.ask(_, begin, end) {
+    0 <= begin < end <= old sequence.length and is_allowed(begin, end, old sequence.limits)
+  }
+
   claim sequence.has_counted_since(old sequence)
-  claim sequence.calls - old sequence.calls <= 99 * sequence.length * (log2(sequence.length) + 2)
+  spec n_log_n = old sequence.length * (log2(old sequence.length) + 2)
+  spec is_unlimited = allows_every_stretch(old sequence.length, old sequence.limits)
+  claim sequence.calls - old sequence.calls <= (if is_unlimited { 99 } else { 199 }) * n_log_n
 
   length = sequence.length
   limits = sequence.limits
-  if pieces == 1 { return [0, length] }
+  fewest = (length - 1) / limits.longest + 1
+  most = length / limits.shortest
+  proof extremes_are_narrow(fewest, pieces, most, length, limits)
+  if pieces == fewest or pieces == most { return partition_at_extreme(edit sequence, pieces, cost) }
 
-  singles = List.filled_by(length + 1, at => at)
-  proof singles_are_cheapest(singles, length, limits, cost)
-  if pieces == length { return singles }
+  longest_pieces = partition_at_extreme(edit sequence, fewest, cost)
+  shortest_pieces = partition_at_extreme(edit sequence, most, cost)
+  var few = Partition.of(edit sequence, longest_pieces, cost)
+  var many = Partition.of(edit sequence, shortest_pieces, cost)
 
-  var few = Partition.of(edit sequence, [0, length], cost)
-  var many = Partition.of(edit sequence, singles, cost)
+  rounds = max_rounds(fewest)
+  spec var triangle = first_triangle(few.bounds, many.bounds)
+  proof if is_justified {
+    first_triangle_fits(few.bounds, many.bounds, length, limits, cost)
+  }
 
-  spec var triangle = first_triangle(many.bounds, length)
-  proof first_triangle_fits(many.bounds, length, limits, cost)
-  spec n_log_n = length * (log2(length) + 2)
-  for round in 0..max_rounds {
+  for round in 0..rounds {
     // The wanted number is always strictly between the two.
     invariant few.pieces() < pieces < many.pieces()
 
@@ -75,15 +91,17 @@ pub fn partition(edit sequence: Sequence, pieces: Int, cost: fn(Int, Int) -> Int
 
     // The room below the chord shrinks fast enough to be gone by the last round.
     invariant triangle.few == few.bounds and triangle.many == many.bounds
-    invariant if is_justified { triangle.fits(max_rounds - round, length, limits, cost) }
-    invariant 2 * (sequence.calls - old sequence.calls) <= (2 + 3 * round) * n_log_n
+    invariant if is_justified { triangle.fits(rounds - round, length, limits, cost) }
+    invariant 2 * (sequence.calls - old sequence.calls)
+      <= if is_unlimited { (6 + 3 * round) * n_log_n } else { (6 + 4 * round) * n_log_n }
 
+    // Under the inequality, a round always finds a partition.
     penalty = chord(few, many)
     bounds = penalized.partition(edit sequence, penalty, cost) else break
     found = bounds.size - 1
     proof if is_justified {
       favored_is_cheapest(penalty, bounds, length, limits, cost)
-      round_ends_or_shrinks(triangle, max_rounds - round, penalty, bounds, length, limits, cost)
+      round_ends_or_shrinks(triangle, rounds - round, penalty, bounds, length, limits, cost)
     }
 
     if found == pieces { return bounds }
@@ -110,6 +128,40 @@ pub fn partition(edit sequence: Sequence, pieces: Int, cost: fn(Int, Int) -> Int
   spliced
 }
 
+// Returns the bounds of a cheapest partition into the fewest or the most pieces that fit, which are
+// the two ends of the curve. Each cut can then move by less than a piece's length, so divide and
+// conquer only takes O(n log n) calls for all of its layers.
+fn partition_at_extreme(
+  edit sequence: Sequence,
+  pieces: Int,
+  cost: fn(Int, Int) -> Int,
+) -> List<Int> {
+  spec length = old sequence.length
+  spec limits = old sequence.limits
+
+  proved require 1 <= pieces <= sequence.length and sequence.limits.fit(sequence.length, pieces)
+  claim is_partition(result, length, pieces, limits)
+  claim if keeps_inequality(length, limits, cost) {
+    none_is_cheaper(total_of(result, cost), length, pieces, limits, cost)
+  }
+
+  claim before Sequence.ask(_, begin, end) {
+    0 <= begin < end <= length and is_allowed(begin, end, limits)
+  }
+
+  claim sequence.has_counted_since(old sequence)
+  claim sequence.calls - old sequence.calls + pieces
+    <= pieces * widest_layer(pieces, length, limits) * (log2(length) + 2)
+
+  if pieces < sequence.length {
+    return layers.partition(edit sequence, pieces, :by_halves, cost)
+  }
+
+  singles = List.filled_by(pieces + 1, at => at)
+  proof singles_are_cheapest(singles, length, limits, cost)
+  singles
+}
+
 // The penalty at which these two tie.
 fn chord(few: Partition, many: Partition) -> Penalty {
   Penalty { amount: few.total - many.total, weight: many.pieces() - few.pieces() }
@@ -118,6 +170,7 @@ fn chord(few: Partition, many: Partition) -> Penalty {
 // Joins a start of `many` to an end of `few`, making exactly this many pieces. It crosses over
 // where a piece of `many` lies inside one of `few`. By the inequality, the result and its leftovers
 // then cost no more than the two did, so if those tie for the least score, the result does too.
+// The one new piece is between those two in length, so it's allowed.
 fn splice(few: [Int], many: [Int], pieces: Int, limits: Limits) -> List<Int> {
   proved require 2 <= few.size <= pieces < many.size - 1
   spec length = few[few.size - 1]

@@ -3,9 +3,7 @@
 import cuts { Limits, Method, Options, Solution }
 import ./tables { Short, Spread, Table, any_table, quadrangle_table, table_of }
 
-const methods: List<Method> = [:plain, :divide_and_conquer]
-
-fn each_method() -> Options { Options { method: each(methods) } }
+fn each_method() -> Options { Options { method: each(Method.all) } }
 
 fn squared_sums(items: [Int]) -> Table {
   table_of(items.size, (begin, end) => items[begin..end].sum().pow(2))
@@ -51,7 +49,7 @@ test "each answer is the cheapest, and nothing fits only if nothing does" (
       holds = costs.violations().is_empty()
       for pieces in 1..=length {
         least = costs.all_totals(pieces).min()
-        for method in methods {
+        for method in Method.all {
           if least is none {
             expect costs.solve(pieces, Options { method }) fails :nothing_fits
             continue
@@ -71,9 +69,9 @@ type Few = Int where 0 <= it <= 7
 
 // Returns each method's answer, once it has checked the pieces and the calls.
 fn solve_unchecked(costs: Table, pieces: Int) -> List<Solution> {
-  solutions = methods.map(method => costs.solve(pieces, Options { method, check: :skip }))
+  solutions = Method.all.map(method => costs.solve(pieces, Options { method, check: :skip }))
   for index, solution in solutions {
-    expect costs.is_well_formed(solution, pieces) and solution.method == methods[index]
+    expect costs.is_well_formed(solution, pieces) and solution.method == Method.all[index]
   }
 
   expect solutions[0].solving_calls <= pieces * costs.costs.size
@@ -101,7 +99,7 @@ test "limits that allow every stretch change nothing" (length: Short, spread: Sp
   checks: List<cuts.Check> = [:full, :sample(cuts.Sample { quadrangles: 3, seed }), :skip]
   for costs in [any_table(length, spread, seed), quadrangle_table(length, spread, seed)] {
     for pieces in 1..=length {
-      for method in methods {
+      for method in Method.all {
         for check in checks {
           options = Options { method, check }
           expect costs.within(Limits { longest: length }).solve(pieces, options)
@@ -153,7 +151,7 @@ fn refuse(method: Method, length: Int, pieces: Int, limits: Limits) -> Solution 
 }
 
 test "refusals come in order, and without a call" {
-  method = each(methods)
+  method = each(Method.all)
   expect refuse(method, 0, 9, Limits { shortest: 0 }) fails :length_out_of_range
   expect refuse(method, 8, 9, Limits { shortest: 0 }) fails :pieces_out_of_range
   expect refuse(method, 8, 1, Limits { shortest: 0 }) fails :bad_limits
@@ -162,4 +160,18 @@ test "refusals come in order, and without a call" {
   expect refuse(method, 8, 1, Limits { shortest: 9 }) fails :nothing_fits
   expect refuse(method, 8, 4, Limits { shortest: 1 << 62 }) fails :nothing_fits
   expect refuse(method, 8, 2, Limits { shortest: Int.max_value() }) fails :nothing_fits
+}
+
+test "penalty search's calls don't grow with the pieces" {
+  (shortest, longest) = each((1, 40), (2, 3), (3, 2048), (30, 33))
+  fewest = 2048.ceil_div(longest)
+  most = 2048 / shortest
+  pieces = each(fewest, fewest + 1, (fewest + most) / 2, most - 1, most)
+  options = Options { method: :penalty_search, check: :skip, limits: Limits { shortest, longest } }
+  solution = cuts.solve(2048, pieces, options, (begin, end) => (end - begin).pow(2))
+  expect solution.solving_calls <= 12 * 2048 * 11
+
+  // The cheapest pieces are as even as they can be.
+  size = 2048 / pieces
+  expect solution.total == pieces * size * size + 2048 % pieces * (2 * size + 1)
 }

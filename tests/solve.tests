@@ -1,4 +1,4 @@
-import cuts { Method, Options, Sample }
+import cuts { Limits, Method, Options, Sample }
 import ./tables { Short, Spread, any_table, quadrangle_table }
 
 type Medium = Int where 10 <= it <= 28
@@ -134,6 +134,17 @@ test "penalty search isn't led from one penalty to the next by costs that break 
   expect solution.solving_calls <= 64 * 2048 * 11
   expect solution.bounds is [0, cut, 2048]
     and solution.total == misleading(2048, 0, cut) + misleading(2048, cut, 2048)
+}
+
+test "limits don't let costs that break the inequality slow a shortcut down" {
+  limits =
+    each(Limits { longest: 2047 }, Limits { shortest: 2 }, Limits { shortest: 400, longest: 700 })
+  options = Options { method: each(:divide_and_conquer, :penalty_search), check: :skip, limits }
+  expect cuts.solve(2048, 4, options, erratic).solving_calls <= 5 * 2048 * 11
+
+  rounds = if options.method is :penalty_search { 80 } else { 4 }
+  solution = cuts.solve(2048, 4, options, (begin, end) => misleading(2048, begin, end))
+  expect solution.solving_calls <= rounds * 2048 * 11
 }
 
 test "a total that needs more than 64 bits is exact" {

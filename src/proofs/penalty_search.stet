@@ -71,10 +71,39 @@ spec fn Triangle.after(self, found: List<Int>, penalty: Penalty) -> Triangle {
 }
 
 const favoring_one_piece = Penalty { amount: 3 * cost_limit, weight: 1 }
-const favoring_singles = Penalty { amount: -penalty_limit, weight: 1 }
+const favoring_fewest = Penalty { amount: penalty_limit, weight: 1 }
+const favoring_most = Penalty { amount: -penalty_limit, weight: 1 }
 
-spec fn first_triangle(singles: List<Int>, length: Int) -> Triangle {
-  Triangle { few: [0, length], many: singles, high: favoring_one_piece, low: favoring_singles }
+spec fn first_triangle(few: List<Int>, many: List<Int>) -> Triangle {
+  high = if few.size == 2 { favoring_one_piece } else { favoring_fewest }
+  Triangle { few, many, high, low: favoring_most }
+}
+
+// These are the fewest and the most pieces that fit, and their layers have O(n) prefixes in all.
+proof fn extremes_are_narrow(fewest: Int, pieces: Int, most: Int, length: Int, limits: Limits) {
+  require 1 <= pieces <= length <= max_length, limits.are_valid(), limits.fit(length, pieces)
+  require fewest == (length - 1) / limits.longest + 1, most == length / limits.shortest
+
+  spec levels = log2(length) + 2
+
+  claim 1 <= fewest <= pieces <= most <= length,
+    limits.fit(length, fewest),
+    limits.fit(length, most)
+  claim (fewest - 1) * limits.longest < length < (most + 1) * limits.shortest
+  claim if limits.longest >= length { fewest == 1 }
+  claim fewest * widest_layer(fewest, length, limits) * levels <= 2 * length * levels
+  claim most * widest_layer(most, length, limits) * levels <= length * levels
+
+  prove (fewest - 1) * limits.longest < length <= fewest * limits.longest
+  prove most * limits.shortest <= length < (most + 1) * limits.shortest
+  prove 1 <= fewest <= pieces <= most <= length
+  mul_monotonic(fewest, pieces, limits.shortest)
+  mul_monotonic(pieces, most, limits.longest)
+  mul_monotonic(widest_layer(fewest, length, limits), min(limits.longest, length), fewest)
+  mul_monotonic(widest_layer(most, length, limits), limits.shortest, most)
+  prove fewest * min(limits.longest, length) <= 2 * length
+  mul_monotonic(fewest * widest_layer(fewest, length, limits), 2 * length, levels)
+  mul_monotonic(most * widest_layer(most, length, limits), length, levels)
 }
 
 proof fn total_is_within(bounds: [Int], cost: fn(Int, Int) -> Int) {
@@ -92,30 +121,54 @@ proof fn singles_are_cheapest(
   cost: fn(Int, Int) -> Int,
 ) {
   require 1 <= length <= max_length, singles == range_list(0, length + 1)
-  claim favoring_singles.favors(singles, length, limits, cost)
   claim none_is_cheaper(total_of(singles, cost), length, length, limits, cost)
 
-  total_is_within(singles, cost)
+  prove every other: List<Int> {
+    if is_partition(other, length, length, limits) { other == singles }
+  } by {
+    single_items(other, length, length, limits)
+  }
 }
 
 proof fn first_triangle_fits(
-  singles: List<Int>,
+  few: List<Int>,
+  many: List<Int>,
   length: Int,
   limits: Limits,
   cost: fn(Int, Int) -> Int,
 ) {
-  require 2 <= length <= max_length, singles == range_list(0, length + 1)
-  claim first_triangle(singles, length).fits(max_rounds, length, limits, cost)
+  spec fewest = few.size - 1
+  spec most = many.size - 1
 
-  triangle = first_triangle(singles, length)
-  singles_are_cheapest(singles, length, limits, cost)
-  total_is_within(triangle.few, cost)
-  total_is_within(singles, cost)
+  require 1 <= fewest < most <= length <= max_length, limits.are_valid()
+  require (fewest - 1) * limits.longest < length < (most + 1) * limits.shortest
+  require is_partition(few, length, fewest, limits), is_partition(many, length, most, limits)
+  require none_is_cheaper(total_of(few, cost), length, fewest, limits, cost)
+  require none_is_cheaper(total_of(many, cost), length, most, limits, cost)
 
-  // This is where the number of rounds comes from, since 2 * 2^96 * 2^31 is 4^64.
-  prove 0 <= triangle.above_high(singles, cost) <= 1 << 96
-    and 0 <= triangle.above_low(triangle.few, cost) <= (1 << 31) * triangle.angle()
-  mul_monotonic(triangle.above_high(singles, cost), 1 << 96, triangle.above_low(triangle.few, cost))
+  claim first_triangle(few, many).fits(max_rounds(fewest), length, limits, cost)
+
+  triangle = first_triangle(few, many)
+  total_is_within(few, cost)
+  total_is_within(many, cost)
+
+  // These penalties outweigh any difference between totals.
+  prove every other: List<Int> {
+    if is_partition(other, length, other.size - 1, limits) {
+      triangle.above_high(other, cost) >= 0 and triangle.above_low(other, cost) >= 0
+    }
+  } by {
+    sizes_add_up(other, length, other.size - 1, limits)
+    prove fewest <= other.size - 1 <= most
+    total_is_within(other, cost)
+  }
+
+  // This is where the numbers of rounds come from, since 2 * 2^96 * 2^31 is 4^64, and 2 * 2^127 *
+  // 2^31 is less than 4^80.
+  height = if fewest == 1 { 1 << 96 } else { 1 << 127 }
+  prove 0 <= triangle.above_high(many, cost) <= height
+    and 0 <= triangle.above_low(few, cost) <= (1 << 31) * triangle.angle()
+  mul_monotonic(triangle.above_high(many, cost), height, triangle.above_low(few, cost))
 }
 
 proof fn favored_is_cheapest(
@@ -381,6 +434,7 @@ proof fn crossing_over_saves(
   require length <= max_length, keeps_inequality(length, limits, cost)
   require 0 <= at < few.size - 1, 0 <= inner < many.size - 1
   require 0 <= few[at] <= many[inner] < many[inner + 1] <= few[at + 1] <= length
+  require is_allowed(few[at], few[at + 1], limits), is_allowed(many[inner], many[inner + 1], limits)
   claim total_of(many[..inner + 1] + few[at + 1..], cost)
       + total_of(few[..at + 1] + many[inner + 1..], cost)
     <= total_of(few, cost) + total_of(many, cost)
