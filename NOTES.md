@@ -34,4 +34,5 @@ gives. The inequality only concerns quadrangles whose four stretches are all all
   as errors, with exit status 1.
 - Whatever the cost function throws is passed on. An unsigned cost above 2^63 - 1 is a
   `std::overflow_error`, a cost that isn't a whole number doesn't compile, and a failed allocation is a
-  `std::bad_alloc` that leaks nothing. Any other stop of the library is a `std::runtime_error`.
+  `std::bad_alloc` that leaks nothing, unless the call can finish without that memory. Any other stop
+  of the library is a `std::runtime_error`.

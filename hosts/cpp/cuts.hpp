@@ -37,7 +37,7 @@ inline std::int64_t narrow(Wide value, const char *complaint) {
 enum class Method {
   plain = cuts_Method_plain,                            // O(k n^2) calls
   divide_and_conquer = cuts_Method_divide_and_conquer,  // O(k n log n) calls
-  penalty_search = cuts_Method_penalty_search,          // O(n log n) calls for each of up to 64 penalties
+  penalty_search = cuts_Method_penalty_search,          // O(n log n) calls for each of up to 64 or 80 penalties
 };
 
 // How short and how long a piece may be, in items and inclusive, as in Limits{150, 300}. A stretch
@@ -111,6 +111,12 @@ struct Report {
   std::int64_t checking_calls;
 };
 
+// The refusal of a call whose pieces can't add up to the length and all be within the limits.
+class NothingFits : public std::invalid_argument {
+ public:
+  NothingFits() : std::invalid_argument("that many pieces within the limits can't add up to the length") {}
+};
+
 namespace detail {
 
 // A cost function of any type. This is the context that the library passes to cuts_Costs_cost.
@@ -147,14 +153,16 @@ class Call {
   cuts_Heap heap_{};
 };
 
-inline std::invalid_argument error_of(cuts_Refusal refusal) {
+[[noreturn]] inline void refuse(cuts_Refusal refusal) {
   switch (refusal) {
     case cuts_Refusal_length_out_of_range:
-      return std::invalid_argument("the length has to be from 1 to 2147483647");
+      throw std::invalid_argument("the length has to be from 1 to 2147483647");
     case cuts_Refusal_pieces_out_of_range:
-      return std::invalid_argument("the number of pieces has to be from 1 to the length");
+      throw std::invalid_argument("the number of pieces has to be from 1 to the length");
     case cuts_Refusal_bad_limits:
-      return std::invalid_argument("the shortest piece has to be from 1 to the longest");
+      throw std::invalid_argument("the shortest piece has to be from 1 to the longest");
+    case cuts_Refusal_nothing_fits:
+      throw NothingFits();
   }
   throw std::logic_error("cuts.hpp is older than the library");
 }
@@ -182,23 +190,30 @@ inline Report from_c(const cuts_Report &report) {
 
 }  // namespace detail
 
-// Cuts `length` items into exactly `pieces` nonempty pieces, at the least total cost.
+// Cuts `length` items into exactly `pieces` pieces within the limits, at the least total cost.
 //
 // cost(begin, end) returns the cost of the items from begin to end - 1, and always the same one for
-// the same stretch. It's only called with 0 <= begin < end <= length, on the caller's thread.
-// Whatever it throws is passed on.
+// the same stretch. It's only called with 0 <= begin < end <= length and end - begin within the
+// limits, on the caller's thread. Whatever it throws is passed on.
 //
-// Throws std::invalid_argument unless 1 <= pieces <= length <= cuts_max_length.
+// Throws std::invalid_argument unless 1 <= pieces <= length <= cuts_max_length and
+// 1 <= shortest <= longest. Otherwise it throws NothingFits if there are no such pieces.
 template <class Cost>
-Solution solve(std::int64_t length, std::int64_t pieces, Cost &&cost, Method method, Check check = Check::full()) {
+Solution solve(std::int64_t length, std::int64_t pieces, Cost &&cost, Method method, Limits limits,
+               Check check = Check::full()) {
   auto ask = [&](std::int64_t begin, std::int64_t end) { return cost(begin, end); };
   detail::Callback callback{detail::call_cost<decltype(ask)>, &ask};
-  cuts_Options options{static_cast<cuts_Method>(method), check.to_c()};
+  cuts_Options options{static_cast<cuts_Method>(method), check.to_c(), {true, {limits.shortest, limits.longest}}};
   detail::Call call;
   cuts_SolutionOrRefusal answer;
   call.run([&] { answer = cuts_solve(length, pieces, &options, &callback); });
-  if (answer.kind == cuts_SolutionOrRefusal_failed) throw detail::error_of(answer.failed);
+  if (answer.kind == cuts_SolutionOrRefusal_failed) detail::refuse(answer.failed);
   return detail::from_c(answer.ok);
+}
+
+template <class Cost>
+Solution solve(std::int64_t length, std::int64_t pieces, Cost &&cost, Method method, Check check = Check::full()) {
+  return cuts::solve(length, pieces, cost, method, Limits{}, check);
 }
 
 // Makes the check that `solve` would, without cutting anything.
@@ -213,7 +228,7 @@ Report check_inequality(std::int64_t length, Cost &&cost, Limits limits, Check c
   detail::Call call;
   cuts_ReportOrRefusal answer;
   call.run([&] { answer = cuts_check_inequality(length, &c_limits, &c_check, &callback); });
-  if (answer.kind == cuts_ReportOrRefusal_failed) throw detail::error_of(answer.failed);
+  if (answer.kind == cuts_ReportOrRefusal_failed) detail::refuse(answer.failed);
   return detail::from_c(answer.ok);
 }
 

@@ -1,21 +1,23 @@
 // Runs each method at the sizes that olympiad problems have, and prints its calls and time.
 #include <chrono>
 #include <cmath>
+#include <numeric>
 #include <random>
 
 #include "cuts.hpp"
 #include "expect.hpp"
 
 using cuts::Check;
+using cuts::Limits;
 using cuts::Method;
 using std::int64_t;
 
 // Returns the total, once it has checked the pieces, and that the calls are within the method's bound.
 template <class Cost>
 static cuts::Wide run(const char *name, int64_t length, int64_t pieces, const Cost &cost, Method method,
-                      Check check = Check::skip()) {
+                      Check check = Check::skip(), Limits limits = {}) {
   auto start = std::chrono::steady_clock::now();
-  auto solution = cuts::solve(length, pieces, cost, method, check);
+  auto solution = cuts::solve(length, pieces, only_within(limits, cost), method, limits, check);
   std::chrono::duration<double> time = std::chrono::steady_clock::now() - start;
   std::printf("%-16s method %d, n = %7ld, k = %6ld: %9ld + %9ld calls in %.2f s\n", name, static_cast<int>(method),
               length, pieces, solution.checking_calls, solution.solving_calls, time.count());
@@ -24,7 +26,7 @@ static cuts::Wide run(const char *name, int64_t length, int64_t pieces, const Co
   EXPECT(static_cast<int64_t>(bounds.size()) == pieces + 1 && bounds.front() == 0 && bounds.back() == length);
   cuts::Wide total = 0;
   for (int64_t i = 0; i < pieces; i++) {
-    EXPECT(bounds[i] < bounds[i + 1]);
+    EXPECT(limits.shortest <= bounds[i + 1] - bounds[i] && bounds[i + 1] - bounds[i] <= limits.longest);
     total += cost(bounds[i], bounds[i + 1]);
   }
   EXPECT(solution.wide_total == total && !solution.violation);
@@ -45,7 +47,8 @@ static cuts::Wide even_total(int64_t length, int64_t pieces, const Cost &cost) {
 // These costs keep the inequality, differ from stretch to stretch, and use most of the 64-bit range.
 // Each is a parabola in the stretch's size, plus a random amount for its end, less that for its
 // beginning. The random amounts cancel at each cut, so the cheapest total is still known.
-static void extreme_costs_are_cut_evenly(int64_t length, int64_t pieces, Method method, Check check = Check::skip()) {
+static void extreme_costs_are_cut_evenly(int64_t length, int64_t pieces, Method method, Check check = Check::skip(),
+                                         Limits limits = {}) {
   constexpr int64_t noise = int64_t{1} << 60, lowest = INT64_MIN + noise, highest = INT64_MAX - noise;
   std::mt19937_64 random(2);
   std::vector<int64_t> amounts(length + 1);
@@ -58,7 +61,7 @@ static void extreme_costs_are_cut_evenly(int64_t length, int64_t pieces, Method 
       return lowest + scale * (size - cheapest_size) * (size - cheapest_size);
     };
     auto cost = [&](int64_t begin, int64_t end) { return parabola(end - begin) + (amounts[end] - amounts[begin]); };
-    EXPECT(run("extreme parabola", length, pieces, cost, method, check) ==
+    EXPECT(run("extreme parabola", length, pieces, cost, method, check, limits) ==
            even_total(length, pieces, parabola) + (amounts[length] - amounts[0]));
   }
 }
@@ -86,6 +89,30 @@ static cuts::Wide least_total(int64_t length, int64_t pieces, const Cost &cost) 
     totals = next;
   }
   return totals[length].value();
+}
+
+static void limited_pieces_are_as_fast(const SquaredSum &squares) {
+  constexpr int64_t million = 1'000'000;
+  std::vector<int64_t> items(100'000);
+  std::iota(items.begin(), items.end(), 0);
+  SquaredSum counting(items);
+  for (auto method : {Method::divide_and_conquer, Method::penalty_search}) {
+    EXPECT(run("limited", 100'000, 500, counting, method, Check::full(), {150, 300}) == 55'554'595'161'923'880);
+  }
+  EXPECT(cuts::check_inequality(100'000, counting, {150, 300}).checking_calls == 15'066'176);
+
+  // With limits this close, most short prefixes can't be cut at all, and the plain method has little to try.
+  for (int64_t pieces : {991, 992, 996, 999, 1000}) {
+    auto plain = run("close limits", million, pieces, squares, Method::plain, Check::skip(), {1000, 1010});
+    for (auto method : {Method::divide_and_conquer, Method::penalty_search}) {
+      EXPECT(run("close limits", million, pieces, squares, method, Check::skip(), {1000, 1010}) == plain);
+    }
+  }
+
+  extreme_costs_are_cut_evenly(million, 400'001, Method::penalty_search, Check::full(), {2, 3});
+  extreme_costs_are_cut_evenly(million, 7, Method::penalty_search, Check::sample(10'000), {50'000, 400'000});
+  run("erratic, limited", 30'000, 70, erratic, Method::divide_and_conquer, Check::skip(), {100, 1000});
+  run("erratic, limited", million, 3001, erratic, Method::penalty_search, Check::skip(), {100, 1000});
 }
 
 int main() {
@@ -128,4 +155,6 @@ int main() {
   EXPECT(run("erratic extremes", 400, 350, erratic, Method::plain) == least_total(400, 350, erratic));
   run("erratic extremes", 30'000, 70, erratic, Method::divide_and_conquer);
   run("erratic extremes", million, 300'001, erratic, Method::penalty_search);
+
+  limited_pieces_are_as_fast(squares);
 }

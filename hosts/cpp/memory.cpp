@@ -62,6 +62,27 @@ static void each_failure_is_a_bad_alloc(const Cost &cost, Method method, Check c
   }
 }
 
+// Penalty search frees many small rows here, and Stet's runtime then asks for a block to list them
+// in. It does without that block if it has to, so one failure may leave the answer as it was.
+static void each_failure_within_limits_is_harmless(Method method) {
+  auto convex = [](std::int64_t begin, std::int64_t end) { return (end - begin) * (end - begin); };
+  auto solve = [&] { return cuts::solve(600, 7, convex, method, {70, 110}, Check::skip()); };
+  const auto expected = solve();
+  const long blocks_before = blocks_in_use;
+
+  long unnoticed = 0;
+  for (long allowed = 0, has_failed = true; has_failed; allowed++) {
+    allocations_left = allowed;
+    bool has_thrown = throws<std::bad_alloc>([&] { EXPECT(solve().bounds == expected.bounds); });
+    has_failed = allocations_left < 0;
+    allocations_left = -1;
+    EXPECT(has_failed || !has_thrown);
+    EXPECT(blocks_in_use == blocks_before);
+    unnoticed += has_failed && !has_thrown;
+  }
+  EXPECT(unnoticed <= 1);
+}
+
 int main() {
   static const cuts_Allocator allocator{allocate, allocate_zeros, resize, release};
   cuts_use_allocator(&allocator);
@@ -73,5 +94,6 @@ int main() {
       each_failure_is_a_bad_alloc(convex, method, check);
       each_failure_is_a_bad_alloc(concave, method, check);
     }
+    each_failure_within_limits_is_harmless(method);
   }
 }

@@ -146,6 +146,44 @@ static void refuses_an_impossible_request() {
   }
 }
 
+template <class Cost>
+static cuts::Solution solve_within(int64_t length, int64_t pieces, const Cost &cost, cuts::Limits limits,
+                                   cuts::Check check = cuts::Check::full()) {
+  return cuts::solve(length, pieces, only_within(limits, cost), method, limits, check);
+}
+
+static void keeps_to_limits() {
+  auto short_pieces = solve_within(8, 3, digits, cuts::Limits::at_most(3));
+  EXPECT(short_pieces.bounds == Bounds{0, 3, 6, 8} && short_pieces.total() == 353);
+  EXPECT(short_pieces.verdict == cuts::Verdict::holds && short_pieces.checking_calls == 21);
+  EXPECT(solve_within(8, 4, digits, cuts::Limits::at_least(2)).bounds == Bounds{0, 2, 4, 6, 8});
+  EXPECT(solve_within(8, 3, digits, {1, INT64_MAX}).total() == 341);
+
+  auto violated = solve_within(8, 2, one_negative, {3, 5});
+  EXPECT(violated.method == cuts::Method::plain && violated.total() == 233 && violated.violation.value().a == 3);
+  EXPECT(violated.checking_calls == cuts::check_inequality(8, one_negative, {3, 5}).checking_calls);
+  EXPECT(solve_within(8, 2, one_negative, {3, 5}, cuts::Check::skip()).verdict == cuts::Verdict::assumed);
+}
+
+static std::string refusal_within(int64_t pieces, cuts::Limits limits) try {
+  cuts::solve(8, pieces, [](int64_t, int64_t) -> int64_t { throw std::domain_error("called"); }, method, limits);
+  return "none";
+} catch (const cuts::NothingFits &) {
+  return "NIE";
+} catch (const std::invalid_argument &error) {
+  return error.what();
+}
+
+static void tells_nothing_fits_from_other_refusals() {
+  EXPECT(refusal_within(9, cuts::Limits::at_least(0)) == "the number of pieces has to be from 1 to the length");
+  EXPECT(refusal_within(1, cuts::Limits::at_least(0)) == "the shortest piece has to be from 1 to the longest");
+  EXPECT(refusal_within(1, {3, 2}) == "the shortest piece has to be from 1 to the longest");
+  EXPECT(refusal_within(1, cuts::Limits::at_least(9)) == "NIE");
+  EXPECT(refusal_within(4, cuts::Limits::at_least(int64_t{1} << 62)) == "NIE");
+  EXPECT(refusal_within(3, cuts::Limits::at_most(2)) == "NIE");
+  EXPECT(throws<std::invalid_argument>([] { solve_within(8, 3, digits, {1, 2}); }));
+}
+
 // The library stops at a method that doesn't exist, as it would at a failed guard.
 static void reports_a_call_that_stopped() {
   EXPECT(throws<std::runtime_error>([] { cuts::solve(8, 3, digits, static_cast<cuts::Method>(3)); }));
@@ -187,6 +225,16 @@ static void a_fickle_cost_function_still_gets_its_pieces() {
   }
 }
 
+static void a_fickle_cost_function_still_gets_allowed_pieces() {
+  std::mt19937_64 random(1);
+  auto fickle = [&](int64_t, int64_t) { return static_cast<int64_t>(random()); };
+  for (int64_t pieces = 23; pieces <= 28; pieces++) {
+    auto bounds = solve_within(200, pieces, fickle, {7, 9}, cuts::Check::skip()).bounds;
+    EXPECT(static_cast<int64_t>(bounds.size()) == pieces + 1 && bounds.front() == 0 && bounds.back() == 200);
+    for (int64_t i = 0; i < pieces; i++) EXPECT(bounds[i] + 7 <= bounds[i + 1] && bounds[i + 1] <= bounds[i] + 9);
+  }
+}
+
 static void counts_every_call() {
   for (auto check : {cuts::Check::full(), cuts::Check::sample(3), cuts::Check::skip()}) {
     for (int64_t length = 1; length <= 8; length++) {
@@ -223,11 +271,14 @@ int main() {
     never_wraps_a_number();
     narrows_exactly_at_64_bits();
     refuses_an_impossible_request();
+    keeps_to_limits();
+    tells_nothing_fits_from_other_refusals();
     reports_a_call_that_stopped();
     takes_the_longest_sequence();
     passes_on_what_the_cost_function_throws();
     a_cost_function_may_call_the_library();
     a_fickle_cost_function_still_gets_its_pieces();
+    a_fickle_cost_function_still_gets_allowed_pieces();
     counts_every_call();
     threads_may_call_at_once();
   }
