@@ -1,5 +1,9 @@
 // Reads n, k and then n numbers, and cuts them into k pieces by each method. A piece costs the
 // square of its sum, which keeps the quadrangle inequality as long as no number is negative.
+//
+// The optional arguments are the shortest piece and then the longest. If nothing fits, it prints NIE.
+#include <charconv>
+#include <cstring>
 #include <iostream>
 
 #include "cuts.hpp"
@@ -8,6 +12,14 @@ static std::int64_t read_number() {
   std::int64_t number;
   if (!(std::cin >> number)) throw std::invalid_argument("expected n, k and then n whole numbers");
   return number;
+}
+
+static std::int64_t parse_limit(const char *text) {
+  std::int64_t limit;
+  const char *end = text + std::strlen(text);
+  auto [stop, error] = std::from_chars(text, end, limit);
+  if (error != std::errc{} || stop != end) throw std::invalid_argument("a limit has to be a 64-bit whole number");
+  return limit;
 }
 
 static void print(const char *name, const cuts::Solution &solution) {
@@ -21,7 +33,12 @@ static void print(const char *name, const cuts::Solution &solution) {
   }
 }
 
-int main() try {
+int main(int count, char **arguments) try {
+  if (count > 3) throw std::invalid_argument("expected at most two arguments, the shortest piece and the longest");
+  cuts::Limits limits;
+  if (count > 1) limits.shortest = parse_limit(arguments[1]);
+  if (count > 2) limits.longest = parse_limit(arguments[2]);
+
   auto length = read_number();
   auto pieces = read_number();
   std::vector<cuts::Wide> sums{0};
@@ -34,9 +51,11 @@ int main() try {
     return square;
   };
 
-  print("plain", cuts::solve(length, pieces, cost, cuts::Method::plain));
-  print("divide and conquer", cuts::solve(length, pieces, cost, cuts::Method::divide_and_conquer));
-  print("penalty search", cuts::solve(length, pieces, cost, cuts::Method::penalty_search));
+  print("plain", cuts::solve(length, pieces, cost, cuts::Method::plain, limits));
+  print("divide and conquer", cuts::solve(length, pieces, cost, cuts::Method::divide_and_conquer, limits));
+  print("penalty search", cuts::solve(length, pieces, cost, cuts::Method::penalty_search, limits));
+} catch (const cuts::NothingFits &) {
+  std::cout << "NIE\n";
 } catch (const std::exception &error) {
   std::cerr << "example: " << error.what() << '\n';
   return 1;
