@@ -105,7 +105,8 @@ pub fn partition(
 
     layer.sources = layer.ends
     layer.ends = ends_of(count, pieces, length, limits)
-    layer.begins = List.filled(layer.ends.size(), u32(0))
+    layer.begins.truncate(layer.ends.size())
+    layer.begins.grow_to(layer.ends.size(), 0)
     proof layers_follow(layer.sources, layer.ends, count, pieces, length, limits)
     match filling {
       :plainly => fill_plainly(edit sequence, totals, edit layer, cost)
@@ -122,7 +123,7 @@ pub fn partition(
     }
 
     proof if is_justified { next_layer(rows, totals, layer, limits, cost) }
-    rows.push(Row { first: layer.ends.first, begins: replace(edit layer.begins, []) })
+    rows.push(Row { first: layer.ends.first, begins: layer.begins })
     swap(edit totals, edit layer.totals)
   }
 
