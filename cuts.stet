@@ -8,6 +8,7 @@ pub module
 import ./src/allowed
 import ./src/layers
 import ./src/penalty_search
+import ./src/proofs/partitions { only_fitting_pieces_partition }
 import ./src/quadrangle
 import ./src/rules {
   allows_every_stretch, has_no_partition, is_partition, keeps_inequality, log2, none_is_cheaper,
@@ -145,6 +146,7 @@ pub fn solve(length: Int, pieces: Int, options: Options, cost: fn(Int, Int) -> I
 
   sizes = options.limits else Limits {}
   if not sizes.are_valid() { fail :bad_limits }
+  proof only_fitting_pieces_partition(length, pieces, sizes)
   if not sizes.fit(length, pieces) { fail :nothing_fits }
 
   var sequence = Sequence.new(items, sizes)

@@ -101,7 +101,7 @@ spec fn Span.has_none_below(
   limits: Limits,
   cost: fn(Int, Int) -> Int,
 ) -> Bool {
-  none_scores_less(total, previous, 1, @first, @last + 1, end, limits, cost)
+  @last <= max_length and none_scores_less(total, previous, 1, @first, @last + 1, end, limits, cost)
 }
 
 // Whether each end in `low..high` has the best choice that the previous layer offers.
@@ -163,7 +163,7 @@ proof fn split(
   require 0 <= sources.first <= first <= best <= last <= sources.last,
     low <= middle < high <= length + 1
   require first + limits.shortest <= low, high - 1 <= last + limits.longest
-  require limits.are_valid(), is_allowed(best, middle, limits)
+  require sources.last <= length, limits.are_valid(), is_allowed(best, middle, limits)
   require length <= max_length, keeps_inequality(length, limits, cost)
   require is_bracketed(previous, sources, low, high, first, last, limits, cost)
   require Span { first, last }.has_none_below(least, previous, middle, limits, cost)

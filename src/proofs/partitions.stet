@@ -1,7 +1,7 @@
 // Facts about partitions that several methods' proofs use.
 
 import ../allowed { Limits }
-import ../rules { is_allowed, is_partition }
+import ../rules { has_no_partition, is_allowed, is_partition }
 
 pub proof fn without_last_piece(bounds: [Int], length: Int, pieces: Int, limits: Limits) {
   require is_partition(bounds, length, pieces, limits), pieces >= 1
@@ -17,6 +17,19 @@ pub proof fn sizes_add_up(bounds: [Int], length: Int, pieces: Int, limits: Limit
   if pieces > 0 {
     without_last_piece(bounds, length, pieces, limits)
     sizes_add_up(bounds[..pieces], bounds[pieces - 1], pieces - 1, limits)
+  }
+}
+
+pub proof fn only_fitting_pieces_partition(length: Int, pieces: Int, limits: Limits) {
+  claim pieces * limits.shortest <= length <= pieces * limits.longest
+    or has_no_partition(length, pieces, limits)
+
+  prove every bounds: List<Int> {
+    if is_partition(bounds, length, pieces, limits) {
+      pieces * limits.shortest <= length <= pieces * limits.longest
+    }
+  } by {
+    sizes_add_up(bounds, length, pieces, limits)
   }
 }
 

@@ -169,6 +169,9 @@ proof fn first_triangle_fits(
   prove 0 <= triangle.above_high(many, cost) <= height
     and 0 <= triangle.above_low(few, cost) <= (1 << 31) * triangle.angle()
   mul_monotonic(triangle.above_high(many, cost), height, triangle.above_low(few, cost))
+  prove 4.power(64) == 1 << 128 and 4.power(80) == 1 << 160
+  prove 2 * triangle.above_high(many, cost) * triangle.above_low(few, cost)
+    <= 2 * height * (1 << 31) * triangle.angle()
 }
 
 proof fn favored_is_cheapest(
