@@ -260,13 +260,9 @@ fn trace_back(rows: [Row], end: Int, limits: Limits) -> List<Int> {
   var bounds = List.filled(rows.size + 2, 0)
   bounds[rows.size + 1] = end
   for count in reverse 2..rows.size + 2 {
-    invariant bounds.size == rows.size + 2 and bounds[0] == 0 and bounds[rows.size + 1] == end
     invariant covers(rows, count - 2, bounds[count - 1], limits) and bounds[count - 1] <= end
     invariant traced(rows[..count - 2], bounds[count - 1]) + bounds[count..] == traced(rows, end)
     invariant every at in count - 1..rows.size + 1 { 0 <= bounds[at] < bounds[at + 1] <= end }
-    invariant every at in count - 1..rows.size + 1 {
-      is_allowed(bounds[at], bounds[at + 1], limits)
-    }
 
     row = rows[count - 2]
     bounds[count - 1] = row.begins[bounds[count] - row.first]

@@ -172,14 +172,8 @@ fn settle(
       + 4 * (high - low - 1)
   decreases high - low
 
-  spec start = prefixes
   if high - low < 2 {
     prefixes.record(high, so_far, penalty)
-    proof one_more_is_linked(start, prefixes, high, length, limits)
-    proof if is_justified {
-      one_more_is_settled(start, prefixes, so_far, high, penalty, length, limits, cost)
-    }
-
     return
   }
 
@@ -212,9 +206,10 @@ fn settle(
     )
   }
 
+  spec unsettled = prefixes
   settle(edit sequence, edit prefixes, penalty, low, middle, early, cost)
   proof if is_justified {
-    stays_best(start, prefixes, best, high, low, penalty, limits, cost)
+    stays_best(unsettled, prefixes, best, high, low, penalty, limits, cost)
   }
 
   if low < sequence.last_begin(high) {
@@ -251,7 +246,6 @@ fn Prefixes.trace_back(self, limits: Limits) -> List<Int> {
   while end > 0 {
     invariant bounds.size > 0 and bounds[0] == length and bounds[bounds.size - 1] == end
     invariant 0 <= end <= length and @scores[end] != unreachable
-    invariant every at in 1..bounds.size { 0 <= bounds[at] < bounds[at - 1] <= length }
     invariant every at in 1..bounds.size { is_allowed(bounds[at], bounds[at - 1], limits) }
     invariant every at in 1..bounds.size { bounds[at] == @begins[bounds[at - 1]] }
 

@@ -81,8 +81,6 @@ pub fn search_sample(
 
   var rng = random.new(seed)
   for index in 0..count {
-    invariant sequence.has_counted_since(old sequence)
-
     // A thin quadrangle shows a small fault that the slack in a thick one would hide. A thick one
     // covers many thin ones at once, and so shows a large fault that's rare.
     is_thin = index % 2 == 0

@@ -47,15 +47,7 @@ proof fn layers_follow(
       - ends.first
     <= most_calls
 
-  mul_monotonic(limits.shortest, limits.longest, count - 1)
-  mul_monotonic(limits.shortest, limits.longest, pieces - count)
   log2_grows(ends.last + 1 - ends.first, length)
-  mul_monotonic(
-    log2(ends.last + 1 - ends.first) + 1,
-    log2(length) + 1,
-    sources.last - sources.first,
-  )
-  mul_monotonic(sources.last - sources.first, widest - 1, log2(length) + 1)
 }
 
 spec fn Layer.fits(self, previous: [i128], length: Int, limits: Limits) -> Bool {
@@ -172,7 +164,6 @@ proof fn split(
   claim is_bracketed(previous, sources, low, middle, first, best, limits, cost)
   claim is_bracketed(previous, sources, middle + 1, high, best, last, limits, cost)
 
-  prove sources.has_none_below(least, previous, middle, limits, cost)
   prove every end in low..middle {
     every begin in best + 1..min(sources.last, end - limits.shortest) + 1 {
       score(previous, 1, best, end, cost) <= score(previous, 1, begin, end, cost)
@@ -241,7 +232,6 @@ proof fn extend(
   prove every other: List<Int> {
     if is_partition(other, end, pieces, limits) { total <= total_of(other, cost) }
   } by {
-    without_last_piece(other, end, pieces, limits)
     sizes_add_up(other[..pieces], other[pieces - 1], pieces - 1, limits)
   }
 }

@@ -15,7 +15,6 @@ pub proof fn sizes_add_up(bounds: [Int], length: Int, pieces: Int, limits: Limit
   decreases pieces
 
   if pieces > 0 {
-    without_last_piece(bounds, length, pieces, limits)
     sizes_add_up(bounds[..pieces], bounds[pieces - 1], pieces - 1, limits)
   }
 }

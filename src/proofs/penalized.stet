@@ -72,40 +72,6 @@ spec fn Prefixes.agrees_up_to(self, other: Prefixes, last: Int) -> Bool {
     and (every end in 0..last + 1 { other.begins[end] == @begins[end] })
 }
 
-proof fn one_more_is_linked(
-  before: Prefixes,
-  after: Prefixes,
-  end: Int,
-  length: Int,
-  limits: Limits,
-) {
-  require end <= length,
-    before.is_linked(end - 1, length, limits),
-    after.agrees_up_to(before, end - 1)
-  require after.has_link(end, limits)
-  claim after.is_linked(end, length, limits)
-}
-
-proof fn one_more_is_settled(
-  before: Prefixes,
-  after: Prefixes,
-  choice: Choice,
-  end: Int,
-  penalty: Penalty,
-  length: Int,
-  limits: Limits,
-  cost: fn(Int, Int) -> Int,
-) {
-  require limits.are_valid(),
-    after.is_linked(end, length, limits),
-    after.agrees_up_to(before, end - 1)
-  require before.is_settled(end - 1, penalty, limits, cost),
-    before.is_best(choice, end, end, penalty, limits, cost)
-  require after.begins[end] == choice.begin
-  require after.scores[end] == unreachable or after.scores[end] == choice.total + penalty.amount
-  claim after.is_settled(end, penalty, limits, cost)
-}
-
 proof fn stays_best(
   before: Prefixes,
   after: Prefixes,
@@ -143,8 +109,6 @@ proof fn raising_is_harmless(
   require raised.total == score(prefixes.scores, penalty.weight, raised.begin, high, cost)
 
   claim prefixes.is_best(raised, high, low + 1, penalty, limits, cost)
-
-  prove prefixes.has_link(low, limits) and prefixes.is_settled_at(low, penalty, limits, cost)
 
   later_gains(
     prefixes.scores, penalty.weight, earlier.begin, raised.begin, low, high, length, limits, cost,
@@ -189,7 +153,6 @@ proof fn middle_is_bracketed(
   }
 
   if at_low > 0 {
-    prove prefixes.has_link(low, limits) and prefixes.is_settled_at(low, penalty, limits, cost)
     prove every begin in max(0, middle - limits.longest)..at_low {
       total <= score(scores, weight, begin, middle, cost)
     } by {
@@ -231,8 +194,6 @@ proof fn blocks_share_work(
     <= twice_calls_up_to(high, at_high, length, limits)
 
   log2_grows(high - low, length)
-  if work >= 0 { mul_monotonic(log2(high - low), log2(length), work) }
-  mul_monotonic(2 * max(at_low, at_high) + high, 3 * length, log2(length))
 }
 
 // Whether each piece begins where `begins` says that one with its end does.
@@ -273,11 +234,8 @@ proof fn settled_score_is_least(
     // A beginning that's reached beats any that isn't.
     prove prefixes.has_link(end, limits) and prefixes.is_settled_at(end, penalty, limits, cost)
     chosen = Int(prefixes.begins[end])
-    prove score(prefixes.scores, penalty.weight, chosen, end, cost)
-      <= score(prefixes.scores, penalty.weight, begin, end, cost)
     prove is_within(penalty.weight * cost(chosen, end), weighted_limit)
     prove is_within(penalty.weight * cost(begin, end), weighted_limit)
-    prove prefixes.scores[chosen] != unreachable
   }
 }
 

@@ -93,17 +93,6 @@ proof fn extremes_are_narrow(fewest: Int, pieces: Int, most: Int, length: Int, l
   claim if limits.longest >= length { fewest == 1 }
   claim fewest * widest_layer(fewest, length, limits) * levels <= 2 * length * levels
   claim most * widest_layer(most, length, limits) * levels <= length * levels
-
-  prove (fewest - 1) * limits.longest < length <= fewest * limits.longest
-  prove most * limits.shortest <= length < (most + 1) * limits.shortest
-  prove 1 <= fewest <= pieces <= most <= length
-  mul_monotonic(fewest, pieces, limits.shortest)
-  mul_monotonic(pieces, most, limits.longest)
-  mul_monotonic(widest_layer(fewest, length, limits), min(limits.longest, length), fewest)
-  mul_monotonic(widest_layer(most, length, limits), limits.shortest, most)
-  prove fewest * min(limits.longest, length) <= 2 * length
-  mul_monotonic(fewest * widest_layer(fewest, length, limits), 2 * length, levels)
-  mul_monotonic(most * widest_layer(most, length, limits), length, levels)
 }
 
 proof fn total_is_within(bounds: [Int], cost: fn(Int, Int) -> Int) {
@@ -125,8 +114,6 @@ proof fn singles_are_cheapest(
 
   prove every other: List<Int> {
     if is_partition(other, length, length, limits) { other == singles }
-  } by {
-    single_items(other, length, length, limits)
   }
 }
 
@@ -160,7 +147,6 @@ proof fn first_triangle_fits(
   } by {
     sizes_add_up(other, length, other.size - 1, limits)
     prove fewest <= other.size - 1 <= most
-    total_is_within(other, cost)
   }
 
   // This is where the numbers of rounds come from, since 2 * 2^96 * 2^31 is 4^64, and 2 * 2^127 *
@@ -168,7 +154,6 @@ proof fn first_triangle_fits(
   height = if fewest == 1 { 1 << 96 } else { 1 << 127 }
   prove 0 <= triangle.above_high(many, cost) <= height
     and 0 <= triangle.above_low(few, cost) <= (1 << 31) * triangle.angle()
-  mul_monotonic(triangle.above_high(many, cost), height, triangle.above_low(few, cost))
   prove 4.power(64) == 1 << 128 and 4.power(80) == 1 << 160
   prove 2 * triangle.above_high(many, cost) * triangle.above_low(few, cost)
     <= 2 * height * (1 << 31) * triangle.angle()
@@ -245,6 +230,8 @@ proof fn place_is_possible(
   favored_scores_least(triangle.high, triangle.few, point, length, limits, cost)
   favored_scores_least(triangle.high, triangle.few, triangle.many, length, limits, cost)
   favored_scores_least(triangle.low, triangle.many, point, length, limits, cost)
+
+  // The same goes for the chord's other end.
   favored_scores_least(triangle.low, triangle.many, triangle.few, length, limits, cost)
 
   if depth > 0 {
