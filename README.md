@@ -6,7 +6,7 @@ on the quadrangle inequality, which says that for all positions a < b < c < d,
     cost(a, c) + cost(b, d) <= cost(a, d) + cost(b, c)
 
 The library checks that first. If it finds a violation, it reports the four positions and uses the
-plain method.
+plain method. You may also limit how short and how long a piece can be.
 
 ## Using it
 Save this as mine.cpp:
@@ -55,6 +55,28 @@ echo 8 3  3 1 4 1 5 9 2 6 | dist/example 1 3  # every method's total is 353
 echo 8 3  3 1 4 1 5 9 2 6 | dist/example 1 2  # NIE
 ```
 
+## Limits on a piece
+Give `cuts::Limits` after the method, in items and inclusive. A stretch within them is *allowed*, and
+with no limits every stretch is.
+```cpp
+try {
+  auto solution = cuts::solve(n, k, cost, method, cuts::Limits{150, 300});
+  std::cout << solution.total() << '\n';
+} catch (const cuts::NothingFits &) {
+  std::cout << "NIE\n";
+}
+```
+For one limit alone, write `cuts::Limits::at_least(150)` or `cuts::Limits::at_most(300)`. Every piece
+that you get is allowed, and your function is never asked about a stretch that isn't. The inequality
+only concerns quadrangles whose four stretches are all allowed.
+
+A refusal is a `std::invalid_argument`, and asks for no cost. The first of these that applies is given:
+1. n isn't from 1 to 2³¹ - 1.
+2. k isn't from 1 to n.
+3. The shortest is below 1, or the longest is below the shortest. The longest may be above n.
+4. Nothing fits, since k times the shortest is over n, or k times the longest is under n. Only this one
+   is a `cuts::NothingFits`.
+
 ## Methods and checks
 The times are from one core, with a cost function as cheap as the one above.
 
@@ -64,44 +86,57 @@ The times are from one core, with a cost function as cheap as the one above.
 | `divide_and_conquer` | O(k n log n) | O(k n) | n = 100,000 and k = 200 in 2.5 s |
 | `penalty_search` | O(n log n) for each of up to 64 penalties | O(n) | n = 1,000,000 and k = 12,345 in 1.6 s |
 
-A fifth argument says how hard to look for a violation.
+With limits, the plain method makes at most k calls for each allowed stretch. Penalty search may try 80
+penalties if the longest is below n, and starts from the fewest and the most pieces that fit, which it
+finds by divide and conquer in O(n log n) calls. For n = 100,000, k = 500 and limits of 150 to 300,
+divide and conquer takes 0.5 s and penalty search 0.2 s, each with a full check.
+
+The last argument, after any limits, says how hard to look for a violation.
 
 | `cuts::Check::` | Calls | If it finds none |
 |-|-|-|
-| `full()`, the default | n(n + 1)/2, which is 1.5 s for n = 20,000 | The inequality `holds`. |
-| `sample(count, seed)` | 4 for each of `count` random quadrangles | It's `assumed`, unless a full check was no dearer and was made instead. |
+| `full()`, the default | One for each allowed stretch. With no limits that's n(n + 1)/2, or 1.5 s for n = 20,000 | The inequality `holds`. |
+| `sample(count, seed)` | 4 for each of `count` random quadrangles of allowed stretches | It's `assumed`, unless a full check was no dearer and was made instead. |
 | `skip()` | None | It's `assumed`. |
 
 **If the verdict is `assumed`, a fast method's answer is only the cheapest if the inequality really
 holds.** A sample easily misses a fault that's confined to a few stretches, such as those that begin
 at 0. And a violation in a long sequence costs you the plain method's time. If you can't wait, get
 just the verdict. `cuts::check_inequality(n, cost)` returns the `verdict`, `violation` and
-`checking_calls` that cutting would, and takes a `Check` as its last argument too.
+`checking_calls` that cutting would, and takes optional limits and a `Check` after the cost. It refuses
+only a bad length or bad limits.
 
 ## What's proved
-These hold of the function that cuts.hpp calls, for every length, number of pieces, method and check.
-They assume that your cost function returns and keeps to its answers, and that the call doesn't run
-out of memory or stack.
-- A call gives exactly k nonempty pieces that cover the sequence, even if costs tie or the inequality
-  is false. It's refused only if it doesn't have 1 <= k <= n < 2³¹. It can't loop forever.
+These hold of the functions that cuts.hpp calls, for every length, number of pieces, pair of limits,
+method and check. They assume that your cost function returns and keeps to its answers, and that the
+call doesn't run out of memory or stack.
+- A call gives exactly k allowed pieces that cover the sequence, even if costs tie or the inequality
+  is false. It's refused only for one of the four reasons above. It can't loop forever.
+- You're told that nothing fits exactly when n, k and the limits are valid, and no k allowed pieces
+  cover the sequence.
 - The total is the sum of those pieces' costs.
 - No sum overflows and no index is out of range, whatever 64-bit costs you give. The one exception is
   the count of calls, which would take 2⁶³ of them.
-- No other k pieces cost less, if the plain method was used, the check was full or the inequality
+- No other k allowed pieces cost less, if the plain method was used, the check was full or the inequality
   holds. So all methods agree on the total whenever it holds.
-- A reported violation is real, and the answer that comes with it is the cheapest, and is marked as
-  the plain method's. Any other answer is marked with the method that you asked for.
+- A reported violation is real, and its four stretches are allowed. The answer that comes with it is
+  the cheapest, and is marked as the plain method's. Any other answer is marked with the method that
+  you asked for.
 - A verdict of `holds` is true, and the full check always gives that or a violation.
 - The fast methods stay fast even if the inequality is false. With L as log₂ n rounded up, divide and
-  conquer makes at most k n (L + 2) solving calls, and penalty search at most 100 n (L + 2).
-- Your function is only asked about stretches with 0 <= begin < end <= n, and never by a call that's
-  refused.
+  conquer makes at most k n (L + 2) solving calls, and penalty search at most 100 n (L + 2), or
+  200 n (L + 2) if the limits rule out any stretch.
+- Your function is only asked about allowed stretches with 0 <= begin < end <= n, and never by a call
+  that's refused.
 - Every call of your function is counted once: in `checking_calls` until the check ends, and in
   `solving_calls` after it. The helper that counts them, `ask`, makes one call for each that it counts.
   That the methods always hand it your function, and not one that answers for itself, is only tested.
+- The check alone is refused only for a bad length or bad limits. What's said above of verdicts,
+  violations, overflow, the stretches that are asked about and the count of calls holds of it too.
 
-The claims are on `solve` in hosts/c.stet and cuts.stet, and on `ask` in src/sequence.stet. Their terms
-are defined in src/rules.stet, and src/limits.stet says why 128 bits are enough.
+The claims are on `solve` and `check_inequality` in hosts/c.stet and cuts.stet, and on `ask` in
+src/sequence.stet. Their terms are defined in src/rules.stet, and src/limits.stet says why 128 bits are
+enough.
 
 ## What's checked at run time
 Indexes and sums are still checked as the library runs, wherever the compiler doesn't see for itself
@@ -113,12 +148,16 @@ that your function keeps to its answers.
   the types of cost that mustn't compile, and calls from several threads.
 - How many calls the plain method and the checks take, and that penalty search usually needs far fewer
   than its limit.
+- That the check alone returns just what cutting would, and that limits which allow every stretch
+  change nothing.
+- Which of the first three refusals is given, and when a sample becomes a full check.
 - That the method that's named is the one that ran, and so that a violation gets the very cuts that
   the plain method gives.
 - That the full check's violation is in the shortest prefix that has one, and how good a sample is at
   finding faults.
-- That a cost function that changes its answers still gets k nonempty pieces.
+- That a cost function that changes its answers still gets k allowed pieces.
 
-tests/ also compares the answers with trying every partition and every quadrangle. test/hosts.sh
-builds the library and the examples by the commands above, and runs the C++ tests against that build,
-with up to a million items and with costs from both ends of the 64-bit range.
+tests/ also compares the answers with trying every partition and every quadrangle, within every pair of
+limits on short sequences. test/hosts.sh builds the library and the examples by the commands above, and
+runs the C++ tests against that build, with up to a million items and with costs from both ends of the
+64-bit range.
