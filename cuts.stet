@@ -6,13 +6,14 @@
 pub module
 
 import ./src/allowed
+import ./src/goal as goals { mirror }
 import ./src/layers
 import ./src/penalty_search
 import ./src/proofs/partitions { only_fitting_pieces_partition }
 import ./src/quadrangle
 import ./src/rules {
-  allows_every_stretch, has_no_partition, is_partition, keeps_inequality, log2, none_is_cheaper,
-  total_of,
+  allows_every_stretch, has_no_partition, is_partition, keeps_inequality, keeps_inequality_for,
+  log2, none_is_cheaper, total_of,
 }
 import ./src/sequence as sequences { Length, Sequence }
 
@@ -42,6 +43,9 @@ pub type Check =
   | skip
 
 pub type Limits = allowed.Limits
+
+// Which total to look for. For the greatest, the quadrangle inequality is the other way round.
+pub type Goal = goals.Goal
 
 pub data Options { method: Method, check: Check = :full, limits: Limits? = none }
 
@@ -102,7 +106,10 @@ pub fn solve(length: Int, pieces: Int, options: Options, cost: fn(Int, Int) -> I
   claim if succeeds { result.total == total_of(result.bounds, cost) }
 
   // The verdict is true, and a full check always reaches one.
-  claim if succeeds and result.verdict is :violated(found) { found.is_real(length, limits, cost) }
+  claim if succeeds and result.verdict is :violated(found) {
+    found.is_real(:least, length, limits, cost)
+  }
+
   claim if succeeds and result.verdict is :holds { keeps_inequality(length, limits, cost) }
   claim if succeeds and options.check is :full { result.verdict is not :assumed }
   claim if succeeds {
@@ -150,7 +157,7 @@ pub fn solve(length: Int, pieces: Int, options: Options, cost: fn(Int, Int) -> I
   if not sizes.fit(length, pieces) { fail :nothing_fits }
 
   var sequence = Sequence.new(items, sizes)
-  verdict = judge(edit sequence, options.check, cost)
+  verdict = judge(edit sequence, :least, options.check, cost)
   checking_calls = sequence.calls
 
   method: Method = if verdict is :violated(_) { :plain } else { options.method }
@@ -177,12 +184,19 @@ pub fn check_inequality(
   limits: Limits,
   check: Check,
   cost: fn(Int, Int) -> Int,
+  goal: Goal = :least,
 ) -> Report fails Refusal {
   claim succeeds == (1 <= length <= 2_147_483_647 and 1 <= limits.shortest <= limits.longest)
 
   // The verdict is true, and a full check always reaches one.
-  claim if succeeds and result.verdict is :violated(found) { found.is_real(length, limits, cost) }
-  claim if succeeds and result.verdict is :holds { keeps_inequality(length, limits, cost) }
+  claim if succeeds and result.verdict is :violated(found) {
+    found.is_real(goal, length, limits, cost)
+  }
+
+  claim if succeeds and result.verdict is :holds {
+    keeps_inequality_for(goal, length, limits, cost)
+  }
+
   claim if succeeds and check is :full { result.verdict is not :assumed }
 
   claim Sequence.ask.calls.size == if succeeds { result.checking_calls } else { 0 }
@@ -191,11 +205,19 @@ pub fn check_inequality(
   if not limits.are_valid() { fail :bad_limits }
 
   var sequence = Sequence.new(items, limits)
-  verdict = judge(edit sequence, check, cost)
+  verdict = judge(edit sequence, goal, check, cost)
   Report { verdict, checking_calls: sequence.calls }
 }
 
-fn judge(edit sequence: Sequence, check: Check, cost: fn(Int, Int) -> Int) -> Verdict {
+// The goal is looked at once, and not for each cost, so that the least total pays nothing for it.
+fn judge(edit sequence: Sequence, goal: Goal, check: Check, cost: fn(Int, Int) -> Int) -> Verdict {
+  match goal {
+    :least => judge_for_least(edit sequence, check, cost)
+    :greatest => judge_for_least(edit sequence, check, (begin, end) => mirror(cost(begin, end)))
+  }
+}
+
+fn judge_for_least(edit sequence: Sequence, check: Check, cost: fn(Int, Int) -> Int) -> Verdict {
   claim sequence.has_counted_since(old sequence)
 
   stretches = sequence.allowed_stretches()

@@ -53,7 +53,7 @@ export fn solve(length: Int, pieces: Int, options: Options, context: Context) ->
 
   // The verdict is true, and a full check always reaches one.
   claim if succeeds and result.verdict is :violated(found) {
-    found.is_real(length, limits, (b, e) => Costs.cost(context, b, e))
+    found.is_real(:least, length, limits, (b, e) => Costs.cost(context, b, e))
   }
 
   claim if succeeds and result.verdict is :holds {
@@ -118,7 +118,7 @@ export fn check_inequality(length: Int, limits: Limits, check: Check, context: C
 
   // The verdict is true, and a full check always reaches one.
   claim if succeeds and result.verdict is :violated(found) {
-    found.is_real(length, limits, (b, e) => Costs.cost(context, b, e))
+    found.is_real(:least, length, limits, (b, e) => Costs.cost(context, b, e))
   }
 
   claim if succeeds and result.verdict is :holds {

@@ -7,21 +7,24 @@
 
 import random
 import ./allowed { Limits }
-import ./rules { is_allowed_quadrangle, is_sound, keeps_inequality }
+import ./goal { Goal }
+import ./rules { is_allowed_quadrangle, is_sound, is_sound_for, keeps_inequality }
 import ./sequence { Sequence, max_length }
 
-// Four positions a < b < c < d for which cost(a, c) + cost(b, d) > cost(a, d) + cost(b, c).
+// Four positions a < b < c < d for which cost(a, c) + cost(b, d) > cost(a, d) + cost(b, c). If the
+// call asked for the greatest total, the left side is smaller instead.
 pub data Violation { a: Int, b: Int, c: Int, d: Int }
 
 pub spec fn Violation.is_real(
   self,
+  goal: Goal,
   length: Int,
   limits: Limits,
   cost: fn(Int, Int) -> Int,
 ) -> Bool {
   0 <= @a < @b < @c < @d <= length
     and is_allowed_quadrangle(@a, @b, @c, @d, limits)
-    and not is_sound(@a, @b, @c, @d, cost)
+    and not is_sound_for(goal, @a, @b, @c, @d, cost)
 }
 
 // Returns a violation in the shortest prefix that has one. It asks about each allowed stretch once
@@ -30,7 +33,10 @@ pub spec fn Violation.is_real(
 // Any quadrangle's inequality is a sum of those in which b = a + 1 and d = c + 1, so it's enough to
 // test these.
 pub fn search_all(edit sequence: Sequence, cost: fn(Int, Int) -> Int) -> Violation? {
-  claim if result is some(found) { found.is_real(sequence.length, sequence.limits, cost) }
+  claim if result is some(found) {
+    found.is_real(:least, sequence.length, sequence.limits, cost)
+  }
+
   claim if result is none { keeps_inequality(sequence.length, sequence.limits, cost) }
   claim sequence.has_counted_since(old sequence)
 
@@ -71,7 +77,10 @@ pub fn search_sample(
   seed: u64,
   cost: fn(Int, Int) -> Int,
 ) -> Violation? {
-  claim if result is some(found) { found.is_real(sequence.length, sequence.limits, cost) }
+  claim if result is some(found) {
+    found.is_real(:least, sequence.length, sequence.limits, cost)
+  }
+
   claim sequence.has_counted_since(old sequence)
 
   // The smallest quadrangle has a shortest stretch in the middle, and one item on each side of it.

@@ -1,6 +1,7 @@
 // The problem's own terms, which the claims are written in. None of this is built.
 
 import ./allowed { Limits }
+import ./goal { Goal }
 
 // Whether a stretch is neither too short nor too long to be a piece.
 pub spec fn is_allowed(begin: Int, end: Int, limits: Limits) -> Bool {
@@ -55,6 +56,21 @@ pub spec fn is_sound(a: Int, b: Int, c: Int, d: Int, cost: fn(Int, Int) -> Int) 
   cost(a, c) + cost(b, d) <= cost(a, d) + cost(b, c)
 }
 
+// The same for either goal. For the greatest total, the two have to score no less.
+pub spec fn is_sound_for(
+  goal: Goal,
+  a: Int,
+  b: Int,
+  c: Int,
+  d: Int,
+  cost: fn(Int, Int) -> Int,
+) -> Bool {
+  match goal {
+    :least => cost(a, c) + cost(b, d) <= cost(a, d) + cost(b, c)
+    :greatest => cost(a, c) + cost(b, d) >= cost(a, d) + cost(b, c)
+  }
+}
+
 // Whether all four of a quadrangle's stretches are allowed.
 pub spec fn is_allowed_quadrangle(a: Int, b: Int, c: Int, d: Int, limits: Limits) -> Bool {
   is_allowed(a, c, limits)
@@ -70,6 +86,24 @@ pub spec fn keeps_inequality(length: Int, limits: Limits, cost: fn(Int, Int) -> 
       every b in 0..c {
         every a in 0..b {
           if is_allowed_quadrangle(a, b, c, d, limits) { is_sound(a, b, c, d, cost) }
+        }
+      }
+    }
+  }
+}
+
+// The same for either goal.
+pub spec fn keeps_inequality_for(
+  goal: Goal,
+  length: Int,
+  limits: Limits,
+  cost: fn(Int, Int) -> Int,
+) -> Bool {
+  every d in 0..=length {
+    every c in 0..d {
+      every b in 0..c {
+        every a in 0..b {
+          if is_allowed_quadrangle(a, b, c, d, limits) { is_sound_for(goal, a, b, c, d, cost) }
         }
       }
     }

@@ -1,6 +1,6 @@
 // Small cost tables, and slow models that judge an answer without any of the library's code.
 
-import cuts { Check, Limits, Options, Report, Solution, Violation }
+import cuts { Check, Goal, Limits, Options, Report, Solution, Violation }
 import random
 
 // Short enough to try every partition.
@@ -14,7 +14,12 @@ pub table Spread | limit: Int {
   widest         | 0x7fff_ffff_ffff_ffff
 }
 
-pub data Table { length: Int, costs: Map<(Int, Int), Int>, limits: Limits = Limits {} }
+pub data Table {
+  length: Int,
+  costs: Map<(Int, Int), Int>,
+  limits: Limits = Limits {},
+  goal: Goal = :least,
+}
 
 // Panics if it's asked about a stretch that's empty, outside the sequence or outside the limits.
 pub fn Table.cost(self, begin: Int, end: Int) -> Int {
@@ -31,15 +36,18 @@ pub fn Table.solve(self, pieces: Int, options: Options) -> Solution {
 }
 
 pub fn Table.check(self, check: Check) -> Report {
-  cuts.check_inequality(@length, @limits, check, (begin, end) => @cost(begin, end))
+  cuts.check_inequality(@length, @limits, check, (begin, end) => @cost(begin, end), @goal)
 }
 
 // The same table, without the costs of stretches that these limits don't allow.
 pub fn Table.within(self, limits: Limits) -> Table {
   var costs = copy @costs
   costs.retain((stretch, _) => limits.shortest <= stretch.1 - stretch.0 <= limits.longest)
-  Table { length: @length, costs, limits }
+  Table { length: @length, costs, limits, goal: @goal }
 }
+
+// The same costs, for a caller who wants the greatest total.
+pub fn Table.for_greatest(self) -> Table { Table { ..self, goal: :greatest } }
 
 // The table within each pair of limits, up to those that are longer than it is.
 pub fn Table.within_all_limits(self) -> List<Table> {
@@ -92,9 +100,15 @@ pub fn quadrangle_table(length: Int, spread: Spread, seed: u64) -> Table {
 
 pub fn Table.is_violation(self, found: Violation) -> Bool {
   Violation { a, b, c, d } = found
-  0 <= a < b < c < d <= @length
-    and [(a, c), (b, d), (a, d), (b, c)].all(stretch => @costs.has(stretch))
-    and i128(@cost(a, c)) + @cost(b, d) > i128(@cost(a, d)) + @cost(b, c)
+  if not 0 <= a < b < c < d <= @length { return false }
+  if not [(a, c), (b, d), (a, d), (b, c)].all(stretch => @costs.has(stretch)) { return false }
+
+  left = i128(@cost(a, c)) + @cost(b, d)
+  right = i128(@cost(a, d)) + @cost(b, c)
+  match @goal {
+    :least => left > right
+    :greatest => left < right
+  }
 }
 
 // Tries every four positions, and lists the violations in the order of where they end.
