@@ -1,4 +1,4 @@
-// Cuts a sequence into a given number of nonempty pieces at the least total cost.
+// Cuts a sequence into a given number of nonempty pieces at the least total cost, or the greatest.
 //
 // The caller keeps the data. It gives the sequence's length and a function `cost(begin, end)`,
 // which returns the cost of the items numbered `begin` to `end - 1`, counting from 0.
@@ -12,8 +12,8 @@ import ./src/penalty_search
 import ./src/proofs/partitions { only_fitting_pieces_partition }
 import ./src/quadrangle
 import ./src/rules {
-  allows_every_stretch, has_no_partition, is_partition, keeps_inequality, keeps_inequality_for,
-  log2, none_is_cheaper, total_of,
+  allows_every_stretch, has_no_partition, is_partition, keeps_inequality_for, log2, none_is_better,
+  total_of,
 }
 import ./src/sequence as sequences { Length, Sequence }
 
@@ -47,7 +47,12 @@ pub type Limits = allowed.Limits
 // Which total to look for. For the greatest, the quadrangle inequality is the other way round.
 pub type Goal = goals.Goal
 
-pub data Options { method: Method, check: Check = :full, limits: Limits? = none }
+pub data Options {
+  method: Method,
+  check: Check = :full,
+  limits: Limits? = none,
+  goal: Goal = :least,
+}
 
 pub type Violation = quadrangle.Violation
 
@@ -107,23 +112,27 @@ pub fn solve(length: Int, pieces: Int, options: Options, cost: fn(Int, Int) -> I
 
   // The verdict is true, and a full check always reaches one.
   claim if succeeds and result.verdict is :violated(found) {
-    found.is_real(:least, length, limits, cost)
+    found.is_real(options.goal, length, limits, cost)
   }
 
-  claim if succeeds and result.verdict is :holds { keeps_inequality(length, limits, cost) }
+  claim if succeeds and result.verdict is :holds {
+    keeps_inequality_for(options.goal, length, limits, cost)
+  }
+
   claim if succeeds and options.check is :full { result.verdict is not :assumed }
   claim if succeeds {
     result.method == if result.verdict is :violated(_) { :plain } else { options.method }
   }
 
-  // It's the cheapest, unless the inequality is false and a shortcut was used all the same.
-  claim if succeeds and (result.method is :plain or keeps_inequality(length, limits, cost)) {
-    none_is_cheaper(result.total, length, pieces, limits, cost)
+  // It's the best, unless the inequality is false and a shortcut was used all the same.
+  claim if succeeds
+      and (result.method is :plain or keeps_inequality_for(options.goal, length, limits, cost)) {
+    none_is_better(options.goal, result.total, length, pieces, limits, cost)
   }
 
-  // A full check never lets a dearer answer through, whatever the costs are.
+  // A full check never lets a worse answer through, whatever the costs are.
   claim if succeeds and options.check is :full {
-    none_is_cheaper(result.total, length, pieces, limits, cost)
+    none_is_better(options.goal, result.total, length, pieces, limits, cost)
   }
 
   // The counts add up to the calls that were made, and those after the check are the solving ones.
@@ -157,14 +166,13 @@ pub fn solve(length: Int, pieces: Int, options: Options, cost: fn(Int, Int) -> I
   if not sizes.fit(length, pieces) { fail :nothing_fits }
 
   var sequence = Sequence.new(items, sizes)
-  verdict = judge(edit sequence, :least, options.check, cost)
+  verdict = judge(edit sequence, options.goal, options.check, cost)
   checking_calls = sequence.calls
 
   method: Method = if verdict is :violated(_) { :plain } else { options.method }
-  bounds = match method {
-    :plain => layers.partition(edit sequence, pieces, :plainly, cost)
-    :divide_and_conquer => layers.partition(edit sequence, pieces, :by_halves, cost)
-    :penalty_search => penalty_search.partition(edit sequence, pieces, cost)
+  bounds = match options.goal {
+    :least => cut_for_least(edit sequence, pieces, method, cost)
+    :greatest => cut_for_least(edit sequence, pieces, method, (b, e) => mirror(cost(b, e)))
   }
 
   total = sequence.total(bounds, cost)
@@ -213,7 +221,7 @@ pub fn check_inequality(
 fn judge(edit sequence: Sequence, goal: Goal, check: Check, cost: fn(Int, Int) -> Int) -> Verdict {
   match goal {
     :least => judge_for_least(edit sequence, check, cost)
-    :greatest => judge_for_least(edit sequence, check, (begin, end) => mirror(cost(begin, end)))
+    :greatest => judge_for_least(edit sequence, check, (b, e) => mirror(cost(b, e)))
   }
 }
 
@@ -229,5 +237,18 @@ fn judge_for_least(edit sequence: Sequence, check: Check, cost: fn(Int, Int) -> 
       )
     }
     :full | :sample(_) => :violated(quadrangle.search_all(edit sequence, cost) else return :holds)
+  }
+}
+
+fn cut_for_least(
+  edit sequence: Sequence,
+  pieces: Int,
+  method: Method,
+  cost: fn(Int, Int) -> Int,
+) -> List<Int> {
+  match method {
+    :plain => layers.partition(edit sequence, pieces, :plainly, cost)
+    :divide_and_conquer => layers.partition(edit sequence, pieces, :by_halves, cost)
+    :penalty_search => penalty_search.partition(edit sequence, pieces, cost)
   }
 }

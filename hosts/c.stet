@@ -8,8 +8,8 @@ must be proved
 
 import cuts { Check, Limits, Options, Refusal, Report, Solution }
 import ../src/rules {
-  allows_every_stretch, has_no_partition, is_allowed, is_partition, keeps_inequality, log2,
-  none_is_cheaper, total_of,
+  allows_every_stretch, has_no_partition, is_allowed, is_partition, keeps_inequality,
+  keeps_inequality_for, log2, none_is_better, total_of,
 }
 import ../src/sequence { Sequence }
 
@@ -53,11 +53,11 @@ export fn solve(length: Int, pieces: Int, options: Options, context: Context) ->
 
   // The verdict is true, and a full check always reaches one.
   claim if succeeds and result.verdict is :violated(found) {
-    found.is_real(:least, length, limits, (b, e) => Costs.cost(context, b, e))
+    found.is_real(options.goal, length, limits, (b, e) => Costs.cost(context, b, e))
   }
 
   claim if succeeds and result.verdict is :holds {
-    keeps_inequality(length, limits, (b, e) => Costs.cost(context, b, e))
+    keeps_inequality_for(options.goal, length, limits, (b, e) => Costs.cost(context, b, e))
   }
 
   claim if succeeds and options.check is :full { result.verdict is not :assumed }
@@ -65,12 +65,24 @@ export fn solve(length: Int, pieces: Int, options: Options, context: Context) ->
     result.method == if result.verdict is :violated(_) { :plain } else { options.method }
   }
 
-  // It's the cheapest, unless the inequality is false and a shortcut was used without a full check.
+  // It's the best, unless the inequality is false and a shortcut was used without a full check.
   claim if succeeds
       and (result.method is :plain
         or options.check is :full
-        or keeps_inequality(length, limits, (b, e) => Costs.cost(context, b, e))) {
-    none_is_cheaper(result.total, length, pieces, limits, (b, e) => Costs.cost(context, b, e))
+        or keeps_inequality_for(
+          options.goal,
+          length,
+          limits,
+          (b, e) => Costs.cost(context, b, e),
+        )) {
+    none_is_better(
+      options.goal,
+      result.total,
+      length,
+      pieces,
+      limits,
+      (b, e) => Costs.cost(context, b, e),
+    )
   }
 
   // The host is only asked about allowed stretches inside its sequence.

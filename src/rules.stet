@@ -51,6 +51,25 @@ pub spec fn none_is_cheaper(
   }
 }
 
+// The same for either goal. For the greatest total, no partition may total more.
+pub spec fn none_is_better(
+  goal: Goal,
+  total: Int,
+  length: Int,
+  pieces: Int,
+  limits: Limits,
+  cost: fn(Int, Int) -> Int,
+) -> Bool {
+  every other: List<Int> {
+    if is_partition(other, length, pieces, limits) {
+      match goal {
+        :least => total <= total_of(other, cost)
+        :greatest => total >= total_of(other, cost)
+      }
+    }
+  }
+}
+
 // Whether two overlapping stretches cost no more than their union and their intersection do.
 pub spec fn is_sound(a: Int, b: Int, c: Int, d: Int, cost: fn(Int, Int) -> Int) -> Bool {
   cost(a, c) + cost(b, d) <= cost(a, d) + cost(b, c)

@@ -1,8 +1,10 @@
 // Asking for the greatest total.
 
-import cuts { Report, Sample, Violation }
+import cuts { Check, Limits, Method, Options, Report, Sample, Violation }
 import random
 import ./tables { Short, Spread, Table, any_table, quadrangle_table, table_of }
+
+fn each_method() -> Options { Options { method: each(Method.all), goal: :greatest } }
 
 const digits: List<Int> = [3, 1, 4, 1, 5, 9, 2, 6]
 
@@ -57,10 +59,106 @@ test "the full check agrees with trying every quadrangle" (
 }
 
 test "a sample goes by the reversed inequality" {
-  check = cuts.Check.sample(Sample { quadrangles: 5, seed: each(1, 2, 3) })
+  check = Check.sample(Sample { quadrangles: 5, seed: each(1, 2, 3) })
   convex = table_of(20, (begin, end) => (end - begin).pow(2)).for_greatest()
   expect convex.check(check).verdict is :violated(found) and convex.is_violation(found)
 
   concave = table_of(20, (begin, end) => -((end - begin).pow(2))).for_greatest()
   expect concave.check(check) == Report { verdict: :assumed, checking_calls: 20 }
+}
+
+test "a worked example that keeps the reversed inequality" {
+  options = each_method()
+  best = split_scores().solve(3, options)
+  expect best.verdict == :holds and best.method == options.method
+  expect best.total == 310 and best.bounds is [0, 4 | 5, 6, 8]
+
+  short = split_scores().within(Limits { longest: 3 }).solve(3, options)
+  expect short.bounds == [0, 3, 6, 8] and short.total == 304
+
+  least = Table { ..split_scores(), goal: :least }.solve(3, options)
+  expect least.verdict == :violated(Violation { a: 0, b: 1, c: 2, d: 3 })
+  expect least.method == :plain and least.bounds == [0, 1, 2, 8] and least.total == 111
+}
+
+test "a worked example that breaks it" {
+  options = each_method()
+  best = squared_sums().solve(3, options)
+  expect best.verdict == :violated(Violation { a: 0, b: 1, c: 2, d: 3 })
+  expect best.method == :plain and best.bounds == [0, 1, 2, 8] and best.total == 739
+  expect best.checking_calls == squared_sums().check(:full).checking_calls
+
+  limited = squared_sums().within(Limits { shortest: 2, longest: 4 }).solve(3, options)
+  expect limited.verdict == :violated(Violation { a: 0, b: 1, c: 3, d: 4 })
+  expect limited.bounds == [0, 2, 4, 8] and limited.total == 525
+}
+
+test "when all scores tie, the pieces are given exactly if they fit" {
+  options = Options { ..each_method(), limits: Limits { shortest: 7, longest: 9 } }
+  solution = cuts.solve(1000, 120, options, (_, _) => -5)
+  expect solution.total == -600 and solution.verdict == :holds
+
+  bounds = solution.bounds
+  expect bounds.size == 121 and bounds[0] == 0 and bounds[120] == 1000
+  expect every at in 0..120 { 7 <= bounds[at + 1] - bounds[at] <= 9 }
+  expect cuts.solve(1000, 111, options, (_, _) => panic("called")) fails :nothing_fits
+}
+
+test "scores of both signs, within limits" {
+  scores = table_of(30, (begin, end) => (31 * begin + 17 * end).pow(2) % 101 - 50)
+    .within(Limits { shortest: 5, longest: 8 })
+    .for_greatest()
+  solution = scores.solve(5, each_method())
+  expect solution.verdict is :violated(found) and scores.is_violation(found) and found.d == 8
+  expect solution.bounds == [0, 7, 12, 17, 22, 30] and solution.total == 115
+}
+
+test "no other allowed pieces total more" (length: Short, spread: Spread, seed: u64) {
+  for whole in score_tables(length, spread, seed) {
+    for scores in whole.within_all_limits() {
+      holds = scores.violations().is_empty()
+      for pieces in 1..=length {
+        greatest = scores.all_totals(pieces).max()
+        for method in Method.all {
+          if greatest is none {
+            expect scores.solve(pieces, Options { method }) fails :nothing_fits
+            continue
+          }
+
+          solution = scores.solve(pieces, Options { method })
+          expect scores.is_well_formed(solution, pieces) and solution.total == greatest
+          expect solution.method == if holds { method } else { :plain }
+        }
+      }
+    }
+  }
+}
+
+type Medium = Int where 10 <= it <= 24
+
+test "it's what flipping every sign by hand gives, with any check" (
+  length: Medium,
+  spread: Spread,
+  seed: u64,
+) {
+  checks: List<Check> = [:full, :sample(Sample { quadrangles: 3, seed }), :skip]
+  for costs in [any_table(length, spread, seed), quadrangle_table(length, spread, seed)] {
+    scores = table_of(length, (begin, end) => -costs.cost(begin, end)).for_greatest()
+    for check in checks {
+      for method in Method.all {
+        for pieces in [1, 2, 5, length - 1, length] {
+          by_hand = costs.solve(pieces, Options { method, check })
+          expect scores.solve(pieces, Options { method, check })
+            == cuts.Solution { ..by_hand, total: -by_hand.total }
+          expect scores.check(check)
+            == Report { verdict: by_hand.verdict, checking_calls: by_hand.checking_calls }
+        }
+      }
+    }
+  }
+}
+
+test "a total that needs more than 64 bits is exact" {
+  score = each(Int.min_value(), Int.max_value())
+  expect cuts.solve(9, 5, each_method(), (_, _) => score).total == i128(score) * 5
 }

@@ -30,7 +30,7 @@ pub fn Table.solve(self, pieces: Int, options: Options) -> Solution {
   cuts.solve(
     @length,
     pieces,
-    Options { ..options, limits: if @limits == Limits {} { none } else { @limits } },
+    Options { ..options, limits: if @limits == Limits {} { none } else { @limits }, goal: @goal },
     (begin, end) => @cost(begin, end),
   )
 }
