@@ -6,10 +6,10 @@
 // README.md calls these claims proved, so a release refuses one that's only tested.
 must be proved
 
-import cuts { Check, Limits, Options, Refusal, Report, Solution }
+import cuts { Check, Goal, Limits, Options, Refusal, Report, Solution }
 import ../src/rules {
-  allows_every_stretch, has_no_partition, is_allowed, is_partition, keeps_inequality,
-  keeps_inequality_for, log2, none_is_better, total_of,
+  allows_every_stretch, has_no_partition, is_allowed, is_partition, keeps_inequality_for, log2,
+  none_is_better, total_of,
 }
 import ../src/sequence { Sequence }
 
@@ -121,8 +121,13 @@ export fn solve(length: Int, pieces: Int, options: Options, context: Context) ->
 }
 
 // Makes the check that `solve` would, without cutting anything.
-export fn check_inequality(length: Int, limits: Limits, check: Check, context: Context) -> Report
-    fails Refusal {
+export fn check_inequality_for(
+  goal: Goal,
+  length: Int,
+  limits: Limits,
+  check: Check,
+  context: Context,
+) -> Report fails Refusal {
   claim terminates
   claim never panics except [Sequence.count_question]
 
@@ -130,11 +135,11 @@ export fn check_inequality(length: Int, limits: Limits, check: Check, context: C
 
   // The verdict is true, and a full check always reaches one.
   claim if succeeds and result.verdict is :violated(found) {
-    found.is_real(:least, length, limits, (b, e) => Costs.cost(context, b, e))
+    found.is_real(goal, length, limits, (b, e) => Costs.cost(context, b, e))
   }
 
   claim if succeeds and result.verdict is :holds {
-    keeps_inequality(length, limits, (b, e) => Costs.cost(context, b, e))
+    keeps_inequality_for(goal, length, limits, (b, e) => Costs.cost(context, b, e))
   }
 
   claim if succeeds and check is :full { result.verdict is not :assumed }
@@ -150,7 +155,14 @@ export fn check_inequality(length: Int, limits: Limits, check: Check, context: C
     claim Costs.cost(_, begin, end) called
 
     Costs.cost(context, begin, end)
-  })
+  }, goal)
+}
+
+// The same for the least total. C has no default arguments, so this is for callers of cuts.h that
+// give no goal.
+export fn check_inequality(length: Int, limits: Limits, check: Check, context: Context) -> Report
+    fails Refusal {
+  check_inequality_for(:least, length, limits, check, context)
 }
 
 // Nothing calls this. It's here to prove that `ask` does call the function that it's given, which a

@@ -33,6 +33,12 @@ inline std::int64_t narrow(Wide value, const char *complaint) {
 
 }  // namespace detail
 
+// Which total to look for. For the greatest, the quadrangle inequality is the other way round.
+enum class Goal {
+  least = cuts_Goal_least,
+  greatest = cuts_Goal_greatest,
+};
+
 // The calls are for n items and k pieces. All but the plain method rely on the quadrangle inequality.
 enum class Method {
   plain = cuts_Method_plain,                            // O(k n^2) calls
@@ -72,7 +78,8 @@ class Check {
   cuts_Check check_{};
 };
 
-// Four positions a < b < c < d for which cost(a, c) + cost(b, d) > cost(a, d) + cost(b, c).
+// Four positions a < b < c < d for which cost(a, c) + cost(b, d) > cost(a, d) + cost(b, c). If the
+// call asked for the greatest total, the left side is smaller instead.
 struct Violation {
   std::int64_t a, b, c, d;
 };
@@ -190,7 +197,7 @@ inline Report from_c(const cuts_Report &report) {
 
 }  // namespace detail
 
-// Cuts `length` items into exactly `pieces` pieces within the limits, at the least total cost.
+// Cuts `length` items into exactly `pieces` pieces within the limits, at the least or the greatest total.
 //
 // cost(begin, end) returns the cost of the items from begin to end - 1, and always the same one for
 // the same stretch. It's only called with 0 <= begin < end <= length and end - begin within the
@@ -199,16 +206,30 @@ inline Report from_c(const cuts_Report &report) {
 // Throws std::invalid_argument unless 1 <= pieces <= length <= cuts_max_length and
 // 1 <= shortest <= longest. Otherwise it throws NothingFits if there are no such pieces.
 template <class Cost>
-Solution solve(std::int64_t length, std::int64_t pieces, Cost &&cost, Method method, Limits limits,
+Solution solve(Goal goal, std::int64_t length, std::int64_t pieces, Cost &&cost, Method method, Limits limits,
                Check check = Check::full()) {
   auto ask = [&](std::int64_t begin, std::int64_t end) { return cost(begin, end); };
   detail::Callback callback{detail::call_cost<decltype(ask)>, &ask};
-  cuts_Options options{static_cast<cuts_Method>(method), check.to_c(), {true, {limits.shortest, limits.longest}}};
+  cuts_Options options{static_cast<cuts_Method>(method), check.to_c(), {true, {limits.shortest, limits.longest}},
+                       static_cast<cuts_Goal>(goal)};
   detail::Call call;
   cuts_SolutionOrRefusal answer;
   call.run([&] { answer = cuts_solve(length, pieces, &options, &callback); });
   if (answer.kind == cuts_SolutionOrRefusal_failed) detail::refuse(answer.failed);
   return detail::from_c(answer.ok);
+}
+
+template <class Cost>
+Solution solve(Goal goal, std::int64_t length, std::int64_t pieces, Cost &&cost, Method method,
+               Check check = Check::full()) {
+  return cuts::solve(goal, length, pieces, cost, method, Limits{}, check);
+}
+
+// With no goal, it's the least total.
+template <class Cost>
+Solution solve(std::int64_t length, std::int64_t pieces, Cost &&cost, Method method, Limits limits,
+               Check check = Check::full()) {
+  return cuts::solve(Goal::least, length, pieces, cost, method, limits, check);
 }
 
 template <class Cost>
@@ -220,16 +241,29 @@ Solution solve(std::int64_t length, std::int64_t pieces, Cost &&cost, Method met
 //
 // Throws std::invalid_argument unless 1 <= length <= cuts_max_length and 1 <= shortest <= longest.
 template <class Cost>
-Report check_inequality(std::int64_t length, Cost &&cost, Limits limits, Check check = Check::full()) {
+Report check_inequality(Goal goal, std::int64_t length, Cost &&cost, Limits limits, Check check = Check::full()) {
   auto ask = [&](std::int64_t begin, std::int64_t end) { return cost(begin, end); };
   detail::Callback callback{detail::call_cost<decltype(ask)>, &ask};
   cuts_Limits c_limits{limits.shortest, limits.longest};
   cuts_Check c_check = check.to_c();
   detail::Call call;
   cuts_ReportOrRefusal answer;
-  call.run([&] { answer = cuts_check_inequality(length, &c_limits, &c_check, &callback); });
+  call.run([&] {
+    answer = cuts_check_inequality_for(static_cast<cuts_Goal>(goal), length, &c_limits, &c_check, &callback);
+  });
   if (answer.kind == cuts_ReportOrRefusal_failed) detail::refuse(answer.failed);
   return detail::from_c(answer.ok);
+}
+
+template <class Cost>
+Report check_inequality(Goal goal, std::int64_t length, Cost &&cost, Check check = Check::full()) {
+  return cuts::check_inequality(goal, length, cost, Limits{}, check);
+}
+
+// With no goal, it's the inequality for the least total.
+template <class Cost>
+Report check_inequality(std::int64_t length, Cost &&cost, Limits limits, Check check = Check::full()) {
+  return cuts::check_inequality(Goal::least, length, cost, limits, check);
 }
 
 template <class Cost>

@@ -8,6 +8,7 @@
 #include "expect.hpp"
 
 using cuts::Check;
+using cuts::Goal;
 using cuts::Limits;
 using cuts::Method;
 using std::int64_t;
@@ -15,9 +16,9 @@ using std::int64_t;
 // Returns the total, once it has checked the pieces, and that the calls are within the method's bound.
 template <class Cost>
 static cuts::Wide run(const char *name, int64_t length, int64_t pieces, const Cost &cost, Method method,
-                      Check check = Check::skip(), Limits limits = {}) {
+                      Check check = Check::skip(), Limits limits = {}, Goal goal = Goal::least) {
   auto start = std::chrono::steady_clock::now();
-  auto solution = cuts::solve(length, pieces, only_within(limits, cost), method, limits, check);
+  auto solution = cuts::solve(goal, length, pieces, only_within(limits, cost), method, limits, check);
   std::chrono::duration<double> time = std::chrono::steady_clock::now() - start;
   std::printf("%-16s method %d, n = %7ld, k = %6ld: %9ld + %9ld calls in %.2f s\n", name, static_cast<int>(method),
               length, pieces, solution.checking_calls, solution.solving_calls, time.count());
@@ -115,6 +116,26 @@ static void limited_pieces_are_as_fast(const SquaredSum &squares) {
   run("erratic, limited", million, 3001, erratic, Method::penalty_search, Check::skip(), {100, 1000});
 }
 
+static void the_greatest_total_is_as_fast() {
+  // Each item is 1, and a piece scores its sum times the sum of all the items after it.
+  auto split_score = [](int64_t begin, int64_t end) { return (end - begin) * (100'000 - end); };
+  for (auto method : {Method::divide_and_conquer, Method::penalty_search}) {
+    auto solution = cuts::solve(Goal::greatest, 100'000, 200, split_score, method, Check::sample(100'000));
+    EXPECT(solution.total() == 4'975'000'000 && solution.bounds.size() == 201);
+    for (int64_t i = 0; i <= 200; i++) EXPECT(solution.bounds[i] == 500 * i);
+    EXPECT(solution.verdict == cuts::Verdict::assumed && solution.method == method);
+  }
+
+  // A single item scores the least that it can, which has no opposite in 64 bits.
+  constexpr int64_t million = 1'000'000;
+  auto concave = [](int64_t size) { return INT64_MIN + (size - 1) * (2 * million - size); };
+  auto score = [&](int64_t begin, int64_t end) { return concave(end - begin); };
+  EXPECT(run("greatest", million, 700'001, score, Method::penalty_search, Check::sample(10'000), {}, Goal::greatest) ==
+         even_total(million, 700'001, concave));
+  run("erratic greatest", 30'000, 70, erratic, Method::divide_and_conquer, Check::skip(), {}, Goal::greatest);
+  run("erratic greatest", million, 3001, erratic, Method::penalty_search, Check::skip(), {100, 1000}, Goal::greatest);
+}
+
 int main() {
   constexpr int64_t million = 1'000'000;
   std::mt19937_64 random(1);
@@ -157,4 +178,5 @@ int main() {
   run("erratic extremes", million, 300'001, erratic, Method::penalty_search);
 
   limited_pieces_are_as_fast(squares);
+  the_greatest_total_is_as_fast();
 }

@@ -184,6 +184,64 @@ static void tells_nothing_fits_from_other_refusals() {
   EXPECT(throws<std::invalid_argument>([] { solve_within(8, 3, digits, {1, 2}); }));
 }
 
+// A piece of 3 1 4 1 5 9 2 6 scores its sum times the sum of all the items after it.
+static int64_t split_score(int64_t begin, int64_t end) {
+  static const int64_t sums[]{0, 3, 4, 8, 9, 14, 23, 25, 31};
+  return (sums[end] - sums[begin]) * (sums[8] - sums[end]);
+}
+
+static Bounds positions(const std::optional<cuts::Violation> &violation) {
+  auto [a, b, c, d] = violation.value();
+  return {a, b, c, d};
+}
+
+static void finds_the_greatest_total() {
+  constexpr auto greatest = cuts::Goal::greatest;
+  int64_t calls = 0;
+  auto best = cuts::solve(greatest, 8, 3, [&](int begin, int end) { return ++calls, split_score(begin, end); }, method);
+  EXPECT(best.total() == 310 && (best.bounds == Bounds{0, 4, 6, 8} || best.bounds == Bounds{0, 5, 6, 8}));
+  EXPECT(best.verdict == cuts::Verdict::holds && best.method == method);
+  EXPECT(best.checking_calls == 36 && best.checking_calls + best.solving_calls == calls);
+
+  auto limited = cuts::solve(greatest, 8, 3, split_score, method, cuts::Limits::at_most(3), cuts::Check::skip());
+  EXPECT(limited.bounds == Bounds{0, 3, 6, 8} && limited.total() == 304 && limited.verdict == cuts::Verdict::assumed);
+  EXPECT(cuts::solve(greatest, 8, 3, split_score, method, cuts::Check::skip()).checking_calls == 0);
+  EXPECT(throws<cuts::NothingFits>([] { cuts::solve(greatest, 8, 3, split_score, method, {1, 2}); }));
+
+  auto violated = cuts::solve(greatest, 8, 3, digits, method, {2, 4});
+  EXPECT(positions(violated.violation) == Bounds{0, 1, 3, 4} && violated.method == cuts::Method::plain);
+  EXPECT(violated.bounds == Bounds{0, 2, 4, 8} && violated.total() == 525);
+
+  for (int64_t score : {INT64_MIN, INT64_MAX}) {
+    auto constant = [=](int64_t, int64_t) { return score; };
+    EXPECT(cuts::solve(greatest, 9, 5, constant, method).wide_total == cuts::Wide{score} * 5);
+  }
+}
+
+static void the_least_total_is_the_default() {
+  for (const auto &least : {cuts::solve(cuts::Goal::least, 8, 3, split_score, method),
+                            cuts::solve(8, 3, split_score, method), cuts::solve(8, 3, split_score, method, {})}) {
+    EXPECT(positions(least.violation) == Bounds{0, 1, 2, 3} && least.total() == 111);
+  }
+}
+
+static void checks_for_either_goal() {
+  constexpr auto greatest = cuts::Goal::greatest;
+  auto holding = cuts::check_inequality(greatest, 8, split_score);
+  EXPECT(holding.verdict == cuts::Verdict::holds && holding.checking_calls == 36);
+  EXPECT(positions(cuts::check_inequality(greatest, 8, digits).violation) == Bounds{0, 1, 2, 3});
+  EXPECT(positions(cuts::check_inequality(greatest, 8, digits, {2, 4}).violation) == Bounds{0, 1, 3, 4});
+  EXPECT(cuts::check_inequality(greatest, 8, digits, cuts::Check::skip()).verdict == cuts::Verdict::assumed);
+  EXPECT(cuts::check_inequality(cuts::Goal::least, 8, digits).verdict == cuts::Verdict::holds);
+
+  // cuts.h's own check, which takes no goal.
+  auto cost = digits;
+  cuts::detail::Callback callback{cuts::detail::call_cost<SquaredSum>, &cost};
+  cuts_Limits limits{1, 8};
+  cuts_Check full = cuts::Check::full().to_c();
+  EXPECT(cuts_check_inequality(8, &limits, &full, &callback).ok.verdict.kind == cuts_Verdict_holds);
+}
+
 // The library stops at a method that doesn't exist, as it would at a failed guard.
 static void reports_a_call_that_stopped() {
   EXPECT(throws<std::runtime_error>([] { cuts::solve(8, 3, digits, static_cast<cuts::Method>(3)); }));
@@ -261,6 +319,7 @@ static void threads_may_call_at_once() {
 int main() {
   checks_without_cutting();
   checks_within_limits();
+  checks_for_either_goal();
   for (auto each : {cuts::Method::plain, cuts::Method::divide_and_conquer, cuts::Method::penalty_search}) {
     method = each;
     returns_bounds_total_and_calls();
@@ -273,6 +332,8 @@ int main() {
     refuses_an_impossible_request();
     keeps_to_limits();
     tells_nothing_fits_from_other_refusals();
+    finds_the_greatest_total();
+    the_least_total_is_the_default();
     reports_a_call_that_stopped();
     takes_the_longest_sequence();
     passes_on_what_the_cost_function_throws();
