@@ -46,13 +46,14 @@ The cost function has to give the same answer whenever it's asked about the same
 | `checking_calls`, `solving_calls` | How often the checker and the method called your function. |
 
 hosts/cpp/example.cpp is a small caller that compares the methods. It reads n, k and n numbers, and
-takes the shortest piece and then the longest as optional arguments:
+takes `--greatest`, then the shortest piece and then the longest as optional arguments:
 ```sh
 c++ -std=c++17 -O2 -Idist/c hosts/cpp/example.cpp dist/c/cuts_rt.o dist/c/libcuts.a -pthread -o dist/example
 echo 8 3  3 1 4 1 5 9 2 6 | dist/example      # every method's total is 341
 echo 8 3  3 1 4 -9 5 9 2 6 | dist/example     # a violation at 0 1 3 4, and a total of 149
 echo 8 3  3 1 4 1 5 9 2 6 | dist/example 1 3  # every method's total is 353
 echo 8 3  3 1 4 1 5 9 2 6 | dist/example 1 2  # NIE
+echo 8 3  3 1 4 1 5 9 2 6 | dist/example --greatest  # a violation at 0 1 2 3, and a total of 739
 ```
 
 ## Limits on a piece

@@ -78,12 +78,22 @@ plain: total 353, bounds 0 3 6 8, 21 + 10 calls
 divide and conquer: total 353, bounds 0 3 6 8, 21 + 10 calls
 penalty search: total 353, bounds 0 3 6 8, 21 + 10 calls
 NIE
+plain: total 739, bounds 0 1 2 8, 6 + 36 calls
+  violation at 0 1 2 3, so the plain method was used
+divide and conquer: total 739, bounds 0 1 2 8, 6 + 36 calls
+  violation at 0 1 2 3, so the plain method was used
+penalty search: total 739, bounds 0 1 2 8, 6 + 36 calls
+  violation at 0 1 2 3, so the plain method was used
 END
 
 echo 8 4  3 1 4 1 5 9 2 6 | dist/example 2 | grep -c 'total 301, bounds 0 2 4 6 8' | grep -qx 3
+echo 8 3  3 1 4 1 5 9 2 6 | dist/example --greatest 1 3 | grep -c 'total 405,' | grep -qx 3
+echo 8 3  3 1 4 1 5 9 2 6 | dist/example --greatest 1 2 > dist/example.txt
+echo NIE | diff - dist/example.txt
 
 # Only nothing fitting is an answer. Any other refusal is an error.
-for arguments in 0 '3 2' 2x '1 9223372036854775808' '1 3 5'; do
+for arguments in 0 '3 2' 2x '1 9223372036854775808' '1 3 5' \
+  '1 3 --greatest' '1 --greatest' '--greatest --greatest' '--greatest 1 3 5'; do
   status=0
   echo 8 3  3 1 4 1 5 9 2 6 | dist/example $arguments > dist/example.txt 2> dist/refusal.txt || status=$?
   if [ $status != 1 ] || [ -s dist/example.txt ] || ! grep -q '^example: ' dist/refusal.txt; then

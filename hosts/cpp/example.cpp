@@ -1,7 +1,8 @@
 // Reads n, k and then n numbers, and cuts them into k pieces by each method. A piece costs the
 // square of its sum, which keeps the quadrangle inequality as long as no number is negative.
 //
-// The optional arguments are the shortest piece and then the longest. If nothing fits, it prints NIE.
+// The optional arguments are --greatest, which asks for the greatest total, then the shortest piece, and
+// then the longest. If nothing fits, it prints NIE.
 #include <charconv>
 #include <cstring>
 #include <iostream>
@@ -34,7 +35,14 @@ static void print(const char *name, const cuts::Solution &solution) {
 }
 
 int main(int count, char **arguments) try {
-  if (count > 3) throw std::invalid_argument("expected at most two arguments, the shortest piece and the longest");
+  auto goal = cuts::Goal::least;
+  if (count > 1 && std::strcmp(arguments[1], "--greatest") == 0) {
+    goal = cuts::Goal::greatest;
+    count--;
+    arguments++;
+  }
+
+  if (count > 3) throw std::invalid_argument("expected at most [--greatest] [shortest [longest]], in that order");
   cuts::Limits limits;
   if (count > 1) limits.shortest = parse_limit(arguments[1]);
   if (count > 2) limits.longest = parse_limit(arguments[2]);
@@ -51,9 +59,9 @@ int main(int count, char **arguments) try {
     return square;
   };
 
-  print("plain", cuts::solve(length, pieces, cost, cuts::Method::plain, limits));
-  print("divide and conquer", cuts::solve(length, pieces, cost, cuts::Method::divide_and_conquer, limits));
-  print("penalty search", cuts::solve(length, pieces, cost, cuts::Method::penalty_search, limits));
+  print("plain", cuts::solve(goal, length, pieces, cost, cuts::Method::plain, limits));
+  print("divide and conquer", cuts::solve(goal, length, pieces, cost, cuts::Method::divide_and_conquer, limits));
+  print("penalty search", cuts::solve(goal, length, pieces, cost, cuts::Method::penalty_search, limits));
 } catch (const cuts::NothingFits &) {
   std::cout << "NIE\n";
 } catch (const std::exception &error) {
