@@ -9,11 +9,12 @@ import ./src/allowed
 import ./src/goal as goals { mirror }
 import ./src/layers
 import ./src/penalty_search
+import ./src/proofs/goal { mirrored_total }
 import ./src/proofs/partitions { only_fitting_pieces_partition }
 import ./src/quadrangle
 import ./src/rules {
-  allows_every_stretch, has_no_partition, is_partition, keeps_inequality_for, log2, none_is_better,
-  total_of,
+  allows_every_stretch, has_no_partition, is_partition, keeps_inequality, keeps_inequality_for,
+  none_is_cheaper, log2, none_is_better, total_of,
 }
 import ./src/sequence as sequences { Length, Sequence }
 
@@ -170,10 +171,7 @@ pub fn solve(length: Int, pieces: Int, options: Options, cost: fn(Int, Int) -> I
   checking_calls = sequence.calls
 
   method: Method = if verdict is :violated(_) { :plain } else { options.method }
-  bounds = match options.goal {
-    :least => cut_for_least(edit sequence, pieces, method, cost)
-    :greatest => cut_for_least(edit sequence, pieces, method, (b, e) => mirror(cost(b, e)))
-  }
+  bounds = cut(edit sequence, options.goal, pieces, method, cost)
 
   total = sequence.total(bounds, cost)
   Solution {
@@ -240,12 +238,72 @@ fn judge_for_least(edit sequence: Sequence, check: Check, cost: fn(Int, Int) -> 
   }
 }
 
+fn cut(
+  edit sequence: Sequence,
+  goal: Goal,
+  pieces: Int,
+  method: Method,
+  cost: fn(Int, Int) -> Int,
+) -> List<Int> {
+  spec length = old sequence.length
+  spec limits = old sequence.limits
+
+  proved require 1 <= pieces <= sequence.length and sequence.limits.fit(sequence.length, pieces)
+  claim is_partition(result, length, pieces, limits)
+  spec is_justified = method is :plain or keeps_inequality_for(goal, length, limits, cost)
+  claim if is_justified {
+    none_is_better(goal, total_of(result, cost), length, pieces, limits, cost)
+  }
+
+  if goal is :least { return cut_for_least(edit sequence, pieces, method, cost) }
+
+  bounds = cut_for_least(edit sequence, pieces, method, (b, e) => mirror(cost(b, e)))
+  prove if keeps_inequality_for(goal, length, limits, cost) {
+    keeps_inequality(length, limits, (b, e) => mirror(cost(b, e)))
+  }
+
+  prove if is_justified {
+    none_is_cheaper(
+      total_of(bounds, (b, e) => mirror(cost(b, e))),
+      length,
+      pieces,
+      limits,
+      (b, e) => mirror(cost(b, e)),
+    )
+  }
+
+  proof mirrored_total(bounds, length, pieces, limits, cost, (b, e) => mirror(cost(b, e)))
+  prove total_of(bounds, (b, e) => mirror(cost(b, e))) == -pieces - total_of(bounds, cost)
+  prove every other: List<Int> {
+    if is_partition(other, length, pieces, limits) {
+      total_of(other, (b, e) => mirror(cost(b, e))) == -pieces - total_of(other, cost)
+    }
+  } by {
+    mirrored_total(other, length, pieces, limits, cost, (b, e) => mirror(cost(b, e)))
+  }
+
+  prove if is_justified {
+    none_is_better(:greatest, total_of(bounds, cost), length, pieces, limits, cost)
+  }
+
+  bounds
+}
+
 fn cut_for_least(
   edit sequence: Sequence,
   pieces: Int,
   method: Method,
   cost: fn(Int, Int) -> Int,
 ) -> List<Int> {
+  spec length = old sequence.length
+  spec limits = old sequence.limits
+
+  proved require 1 <= pieces <= sequence.length and sequence.limits.fit(sequence.length, pieces)
+  claim is_partition(result, length, pieces, limits)
+  claim if method is :plain or keeps_inequality(length, limits, cost) {
+    none_is_cheaper(total_of(result, cost), length, pieces, limits, cost)
+  }
+
   match method {
     :plain => layers.partition(edit sequence, pieces, :plainly, cost)
     :divide_and_conquer => layers.partition(edit sequence, pieces, :by_halves, cost)
