@@ -258,6 +258,8 @@ fn cut(
   if goal is :least { return cut_for_least(edit sequence, pieces, method, cost) }
 
   bounds = cut_for_least(edit sequence, pieces, method, (b, e) => mirror(cost(b, e)))
+
+  // Mirroring turns the inequality round, so these are the cheapest pieces by the mirrored costs.
   prove if keeps_inequality_for(goal, length, limits, cost) {
     keeps_inequality(length, limits, (b, e) => mirror(cost(b, e)))
   }
@@ -272,6 +274,7 @@ fn cut(
     )
   }
 
+  // It turns the order of the totals round too.
   proof mirrored_total(bounds, length, pieces, limits, cost, (b, e) => mirror(cost(b, e)))
   prove total_of(bounds, (b, e) => mirror(cost(b, e))) == -pieces - total_of(bounds, cost)
   prove every other: List<Int> {

@@ -262,7 +262,6 @@ fn trace_back(rows: [Row], end: Int, limits: Limits) -> List<Int> {
   for count in reverse 2..rows.size + 2 {
     invariant covers(rows, count - 2, bounds[count - 1], limits) and bounds[count - 1] <= end
     invariant traced(rows[..count - 2], bounds[count - 1]) + bounds[count..] == traced(rows, end)
-    invariant every at in count - 1..rows.size + 1 { 0 <= bounds[at] < bounds[at + 1] <= end }
 
     row = rows[count - 2]
     bounds[count - 1] = row.begins[bounds[count] - row.first]

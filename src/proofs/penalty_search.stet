@@ -226,12 +226,12 @@ proof fn place_is_possible(
   Place { depth, x, y, full_x, full_y, .. } = triangle.place(penalty, point, cost)
   heights_add_up(triangle, penalty, point, cost)
 
-  // Neither the point nor the chord's far end is below either line.
+  // Neither the point nor the chord's far end is below the first line.
   favored_scores_least(triangle.high, triangle.few, point, length, limits, cost)
   favored_scores_least(triangle.high, triangle.few, triangle.many, length, limits, cost)
-  favored_scores_least(triangle.low, triangle.many, point, length, limits, cost)
 
-  // The same goes for the chord's other end.
+  // The same goes for the other line, with the point and the chord's other end.
+  favored_scores_least(triangle.low, triangle.many, point, length, limits, cost)
   favored_scores_least(triangle.low, triangle.many, triangle.few, length, limits, cost)
 
   if depth > 0 {
