@@ -6,7 +6,7 @@ on the quadrangle inequality, which says that for all positions a < b < c < d,
     cost(a, c) + cost(b, d) <= cost(a, d) + cost(b, c)
 
 The library checks that first. If it finds a violation, it reports the four positions and uses the
-plain method. You may also limit how short and how long a piece can be.
+plain method. You may also limit how short and how long a piece can be, or ask for the greatest total.
 
 ## Using it
 Save this as mine.cpp:
@@ -56,6 +56,20 @@ echo 8 3  3 1 4 1 5 9 2 6 | dist/example 1 2  # NIE
 echo 8 3  3 1 4 1 5 9 2 6 | dist/example --greatest  # a violation at 0 1 2 3, and a total of 739
 ```
 
+## The greatest total
+Give `cuts::Goal::greatest` as the first argument, and the scores just as the task states them. It works
+with every method, every check and any limits. The default is `cuts::Goal::least`.
+```cpp
+auto solution = cuts::solve(cuts::Goal::greatest, n, k, score, method);
+auto report = cuts::check_inequality(cuts::Goal::greatest, n, score);
+```
+The total is the sum of your scores, and the inequality is the other way round:
+
+    cost(a, c) + cost(b, d) >= cost(a, d) + cost(b, c)
+
+The checks, the verdict and the fast methods then go by this one, and a violation is four positions
+where the left side is strictly smaller. The refusals and the limits on calls are the same.
+
 ## Limits on a piece
 Give `cuts::Limits` after the method, in items and inclusive. A stretch within them is *allowed*, and
 with no limits every stretch is.
@@ -100,7 +114,7 @@ The last argument, after any limits, says how hard to look for a violation.
 | `sample(count, seed)` | 4 for each of `count` random quadrangles of allowed stretches | It's `assumed`, unless a full check was no dearer and was made instead. |
 | `skip()` | None | It's `assumed`. |
 
-**If the verdict is `assumed`, a fast method's answer is only the cheapest if the inequality really
+**If the verdict is `assumed`, a fast method's answer is only the best if the inequality really
 holds.** A sample easily misses a fault that's confined to a few stretches, such as those that begin
 at 0. And a violation in a long sequence costs you the plain method's time. If you can't wait, get
 just the verdict. `cuts::check_inequality(n, cost)` returns the `verdict`, `violation` and
@@ -109,8 +123,8 @@ only a bad length or bad limits.
 
 ## What's proved
 These hold of the functions that cuts.hpp calls, for every length, number of pieces, pair of limits,
-method and check. They assume that your cost function returns and keeps to its answers, and that the
-call doesn't run out of memory or stack.
+method, check and goal. They assume that your cost function returns and keeps to its answers, and that
+the call doesn't run out of memory or stack. For the greatest total, the inequality is the reversed one.
 - A call gives exactly k allowed pieces that cover the sequence, even if costs tie or the inequality
   is false. It's refused only for one of the four reasons above. It can't loop forever.
 - You're told that nothing fits exactly when n, k and the limits are valid, and no k allowed pieces
@@ -118,10 +132,10 @@ call doesn't run out of memory or stack.
 - The total is the sum of those pieces' costs.
 - No sum overflows and no index is out of range, whatever 64-bit costs you give. The one exception is
   the count of calls, which would take 2⁶³ of them.
-- No other k allowed pieces cost less, if the plain method was used, the check was full or the inequality
-  holds. So all methods agree on the total whenever it holds.
+- No other k allowed pieces total less, or more if you asked for the greatest, if the plain method was
+  used, the check was full or the inequality holds. So all methods agree on the total whenever it holds.
 - A reported violation is real, and its four stretches are allowed. The answer that comes with it is
-  the cheapest, and is marked as the plain method's. Any other answer is marked with the method that
+  the best, and is marked as the plain method's. Any other answer is marked with the method that
   you asked for.
 - A verdict of `holds` is true, and the full check always gives that or a violation.
 - The fast methods stay fast even if the inequality is false. With L as log₂ n rounded up, divide and
@@ -131,13 +145,14 @@ call doesn't run out of memory or stack.
   that's refused.
 - Every call of your function is counted once: in `checking_calls` until the check ends, and in
   `solving_calls` after it. The helper that counts them, `ask`, makes one call for each that it counts.
-  That the methods always hand it your function, and not one that answers for itself, is only tested.
+  That it's always handed your function, or for the greatest total one that calls yours once, is only
+  tested.
 - The check alone is refused only for a bad length or bad limits. What's said above of verdicts,
   violations, overflow, the stretches that are asked about and the count of calls holds of it too.
 
-The claims are on `solve` and `check_inequality` in hosts/c.stet and cuts.stet, and on `ask` in
-src/sequence.stet. Their terms are defined in src/rules.stet, and src/limits.stet says why 128 bits are
-enough.
+The claims are on `solve` and `check_inequality_for` in hosts/c.stet, on `solve` and `check_inequality`
+in cuts.stet, and on `ask` in src/sequence.stet. Their terms are defined in src/rules.stet, and
+src/limits.stet says why 128 bits are enough.
 
 ## What's checked at run time
 Indexes and sums are still checked as the library runs, wherever the compiler doesn't see for itself
@@ -151,6 +166,7 @@ that your function keeps to its answers.
   than its limit.
 - That the check alone returns just what cutting would, and that limits which allow every stretch
   change nothing.
+- That the greatest total gets the cuts, verdict and call counts that flipping every sign by hand would.
 - Which of the first three refusals is given, and when a sample becomes a full check.
 - That the method that's named is the one that ran, and so that a violation gets the very cuts that
   the plain method gives.
