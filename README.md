@@ -130,23 +130,23 @@ the call doesn't run out of memory or stack. For the greatest total, the inequal
 - You're told that nothing fits exactly when n, k and the limits are valid, and no k allowed pieces
   cover the sequence.
 - The total is the sum of those pieces' costs.
-- No sum overflows and no index is out of range, whatever 64-bit costs you give. The one exception is
-  the count of calls, which would take 2⁶³ of them.
-- No other k allowed pieces total less, or more if you asked for the greatest, if the plain method was
-  used, the check was full or the inequality holds. So all methods agree on the total whenever it holds.
+- No sum in the library overflows and no index is out of range, whatever 64-bit costs you give. Only
+  the count of calls could overflow, after 2⁶³ calls.
+- The answer is the best if the plain method was used, the check was full or the inequality holds. That
+  is, no other k allowed pieces total less, or more if you asked for the greatest. So all methods agree
+  on the total whenever the inequality holds.
 - A reported violation is real, and its four stretches are allowed. The answer that comes with it is
   the best, and is marked as the plain method's. Any other answer is marked with the method that
   you asked for.
 - A verdict of `holds` is true, and the full check always gives that or a violation.
-- The fast methods stay fast even if the inequality is false. With L as log₂ n rounded up, divide and
-  conquer makes at most k n (L + 2) solving calls, and penalty search at most 100 n (L + 2), or
-  200 n (L + 2) if the limits rule out any stretch.
+- Unless a violation is found, a fast method makes few solving calls, even if the inequality is false.
+  With L as log₂ n rounded up, divide and conquer makes at most k n (L + 2), and penalty search at most
+  100 n (L + 2), or 200 n (L + 2) if the limits rule out any stretch. The check's calls are extra. If
+  it does find a violation, the plain method runs instead, and these bounds don't apply.
 - Your function is only asked about allowed stretches with 0 <= begin < end <= n, and never by a call
   that's refused.
 - Every call of your function is counted once: in `checking_calls` until the check ends, and in
-  `solving_calls` after it. The helper that counts them, `ask`, makes one call for each that it counts.
-  That it's always handed your function, or for the greatest total one that calls yours once, is only
-  tested.
+  `solving_calls` after it. So the counts are never too low. That they're never too high is only tested.
 - The check alone is refused only for a bad length or bad limits. What's said above of verdicts,
   violations, overflow, the stretches that are asked about and the count of calls holds of it too.
 
