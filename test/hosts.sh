@@ -101,3 +101,6 @@ for arguments in 0 '3 2' 2x '1 9223372036854775808' '1 3 5' \
     exit 1
   fi
 done
+
+compile example_tests
+dist/example_tests
