@@ -1,12 +1,18 @@
 // Runs the built small caller, dist/example, and looks at what it prints and how it exits.
+#include <fcntl.h>
 #include <sys/wait.h>
 #include <unistd.h>
 
+#include <functional>
+#include <numeric>
+#include <random>
+#include <regex>
 #include <sstream>
 #include <string>
 
 #include "expect.hpp"
 
+using std::int64_t;
 using std::string;
 
 struct Outcome {
@@ -31,7 +37,9 @@ static string read_all(FILE *file) {
   return text;
 }
 
-static Outcome run(const string &input, const string &command = "dist/example") {
+// `prepare` is called in the new process, just before the command.
+static Outcome run(const string &input, const string &command = "dist/example",
+                   const std::function<void()> &prepare = [] {}) {
   FILE *in = std::tmpfile(), *out = std::tmpfile();
   int errors[2];
   EXPECT(in && out && pipe(errors) == 0);
@@ -44,6 +52,7 @@ static Outcome run(const string &input, const string &command = "dist/example") 
     dup2(fileno(in), STDIN_FILENO);
     dup2(fileno(out), STDOUT_FILENO);
     dup2(errors[1], STDERR_FILENO);
+    prepare();
     execlp("sh", "sh", "-c", command.c_str(), nullptr);
     _exit(127);
   }
@@ -60,17 +69,22 @@ static Outcome run(const string &input, const string &command = "dist/example") 
   return outcome;
 }
 
-// Whether the run succeeded, and every method gave this total and these bounds.
-static bool answers(const Outcome &outcome, const string &total, const string &bounds) {
+// Whether the run succeeded, and every method gave this total and any bounds that are given.
+static bool answers(const Outcome &outcome, const string &total, const string &bounds = "") {
+  string expected = ": total " + total + ", bounds " + (bounds.empty() ? "" : bounds + ", ");
   std::istringstream lines(outcome.output);
   string line;
   for (string method : {"plain", "divide and conquer", "penalty search"}) {
     do {
       if (!std::getline(lines, line)) return false;
     } while (line.find("  violation at ") == 0);
-    if (line.find(method + ": total " + total + ", bounds " + bounds + ", ") != 0) return false;
+    if (line.find(method + expected) != 0) return false;
   }
   return outcome.status == 0 && outcome.errors.empty();
+}
+
+static bool is_error(const Outcome &outcome) {
+  return outcome.status == 1 && outcome.output.empty() && outcome.errors.find("example: ") == 0;
 }
 
 static void only_whole_numbers_are_read() {
@@ -99,11 +113,106 @@ static void signs_zeros_and_any_white_space_are_fine() {
   EXPECT(answers(run("3 2 1 2 3"), "18", "0 2 3"));
 }
 
+// The numbers in the text, if it's n, k and exactly n whole numbers. A negative n counts as no items,
+// and is left for the library to refuse.
+static std::optional<std::vector<int64_t>> numbers_in(const string &text) {
+  static const std::regex any_word("[^ \t\n\v\f\r]+"), whole_number("([+-]?)0*([0-9]{1,19})");
+  std::vector<int64_t> numbers;
+  for (std::sregex_iterator word(text.begin(), text.end(), any_word), end; word != end; ++word) {
+    std::smatch parts;
+    if (!std::regex_match((*word)[0].first, (*word)[0].second, parts, whole_number)) return std::nullopt;
+    cuts::Wide number = cuts::Wide{std::stoull(parts[2])} * (parts[1] == "-" ? -1 : 1);
+    if (number < INT64_MIN || number > INT64_MAX) return std::nullopt;
+    numbers.push_back(number);
+  }
+  if (numbers.size() < 2 || std::max<int64_t>(numbers[0], 0) != int64_t(numbers.size()) - 2) return std::nullopt;
+  return numbers;
+}
+
+// The least total for n, k and the items, unless k is out of range or a sum or the total is too large.
+static std::optional<int64_t> least_total(const std::vector<int64_t> &numbers) try {
+  auto items = numbers.begin() + 2;
+  auto cost = [&](int64_t begin, int64_t end) {
+    auto sum = std::accumulate(items + begin, items + end, cuts::Wide{0});
+    if (sum < -3'037'000'499 || sum > 3'037'000'499) throw std::overflow_error("too large");
+    return int64_t(sum * sum);
+  };
+  return cuts::solve(numbers[0], numbers[1], cost, cuts::Method::plain).total();
+} catch (const std::exception &) {
+  return std::nullopt;
+}
+
+// Up to five items, spelled and spaced in any way. Often there are too few or too many of them, or a
+// few bytes are changed.
+static string draw_input(std::mt19937 &random) {
+  auto one_of = [&](std::vector<string> choices) { return choices[random() % choices.size()]; };
+  auto space = [&] { return one_of({" ", " ", "  ", "\t", "\n", "\r\n", "\n\n", "\v", "\f"}); };
+  auto zeros = [&] { return one_of({"", "", "", "0", string(30, '0')}); };
+
+  int length = 1 + random() % 5, pieces = 1 + random() % length;
+  string text = one_of({"", space()});
+  for (int number : {length, pieces}) text += one_of({"", "+"}) + zeros() + std::to_string(number) + space();
+
+  int items = random() % 4 ? length : random() % 8;
+  for (int i = 0; i < items; i++) {
+    if (i > 0) text += space();
+    text += one_of({"", "", "+", "-"}) + zeros();
+    text += random() % 20 ? std::to_string(random() % 1000)
+                          : one_of({"3037000499", "3037000500", "9223372036854775807", "9223372036854775808",
+                                    "9223372036854775809", "18446744073709551617"});
+  }
+  text += one_of({"", space()});
+
+  for (int changes = random() % 3; changes > 0; changes--) {
+    string bytes = one_of({"", " ", "+", "-", ".", ",", "e", "x", "7", string(1, '\0'), string(1, char(random()))});
+    auto at = random() % (text.size() + 1);
+    text.replace(at, random() % 2, bytes);
+  }
+  return text;
+}
+
+static void any_input_gets_its_own_answer_or_an_error() {
+  std::mt19937 random(1);
+  int answered = 0, malformed = 0;
+  for (int i = 0; i < 3000; i++) {
+    string input = draw_input(random);
+    auto outcome = run(input);
+    auto numbers = numbers_in(input);
+    if (!numbers) {
+      EXPECT(outcome == input_error);
+      malformed++;
+    } else if (auto total = least_total(*numbers)) {
+      EXPECT(answers(outcome, std::to_string(*total)));
+      answered++;
+    } else {
+      EXPECT(is_error(outcome) && outcome.errors != input_error.errors);
+    }
+  }
+  EXPECT(answered > 500 && malformed > 500);
+}
+
+// What wasn't read might have been more digits or more items, wherever the reading stopped.
+static void a_failed_read_is_not_the_end_of_the_input() {
+  string input = "3 2  1 2 345\n";
+  for (std::size_t size = 0; size <= input.size(); size++) {
+    // Reading this pipe fails once it's empty, since it's still open and can't wait.
+    auto fail_after_size = [&] {
+      int ends[2];
+      EXPECT(pipe2(ends, O_NONBLOCK) == 0 && write(ends[1], input.data(), size) == ssize_t(size));
+      dup2(ends[0], STDIN_FILENO);
+    };
+    EXPECT(is_error(run(input, "dist/example", fail_after_size)));
+    EXPECT(is_error(run(input, "dist/example 1 1", fail_after_size)));
+  }
+}
+
 int main() {
   std::atexit([] { std::fwrite(last_run.data(), 1, last_run.size(), stderr); });
   only_whole_numbers_are_read();
   nothing_may_follow_the_last_item();
   bad_input_is_an_error_even_if_nothing_fits();
   signs_zeros_and_any_white_space_are_fine();
+  any_input_gets_its_own_answer_or_an_error();
+  a_failed_read_is_not_the_end_of_the_input();
   last_run.clear();
 }
