@@ -55,6 +55,9 @@ echo 8 3  3 1 4 1 5 9 2 6 | dist/example 1 3  # every method's total is 353
 echo 8 3  3 1 4 1 5 9 2 6 | dist/example 1 2  # NIE
 echo 8 3  3 1 4 1 5 9 2 6 | dist/example --greatest  # a violation at 0 1 2 3, and a total of 739
 ```
+Each number is an optional `+` or `-` and then decimal digits, and fits in a signed 64-bit number. White
+space separates them, and nothing else may follow the nth item. Any other input is an error, which is a
+message on standard error and exit status 1, and nothing goes to standard output.
 
 ## The greatest total
 Give `cuts::Goal::greatest` as the first argument, and the scores just as the task states them. It works

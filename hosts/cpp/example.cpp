@@ -3,16 +3,28 @@
 //
 // The optional arguments are --greatest, which asks for the greatest total, then the shortest piece, and
 // then the longest. If nothing fits, it prints NIE.
+#include <cctype>
 #include <charconv>
+#include <cstdio>
 #include <cstring>
 #include <iostream>
 
 #include "cuts.hpp"
 
+static const char bad_input[] = "expected n, k and then n whole numbers";
+
 static std::int64_t read_number() {
   std::int64_t number;
-  if (!(std::cin >> number)) throw std::invalid_argument("expected n, k and then n whole numbers");
+  if (!(std::cin >> number)) throw std::invalid_argument(bad_input);
+  // >> stops wherever the digits do, even in the middle of a word such as 1e9.
+  if (!std::cin.eof() && !std::isspace(std::cin.peek())) throw std::invalid_argument(bad_input);
   return number;
+}
+
+static void read_end() {
+  if (char extra; std::cin >> extra) throw std::invalid_argument(bad_input);
+  // std::cin takes a failed read for the end of the input.
+  if (std::ferror(stdin)) throw std::runtime_error("the input couldn't be read");
 }
 
 static std::int64_t parse_limit(const char *text) {
@@ -51,6 +63,7 @@ int main(int count, char **arguments) try {
   auto pieces = read_number();
   std::vector<cuts::Wide> sums{0};
   for (std::int64_t i = 0; i < length; i++) sums.push_back(sums.back() + read_number());
+  read_end();
 
   auto cost = [&](std::int64_t begin, std::int64_t end) {
     cuts::Wide sum = sums[end] - sums[begin];
