@@ -26,6 +26,7 @@ struct Outcome {
 
 static const Outcome input_error{1, "", "example: expected n, k and then n whole numbers\n"};
 static const Outcome nothing_fits{0, "NIE\n", ""};
+static const string write_error = "example: the answer couldn't be written\n";
 
 // For a failure's report, since the same line may check many runs.
 static string last_run;
@@ -206,6 +207,13 @@ static void a_failed_read_is_not_the_end_of_the_input() {
   }
 }
 
+static void a_full_or_closed_output_is_an_error() {
+  for (auto command : {"dist/example > /dev/full", "dist/example 1 1 > /dev/full", "dist/example >&-",
+                       "dist/example 1 1 >&-"}) {
+    EXPECT(run("3 2  1 2 3\n", command) == Outcome{1, "", write_error});
+  }
+}
+
 int main() {
   std::atexit([] { std::fwrite(last_run.data(), 1, last_run.size(), stderr); });
   only_whole_numbers_are_read();
@@ -214,5 +222,6 @@ int main() {
   signs_zeros_and_any_white_space_are_fine();
   any_input_gets_its_own_answer_or_an_error();
   a_failed_read_is_not_the_end_of_the_input();
+  a_full_or_closed_output_is_an_error();
   last_run.clear();
 }
