@@ -102,5 +102,6 @@ for arguments in 0 '3 2' 2x '1 9223372036854775808' '1 3 5' \
   fi
 done
 
+echo 'int close(int file) { return -1; }' | cc -shared -fPIC -x c - -o dist/failing_close.so
 compile example_tests
 dist/example_tests

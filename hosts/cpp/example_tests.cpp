@@ -1,8 +1,10 @@
 // Runs the built small caller, dist/example, and looks at what it prints and how it exits.
 #include <fcntl.h>
+#include <sys/resource.h>
 #include <sys/wait.h>
 #include <unistd.h>
 
+#include <csignal>
 #include <functional>
 #include <numeric>
 #include <random>
@@ -214,6 +216,44 @@ static void a_full_or_closed_output_is_an_error() {
   }
 }
 
+// Runs the command with room for each multiple of `step` bytes, for all but one byte, and for them all.
+static void succeeds_only_with_room(const string &input, const string &command, std::size_t step = 1) {
+  auto with_room = [&](rlim_t room) {
+    return run(input, command, [&] {
+      rlimit limit{room, room};
+      EXPECT(std::signal(SIGXFSZ, SIG_IGN) != SIG_ERR && setrlimit(RLIMIT_FSIZE, &limit) == 0);
+    });
+  };
+
+  auto whole = run(input, command);
+  auto size = whole.output.size();
+  EXPECT(whole.status == 0 && size > 0 && with_room(size) == whole);
+  auto cut_at = [&](std::size_t room) { return Outcome{1, whole.output.substr(0, room), write_error}; };
+  EXPECT(with_room(size - 1) == cut_at(size - 1));
+  for (std::size_t room = 0; room < size; room += step) EXPECT(with_room(room) == cut_at(room));
+}
+
+static void losing_any_of_any_answer_is_an_error() {
+  string long_input = "2000 2000";
+  for (int i = 0; i < 2000; i++) long_input += " 1";
+
+  // The failure shows in a different call if the output is buffered by line, as a terminal's is, or not at all.
+  for (string command : {"dist/example", "stdbuf -oL dist/example", "stdbuf -o0 dist/example"}) {
+    succeeds_only_with_room("3 2  1 2 3\n", command);
+    succeeds_only_with_room("3 2  1 2 3\n", command + " 1 1");
+    succeeds_only_with_room("3 2  1 2 3\n", command + " --greatest", 7);  // with violations
+    succeeds_only_with_room(long_input, command + " 1 1", 1024);
+  }
+}
+
+// A network disk may only say that it's full when the file is closed. test/hosts.sh builds this stand-in.
+static void a_failure_on_closing_is_an_error() {
+  for (string arguments : {"", "1 1"}) {
+    auto outcome = run("3 2  1 2 3\n", "LD_PRELOAD=dist/failing_close.so dist/example " + arguments);
+    EXPECT(outcome.status == 1 && outcome.errors == write_error);
+  }
+}
+
 int main() {
   std::atexit([] { std::fwrite(last_run.data(), 1, last_run.size(), stderr); });
   only_whole_numbers_are_read();
@@ -223,5 +263,7 @@ int main() {
   any_input_gets_its_own_answer_or_an_error();
   a_failed_read_is_not_the_end_of_the_input();
   a_full_or_closed_output_is_an_error();
+  losing_any_of_any_answer_is_an_error();
+  a_failure_on_closing_is_an_error();
   last_run.clear();
 }
