@@ -22,8 +22,8 @@ way round in a call that asks for the greatest total. Every rule holds whichever
 9. The check alone gives the verdict, violation and count of checking calls that cutting would.
 10. A call that doesn't ask for the greatest total gets the least. That choice being there doesn't change
     its cuts, verdict, violation, call counts or speed.
-11. If the small caller exits with 0, its input was n, k and exactly n whole numbers, and its answer is
-    for those very numbers. It never takes input of that form for bad input.
+11. If the small caller exits with 0, its input was n, k and exactly n whole numbers, and all of the answer
+    for those very numbers was written. It never takes input of that form for bad input.
 
 ## Other rules
 - An empty sequence is refused, even for zero pieces. C++ gets `std::invalid_argument` for any refusal,
@@ -39,6 +39,8 @@ way round in a call that asks for the greatest total. Every rule holds whichever
   errors, with exit status 1. `--greatest` anywhere but first is such an error.
 - The small caller reads to the end of its input before it answers, so at a terminal I end with Ctrl-D.
   Input that can't be read to its end is an error.
+- If nothing reads the small caller's pipe any more, SIGPIPE ends it as it would any command, with no
+  message and a status that isn't 0. What was written before a write failed stays there.
 - Whatever the cost function throws is passed on. An unsigned cost above 2^63 - 1 is a
   `std::overflow_error`, a cost that isn't a whole number doesn't compile, and a failed allocation is a
   `std::bad_alloc` that leaks nothing, unless the call can finish without that memory. Any other stop

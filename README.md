@@ -57,7 +57,8 @@ echo 8 3  3 1 4 1 5 9 2 6 | dist/example --greatest  # a violation at 0 1 2 3, a
 ```
 Each number is an optional `+` or `-` and then decimal digits, and fits in a signed 64-bit number. White
 space separates them, and nothing else may follow the nth item. Any other input is an error, which is a
-message on standard error and exit status 1, and nothing goes to standard output.
+message on standard error and exit status 1, and nothing goes to standard output. An answer that can't
+be written in full is an error too, even if it's NIE.
 
 ## The greatest total
 Give `cuts::Goal::greatest` as the first argument, and the scores just as the task states them. It works
@@ -165,6 +166,8 @@ that your function keeps to its answers.
 ## What's only tested
 - All of hosts/cpp/cuts.hpp. That includes the exceptions, each allocation of a call failing in turn,
   the types of cost that mustn't compile, and calls from several threads.
+- All of the small caller. That includes drawn input, well formed or not, and reads and writes that fail
+  partway.
 - How many calls the plain method and the checks take, and that penalty search usually needs far fewer
   than its limit.
 - That the check alone returns just what cutting would, and that limits which allow every stretch

@@ -3,6 +3,8 @@
 //
 // The optional arguments are --greatest, which asks for the greatest total, then the shortest piece, and
 // then the longest. If nothing fits, it prints NIE.
+#include <unistd.h>
+
 #include <cctype>
 #include <charconv>
 #include <cstdio>
@@ -46,7 +48,14 @@ static void print(const char *name, const cuts::Solution &solution) {
   }
 }
 
-int main(int count, char **arguments) try {
+// A failed write doesn't always show in std::cout, and a network disk may only report one on closing.
+static void close_output() {
+  if (!std::cout.flush() || std::ferror(stdout) || close(STDOUT_FILENO) != 0) {
+    throw std::runtime_error("the answer couldn't be written");
+  }
+}
+
+static void answer(int count, char **arguments) try {
   auto goal = cuts::Goal::least;
   if (count > 1 && std::strcmp(arguments[1], "--greatest") == 0) {
     goal = cuts::Goal::greatest;
@@ -77,6 +86,11 @@ int main(int count, char **arguments) try {
   print("penalty search", cuts::solve(goal, length, pieces, cost, cuts::Method::penalty_search, limits));
 } catch (const cuts::NothingFits &) {
   std::cout << "NIE\n";
+}
+
+int main(int count, char **arguments) try {
+  answer(count, arguments);
+  close_output();
 } catch (const std::exception &error) {
   std::cerr << "example: " << error.what() << '\n';
   return 1;
