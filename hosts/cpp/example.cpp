@@ -19,7 +19,7 @@ static std::int64_t read_number() {
   std::int64_t number;
   if (!(std::cin >> number)) throw std::invalid_argument(bad_input);
   // >> stops wherever the digits do, even in the middle of a word such as 1e9.
-  if (!std::cin.eof() && !std::isspace(std::cin.peek())) throw std::invalid_argument(bad_input);
+  if (!std::cin.eof() && !std::isspace(std::cin.rdbuf()->sgetc())) throw std::invalid_argument(bad_input);
   return number;
 }
 
