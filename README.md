@@ -60,6 +60,12 @@ space separates them, and nothing else may follow the nth item. Any other input 
 message on standard error and exit status 1, and nothing goes to standard output. An answer that can't
 be written in full is an error too, even if it's NIE.
 
+A piece costs the square of its sum, and a cost has 64 bits. So the items are small enough if the total
+fits in a signed 64-bit number and every allowed stretch, in a best answer or not, has a sum from
+-3,037,000,499 to 3,037,000,499. Beyond that you get the right answer or an error. A limit on the
+longest piece can help: 1,000 items of 4,000,000 with k = 100 are an error with no limits, but are
+answered with the limits `1 700`.
+
 ## The greatest total
 Give `cuts::Goal::greatest` as the first argument, and the scores just as the task states them. It works
 with every method, every check and any limits. The default is `cuts::Goal::least`.

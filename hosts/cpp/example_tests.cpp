@@ -116,6 +116,22 @@ static void signs_zeros_and_any_white_space_are_fine() {
   EXPECT(answers(run("3 2 1 2 3"), "18", "0 2 3"));
 }
 
+static void sums_up_to_the_stated_limit_are_small_enough() {
+  EXPECT(answers(run("1 1  3037000499\n"), "9223372030926249001", "0 1"));
+  EXPECT(answers(run("1 1  -3037000499\n"), "9223372030926249001", "0 1"));
+  EXPECT(is_error(run("1 1  3037000500\n")));
+  EXPECT(is_error(run("1 1  -3037000500\n")));
+  EXPECT(is_error(run("2 2  3037000499 -3037000499\n")));  // Each cost fits, but the total doesn't.
+}
+
+static void a_limit_on_the_longest_piece_keeps_the_sums_small() {
+  string input = "1000 100", bounds = "0";
+  for (int i = 0; i < 1000; i++) input += " 4000000";
+  for (int end = 10; end <= 1000; end += 10) bounds += " " + std::to_string(end);
+  EXPECT(is_error(run(input)));
+  EXPECT(answers(run(input, "dist/example 1 700"), "160000000000000000", bounds));
+}
+
 // The numbers in the text, if it's n, k and exactly n whole numbers. A negative n counts as no items,
 // and is left for the library to refuse.
 static std::optional<std::vector<int64_t>> numbers_in(const string &text) {
@@ -260,6 +276,8 @@ int main() {
   nothing_may_follow_the_last_item();
   bad_input_is_an_error_even_if_nothing_fits();
   signs_zeros_and_any_white_space_are_fine();
+  sums_up_to_the_stated_limit_are_small_enough();
+  a_limit_on_the_longest_piece_keeps_the_sums_small();
   any_input_gets_its_own_answer_or_an_error();
   a_failed_read_is_not_the_end_of_the_input();
   a_full_or_closed_output_is_an_error();
