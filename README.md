@@ -126,10 +126,11 @@ The last argument, after any limits, says how hard to look for a violation.
 
 **If the verdict is `assumed`, a fast method's answer is only the best if the inequality really
 holds.** A sample easily misses a fault that's confined to a few stretches, such as those that begin
-at 0. And a violation in a long sequence costs you the plain method's time. If you can't wait, get
-just the verdict. `cuts::check_inequality(n, cost)` returns the `verdict`, `violation` and
-`checking_calls` that cutting would, and takes optional limits and a `Check` after the cost. It refuses
-only a bad length or bad limits.
+at 0. And a violation in a long sequence costs you the plain method's time and its O(k n) memory. With
+n = 40,000, k = 20,000, limits of 1 to 3 and squared sums, penalty search takes 5 MB, but one negative
+item makes that about 770 MB. If you can't spare the time or the memory, get just the verdict.
+`cuts::check_inequality(n, cost)` returns the `verdict`, `violation` and `checking_calls` that cutting
+would, and takes optional limits and a `Check` after the cost. It refuses only a bad length or bad limits.
 
 ## What's proved
 These hold of the functions that cuts.hpp calls, for every length, number of pieces, pair of limits,
