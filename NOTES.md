@@ -39,8 +39,7 @@ way round in a call that asks for the greatest total. Every rule holds whichever
   errors, with exit status 1. `--greatest` anywhere but first is such an error.
 - The small caller reads to the end of its input before it answers, so at a terminal I end with Ctrl-D.
   Input that can't be read to its end is an error.
-- If nothing reads the small caller's pipe any more, SIGPIPE ends it as it would any command, with no
-  message and a status that isn't 0. What was written before a write failed stays there.
+- If the small caller's output fails partway, what it had already written stays there.
 - Whatever the cost function throws is passed on. An unsigned cost above 2^63 - 1 is a
   `std::overflow_error`, a cost that isn't a whole number doesn't compile, and a failed allocation is a
   `std::bad_alloc` that leaks nothing, unless the call can finish without that memory. Any other stop

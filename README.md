@@ -58,7 +58,8 @@ echo 8 3  3 1 4 1 5 9 2 6 | dist/example --greatest  # a violation at 0 1 2 3, a
 Each number is an optional `+` or `-` and then decimal digits, and fits in a signed 64-bit number. White
 space separates them, and nothing else may follow the nth item. Any other input is an error, which is a
 message on standard error and exit status 1, and nothing goes to standard output. An answer that can't
-be written in full is an error too, even if it's NIE.
+be written in full is an error too, even if it's NIE. A pipe that nobody reads ends it by SIGPIPE, as it
+does any command.
 
 A piece costs the square of its sum, and a cost has 64 bits. So the items are small enough if the total
 fits in a signed 64-bit number and every allowed stretch, in a best answer or not, has a sum from
