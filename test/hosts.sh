@@ -56,8 +56,11 @@ for type in float double 'long double' Rounded __int128; do
   fi
 done
 
+# This runs beside the small caller's tests, to keep the script under a minute.
 compile large
-dist/large
+dist/large &
+large=$!
+trap wait EXIT
 
 # README.md's commands build this again, but without the warnings.
 compile example
@@ -105,3 +108,5 @@ done
 echo 'int close(int file) { return -1; }' | cc -shared -fPIC -x c - -o dist/failing_close.so
 compile example_tests
 dist/example_tests
+
+wait $large
