@@ -26,10 +26,13 @@ int main() {
   if (auto v = solution.violation) std::cout << v->a << ' ' << v->b << ' ' << v->c << ' ' << v->d;
 }
 ```
-Build the library once, and then your program, with gcc on Linux:
+Build the library once, with gcc on Linux:
 ```sh
 stet release hosts/c.stet --lib c --name cuts -o dist/c
 cc -O2 -c dist/c/cuts_rt.c -o dist/c/cuts_rt.o
+```
+Then build your program and run it:
+```sh
 c++ -std=c++17 -O2 -Ihosts/cpp -Idist/c mine.cpp dist/c/cuts_rt.o dist/c/libcuts.a -pthread -o dist/mine
 dist/mine
 ```
@@ -189,6 +192,6 @@ that your function keeps to its answers.
 - That a cost function that changes its answers still gets k allowed pieces.
 
 tests/ also compares the answers with trying every partition and every quadrangle, within every pair of
-limits on short sequences. test/hosts.sh builds the library and the examples by the commands above, and
-runs the C++ tests against that build, with up to a million items and with costs from both ends of the
+limits on short sequences. The scripts in test/ build the library and the examples by the commands above,
+and run the C++ tests against that build, with up to a million items and with costs from both ends of the
 64-bit range.

@@ -1,4 +1,5 @@
-// Runs the built small caller, dist/example, and looks at what it prints and how it exits.
+// Runs the small caller, and looks at what it prints and how it exits. test/small_caller.sh builds it in the
+// folder where this runs.
 #include <fcntl.h>
 #include <sys/resource.h>
 #include <sys/wait.h>
@@ -41,7 +42,7 @@ static string read_all(FILE *file) {
 }
 
 // `prepare` is called in the new process, just before the command.
-static Outcome run(const string &input, const string &command = "dist/example",
+static Outcome run(const string &input, const string &command = "./example",
                    const std::function<void()> &prepare = [] {}) {
   FILE *in = std::tmpfile(), *out = std::tmpfile();
   int errors[2];
@@ -90,6 +91,22 @@ static bool is_error(const Outcome &outcome) {
   return outcome.status == 1 && outcome.output.empty() && outcome.errors.find("example: ") == 0;
 }
 
+static const string digits_in_three = "8 3  3 1 4 1 5 9 2 6\n";
+
+static void the_arguments_give_the_goal_and_the_limits() {
+  EXPECT(answers(run("8 4  3 1 4 1 5 9 2 6\n", "./example 2"), "301", "0 2 4 6 8"));
+  EXPECT(answers(run(digits_in_three, "./example --greatest 1 3"), "405"));
+  EXPECT(run(digits_in_three, "./example --greatest 1 2") == nothing_fits);
+}
+
+// Only nothing fitting is an answer. Any other refusal is an error.
+static void bad_arguments_are_errors() {
+  for (string arguments : {"0", "3 2", "2x", "1 9223372036854775808", "1 3 5", "1 3 --greatest", "1 --greatest",
+                           "--greatest --greatest", "--greatest 1 3 5"}) {
+    EXPECT(is_error(run(digits_in_three, "./example " + arguments)));
+  }
+}
+
 static void only_whole_numbers_are_read() {
   for (auto input : {"3 2  1 2 1e9\n", "3 2  1 2 1,000\n", "3 2  1 2 3.9\n", "3 2  1 2 0x10\n", "3 2  1e9 2 1\n",
                      "3 2  10-20 5 7\n", "3 2  1 2-3\n", "3+2  1 2 3\n", "3 2-1 2 3\n"}) {
@@ -106,9 +123,9 @@ static void nothing_may_follow_the_last_item() {
 }
 
 static void bad_input_is_an_error_even_if_nothing_fits() {
-  EXPECT(run("3 2  1 2 3\n", "dist/example 1 1") == nothing_fits);
-  EXPECT(run("3 2  1 2 3x\n", "dist/example 1 1") == input_error);
-  EXPECT(run("3 2  1 2 3 4\n", "dist/example 1 1") == input_error);
+  EXPECT(run("3 2  1 2 3\n", "./example 1 1") == nothing_fits);
+  EXPECT(run("3 2  1 2 3x\n", "./example 1 1") == input_error);
+  EXPECT(run("3 2  1 2 3 4\n", "./example 1 1") == input_error);
 }
 
 static void signs_zeros_and_any_white_space_are_fine() {
@@ -129,7 +146,7 @@ static void a_limit_on_the_longest_piece_keeps_the_sums_small() {
   for (int i = 0; i < 1000; i++) input += " 4000000";
   for (int end = 10; end <= 1000; end += 10) bounds += " " + std::to_string(end);
   EXPECT(is_error(run(input)));
-  EXPECT(answers(run(input, "dist/example 1 700"), "160000000000000000", bounds));
+  EXPECT(answers(run(input, "./example 1 700"), "160000000000000000", bounds));
 }
 
 // The numbers in the text, if it's n, k and exactly n whole numbers. A negative n counts as no items,
@@ -220,14 +237,13 @@ static void a_failed_read_is_not_the_end_of_the_input() {
       EXPECT(pipe2(ends, O_NONBLOCK) == 0 && write(ends[1], input.data(), size) == ssize_t(size));
       dup2(ends[0], STDIN_FILENO);
     };
-    EXPECT(is_error(run(input, "dist/example", fail_after_size)));
-    EXPECT(is_error(run(input, "dist/example 1 1", fail_after_size)));
+    EXPECT(is_error(run(input, "./example", fail_after_size)));
+    EXPECT(is_error(run(input, "./example 1 1", fail_after_size)));
   }
 }
 
 static void a_full_or_closed_output_is_an_error() {
-  for (auto command : {"dist/example > /dev/full", "dist/example 1 1 > /dev/full", "dist/example >&-",
-                       "dist/example 1 1 >&-"}) {
+  for (auto command : {"./example > /dev/full", "./example 1 1 > /dev/full", "./example >&-", "./example 1 1 >&-"}) {
     EXPECT(run("3 2  1 2 3\n", command) == Outcome{1, "", write_error});
   }
 }
@@ -254,7 +270,7 @@ static void losing_any_of_any_answer_is_an_error() {
   for (int i = 0; i < 2000; i++) long_input += " 1";
 
   // The failure shows in a different call if the output is buffered by line, as a terminal's is, or not at all.
-  for (string command : {"dist/example", "stdbuf -oL dist/example", "stdbuf -o0 dist/example"}) {
+  for (string command : {"./example", "stdbuf -oL ./example", "stdbuf -o0 ./example"}) {
     succeeds_only_with_room("3 2  1 2 3\n", command);
     succeeds_only_with_room("3 2  1 2 3\n", command + " 1 1");
     succeeds_only_with_room("3 2  1 2 3\n", command + " --greatest", 7);  // with violations
@@ -262,16 +278,18 @@ static void losing_any_of_any_answer_is_an_error() {
   }
 }
 
-// A network disk may only say that it's full when the file is closed. test/hosts.sh builds this stand-in.
+// A network disk may only say that it's full when the file is closed. test/small_caller.sh builds this stand-in.
 static void a_failure_on_closing_is_an_error() {
   for (string arguments : {"", "1 1"}) {
-    auto outcome = run("3 2  1 2 3\n", "LD_PRELOAD=dist/failing_close.so dist/example " + arguments);
+    auto outcome = run("3 2  1 2 3\n", "LD_PRELOAD=./failing_close.so ./example " + arguments);
     EXPECT(outcome.status == 1 && outcome.errors == write_error);
   }
 }
 
 int main() {
   std::atexit([] { std::fwrite(last_run.data(), 1, last_run.size(), stderr); });
+  the_arguments_give_the_goal_and_the_limits();
+  bad_arguments_are_errors();
   only_whole_numbers_are_read();
   nothing_may_follow_the_last_item();
   bad_input_is_an_error_even_if_nothing_fits();
