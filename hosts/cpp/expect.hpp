@@ -26,6 +26,20 @@ bool throws(Body body) {
   return false;
 }
 
+inline constexpr cuts::Method all_methods[]{cuts::Method::plain, cuts::Method::divide_and_conquer,
+                                            cuts::Method::penalty_search};
+
+// Whether the bounds cut `length` items into exactly this many pieces, each of them within the limits.
+inline bool is_partition(const std::vector<std::int64_t> &bounds, std::int64_t length, std::int64_t pieces,
+                         cuts::Limits limits) {
+  if (static_cast<std::int64_t>(bounds.size()) != pieces + 1) return false;
+  for (std::int64_t i = 0; i < pieces; i++) {
+    auto size = bounds[i + 1] - bounds[i];
+    if (size < limits.shortest || size > limits.longest) return false;
+  }
+  return bounds.front() == 0 && bounds.back() == length;
+}
+
 // The same costs, for a caller that has none outside the limits.
 template <class Cost>
 auto only_within(cuts::Limits limits, const Cost &cost) {
@@ -34,6 +48,10 @@ auto only_within(cuts::Limits limits, const Cost &cost) {
     return cost(begin, end);
   };
 }
+
+// The first of these keeps the inequality, and the second breaks it in every quadrangle.
+inline std::int64_t squared_length(std::int64_t begin, std::int64_t end) { return (end - begin) * (end - begin); }
+inline std::int64_t minus_squared_length(std::int64_t begin, std::int64_t end) { return -squared_length(begin, end); }
 
 // A stretch costs the square of its sum. That keeps the inequality if no item is negative.
 class SquaredSum {

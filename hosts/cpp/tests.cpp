@@ -13,19 +13,44 @@ using Bounds = std::vector<int64_t>;
 static const SquaredSum digits({3, 1, 4, 1, 5, 9, 2, 6});
 static const SquaredSum one_negative({3, 1, 4, -9, 5, 9, 2, 6});
 
-static int64_t squared_length(int64_t begin, int64_t end) { return (end - begin) * (end - begin); }
+// A piece of 3 1 4 1 5 9 2 6 scores its sum times the sum of all the items after it.
+static int64_t split_score(int64_t begin, int64_t end) {
+  static const int64_t sums[]{0, 3, 4, 8, 9, 14, 23, 25, 31};
+  return (sums[end] - sums[begin]) * (sums[8] - sums[end]);
+}
 
-// Every test is run with each method.
+static int64_t never_called(int64_t, int64_t) { throw std::domain_error("called"); }
+
+// Every test that cuts is run with each method.
 static cuts::Method method;
 
+// Throws if the library asks about a stretch that's outside the limits.
 template <class Cost>
-static cuts::Solution solve(int64_t length, int64_t pieces, Cost &&cost, cuts::Check check = cuts::Check::full()) {
-  return cuts::solve(length, pieces, cost, method, check);
+static cuts::Solution solve_within(int64_t length, int64_t pieces, const Cost &cost, cuts::Limits limits,
+                                   cuts::Check check = cuts::Check::full()) {
+  return cuts::solve(length, pieces, only_within(limits, cost), method, limits, check);
+}
+
+// Why the call is refused, with the limits if they're given. It mustn't ask for a cost.
+template <class... AnyLimits>
+static std::string refusal(int64_t length, int64_t pieces, AnyLimits... limits) try {
+  cuts::solve(length, pieces, never_called, method, limits...);
+  return "none";
+} catch (const cuts::NothingFits &) {
+  return "NIE";
+} catch (const std::invalid_argument &error) {
+  return error.what();
+}
+
+// Throws if there's no violation.
+static Bounds positions(const std::optional<cuts::Violation> &violation) {
+  auto [a, b, c, d] = violation.value();
+  return {a, b, c, d};
 }
 
 static void returns_bounds_total_and_calls() {
   int64_t calls = 0;
-  auto solution = solve(8, 3, [&](int begin, int end) { return ++calls, digits(begin, end); });
+  auto solution = cuts::solve(8, 3, [&](int begin, int end) { return ++calls, digits(begin, end); }, method);
   EXPECT(solution.bounds == Bounds{0, 4, 6, 8});
   EXPECT(solution.total() == 341);
   EXPECT(solution.method == method);
@@ -35,13 +60,12 @@ static void returns_bounds_total_and_calls() {
 }
 
 static void reports_a_violation() {
-  auto solution = solve(8, 3, one_negative);
-  EXPECT(solution.verdict == cuts::Verdict::violated && solution.violation);
-  auto [a, b, c, d] = *solution.violation;
-  EXPECT(a == 0 && b == 1 && c == 3 && d == 4);
+  auto solution = cuts::solve(8, 3, one_negative, method);
+  EXPECT(solution.verdict == cuts::Verdict::violated);
+  EXPECT(positions(solution.violation) == Bounds{0, 1, 3, 4});
   EXPECT(solution.method == cuts::Method::plain);
 
-  auto unchecked = solve(8, 3, one_negative, cuts::Check::skip());
+  auto unchecked = cuts::solve(8, 3, one_negative, method, cuts::Check::skip());
   EXPECT(unchecked.verdict == cuts::Verdict::assumed && !unchecked.violation);
   EXPECT(unchecked.checking_calls == 0 && unchecked.method == method);
 }
@@ -50,22 +74,23 @@ static void reports_a_violation() {
 static void reports_a_violation_in_a_long_sequence() {
   auto concave_end = [](int64_t begin, int64_t end) { return squared_length(begin, end) * (end == 1000 ? -1 : 1); };
   for (auto check : {cuts::Check::full(), cuts::Check::sample(10'000)}) {
-    auto solution = solve(1000, 3, concave_end, check);
-    EXPECT(solution.verdict == cuts::Verdict::violated && solution.violation);
-    auto [a, b, c, d] = *solution.violation;
-    EXPECT(0 <= a && a < b && b < c && c < d && d == 1000);
+    auto solution = cuts::solve(1000, 3, concave_end, method, check);
+    EXPECT(solution.verdict == cuts::Verdict::violated);
+    auto at = positions(solution.violation);
+    EXPECT(0 <= at[0] && at[0] < at[1] && at[1] < at[2] && at[2] < at[3] && at[3] == 1000);
     EXPECT(solution.method == cuts::Method::plain && solution.bounds == Bounds{0, 1, 2, 1000});
   }
 }
 
 static void samples_quadrangles() {
-  auto sampled = solve(100, 4, squared_length, cuts::Check::sample(50, 7));
+  auto sampled = cuts::solve(100, 4, squared_length, method, cuts::Check::sample(50, 7));
   EXPECT(sampled.verdict == cuts::Verdict::assumed && sampled.checking_calls == 200);
-  EXPECT(solve(100, 4, squared_length, cuts::Check::sample(INT64_MAX)).verdict == cuts::Verdict::holds);
+  EXPECT(cuts::solve(100, 4, squared_length, method, cuts::Check::sample(INT64_MAX)).verdict == cuts::Verdict::holds);
   EXPECT(throws<std::invalid_argument>([] { cuts::Check::sample(-1); }));
 
-  auto concave = [](int64_t begin, int64_t end) { return -squared_length(begin, end); };
-  auto where = [&](int seed) { return solve(100, 4, concave, cuts::Check::sample(1, seed)).violation.value().a; };
+  auto where = [](int seed) {
+    return cuts::solve(100, 4, minus_squared_length, method, cuts::Check::sample(1, seed)).violation.value().a;
+  };
   EXPECT(where(1) == where(1) && where(1) != where(2));
 }
 
@@ -75,8 +100,7 @@ static void checks_without_cutting() {
 
   auto violated = cuts::check_inequality(8, one_negative);
   EXPECT(violated.verdict == cuts::Verdict::violated && violated.checking_calls == 10);
-  auto [a, b, c, d] = violated.violation.value();
-  EXPECT(a == 0 && b == 1 && c == 3 && d == 4);
+  EXPECT(positions(violated.violation) == Bounds{0, 1, 3, 4});
 
   auto sampled = cuts::check_inequality(100, squared_length, cuts::Check::sample(50, 7));
   EXPECT(sampled.verdict == cuts::Verdict::assumed && sampled.checking_calls == 200);
@@ -90,8 +114,7 @@ static void checks_within_limits() {
   auto check = [](cuts::Limits limits, auto... kind) {
     return cuts::check_inequality(8, only_within(limits, one_negative), limits, kind...);
   };
-  auto [a, b, c, d] = check({3, 5}).violation.value();
-  EXPECT(a == 3 && b == 4 && c == 7 && d == 8);
+  EXPECT(positions(check({3, 5}).violation) == Bounds{3, 4, 7, 8});
   EXPECT(check({3, 5}, cuts::Check::skip()).verdict == cuts::Verdict::assumed);
   EXPECT(check(cuts::Limits::at_most(2)).checking_calls == 8 + 7);
 
@@ -101,40 +124,35 @@ static void checks_within_limits() {
 }
 
 static void takes_any_callable() {
-  EXPECT(solve(6, 3, squared_length).total() == 12);
-  EXPECT(solve(6, 3, std::function(squared_length)).total() == 12);
-  EXPECT(solve(6, 3, [](std::size_t begin, std::size_t end) { return end - begin; }).total() == 6);
+  EXPECT(cuts::solve(6, 3, squared_length, method).total() == 12);
+  EXPECT(cuts::solve(6, 3, std::function(squared_length), method).total() == 12);
+  EXPECT(cuts::solve(6, 3, [](std::size_t begin, std::size_t end) { return end - begin; }, method).total() == 6);
 }
 
 static void never_wraps_a_number() {
   for (int64_t cost : {INT64_MIN, INT64_MAX}) {
-    auto solution = solve(9, 5, [=](int64_t, int64_t) { return cost; });
+    auto solution = cuts::solve(9, 5, [=](int64_t, int64_t) { return cost; }, method);
     EXPECT(solution.wide_total == cuts::Wide{cost} * 5);
     EXPECT(throws<std::overflow_error>([&] { solution.total(); }));
   }
-  EXPECT(solve(9, 5, [](int64_t, int64_t) { return -1; }).total() == -5);
-  EXPECT(throws<std::overflow_error>([] { solve(2, 1, [](int64_t, int64_t) { return UINT64_MAX; }); }));
+  EXPECT(cuts::solve(9, 5, [](int64_t, int64_t) { return -1; }, method).total() == -5);
+  EXPECT(throws<std::overflow_error>([] { cuts::solve(2, 1, [](int64_t, int64_t) { return UINT64_MAX; }, method); }));
 }
 
 static void narrows_exactly_at_64_bits() {
   // The two pieces cost `first` and `second`.
   auto total = [](auto first, decltype(first) second) {
-    return solve(2, 2, [=](int64_t begin, int64_t) { return begin == 0 ? first : second; }).total();
+    return cuts::solve(2, 2, [=](int64_t begin, int64_t) { return begin == 0 ? first : second; }, method).total();
   };
   EXPECT(total(INT64_MAX, 0) == INT64_MAX && total(INT64_MIN, 0) == INT64_MIN);
   EXPECT(throws<std::overflow_error>([&] { total(INT64_MAX, 1); }));
   EXPECT(throws<std::overflow_error>([&] { total(INT64_MIN, -1); }));
 
-  auto only_piece = [](std::uint64_t cost) { return solve(1, 1, [=](int64_t, int64_t) { return cost; }).wide_total; };
+  auto only_piece = [](std::uint64_t cost) {
+    return cuts::solve(1, 1, [=](int64_t, int64_t) { return cost; }, method).wide_total;
+  };
   EXPECT(only_piece(INT64_MAX) == INT64_MAX);
   EXPECT(throws<std::overflow_error>([&] { only_piece(std::uint64_t{1} << 63); }));
-}
-
-static std::string refusal(int64_t length, int64_t pieces) try {
-  solve(length, pieces, digits);
-  return "none";
-} catch (const std::invalid_argument &error) {
-  return error.what();
 }
 
 static void refuses_an_impossible_request() {
@@ -146,12 +164,6 @@ static void refuses_an_impossible_request() {
   }
 }
 
-template <class Cost>
-static cuts::Solution solve_within(int64_t length, int64_t pieces, const Cost &cost, cuts::Limits limits,
-                                   cuts::Check check = cuts::Check::full()) {
-  return cuts::solve(length, pieces, only_within(limits, cost), method, limits, check);
-}
-
 static void keeps_to_limits() {
   auto short_pieces = solve_within(8, 3, digits, cuts::Limits::at_most(3));
   EXPECT(short_pieces.bounds == Bounds{0, 3, 6, 8} && short_pieces.total() == 353);
@@ -160,39 +172,20 @@ static void keeps_to_limits() {
   EXPECT(solve_within(8, 3, digits, {1, INT64_MAX}).total() == 341);
 
   auto violated = solve_within(8, 2, one_negative, {3, 5});
-  EXPECT(violated.method == cuts::Method::plain && violated.total() == 233 && violated.violation.value().a == 3);
+  EXPECT(violated.method == cuts::Method::plain && violated.total() == 233);
+  EXPECT(positions(violated.violation) == Bounds{3, 4, 7, 8});
   EXPECT(violated.checking_calls == cuts::check_inequality(8, one_negative, {3, 5}).checking_calls);
   EXPECT(solve_within(8, 2, one_negative, {3, 5}, cuts::Check::skip()).verdict == cuts::Verdict::assumed);
 }
 
-static std::string refusal_within(int64_t pieces, cuts::Limits limits) try {
-  cuts::solve(8, pieces, [](int64_t, int64_t) -> int64_t { throw std::domain_error("called"); }, method, limits);
-  return "none";
-} catch (const cuts::NothingFits &) {
-  return "NIE";
-} catch (const std::invalid_argument &error) {
-  return error.what();
-}
-
 static void tells_nothing_fits_from_other_refusals() {
-  EXPECT(refusal_within(9, cuts::Limits::at_least(0)) == "the number of pieces has to be from 1 to the length");
-  EXPECT(refusal_within(1, cuts::Limits::at_least(0)) == "the shortest piece has to be from 1 to the longest");
-  EXPECT(refusal_within(1, {3, 2}) == "the shortest piece has to be from 1 to the longest");
-  EXPECT(refusal_within(1, cuts::Limits::at_least(9)) == "NIE");
-  EXPECT(refusal_within(4, cuts::Limits::at_least(int64_t{1} << 62)) == "NIE");
-  EXPECT(refusal_within(3, cuts::Limits::at_most(2)) == "NIE");
+  EXPECT(refusal(8, 9, cuts::Limits::at_least(0)) == "the number of pieces has to be from 1 to the length");
+  EXPECT(refusal(8, 1, cuts::Limits::at_least(0)) == "the shortest piece has to be from 1 to the longest");
+  EXPECT(refusal(8, 1, cuts::Limits{3, 2}) == "the shortest piece has to be from 1 to the longest");
+  EXPECT(refusal(8, 1, cuts::Limits::at_least(9)) == "NIE");
+  EXPECT(refusal(8, 4, cuts::Limits::at_least(int64_t{1} << 62)) == "NIE");
+  EXPECT(refusal(8, 3, cuts::Limits::at_most(2)) == "NIE");
   EXPECT(throws<std::invalid_argument>([] { solve_within(8, 3, digits, {1, 2}); }));
-}
-
-// A piece of 3 1 4 1 5 9 2 6 scores its sum times the sum of all the items after it.
-static int64_t split_score(int64_t begin, int64_t end) {
-  static const int64_t sums[]{0, 3, 4, 8, 9, 14, 23, 25, 31};
-  return (sums[end] - sums[begin]) * (sums[8] - sums[end]);
-}
-
-static Bounds positions(const std::optional<cuts::Violation> &violation) {
-  auto [a, b, c, d] = violation.value();
-  return {a, b, c, d};
 }
 
 static void finds_the_greatest_total() {
@@ -245,51 +238,47 @@ static void checks_for_either_goal() {
 // The library stops at a method that doesn't exist, as it would at a failed guard.
 static void reports_a_call_that_stopped() {
   EXPECT(throws<std::runtime_error>([] { cuts::solve(8, 3, digits, static_cast<cuts::Method>(3)); }));
-  EXPECT(solve(8, 3, digits).total() == 341);
+  EXPECT(cuts::solve(8, 3, digits, method).total() == 341);
 }
 
 static void takes_the_longest_sequence() {
-  EXPECT(solve(cuts_max_length, 1, squared_length, cuts::Check::skip()).bounds == Bounds{0, cuts_max_length});
+  auto solution = cuts::solve(cuts_max_length, 1, squared_length, method, cuts::Check::skip());
+  EXPECT(solution.bounds == Bounds{0, cuts_max_length});
 }
 
 static void passes_on_what_the_cost_function_throws() {
   struct Tired {};
-  auto whole = solve(8, 3, digits);
+  auto whole = cuts::solve(8, 3, digits, method);
   auto all_calls = whole.checking_calls + whole.solving_calls;
   for (int64_t allowed = 0; allowed < all_calls; allowed++) {
     auto tiring = [left = allowed](int64_t begin, int64_t end) mutable {
       if (left-- == 0) throw Tired{};
       return digits(begin, end);
     };
-    EXPECT(throws<Tired>([&] { solve(8, 3, tiring); }));
-    EXPECT(solve(8, 3, digits).total() == 341);
+    EXPECT(throws<Tired>([&] { cuts::solve(8, 3, tiring, method); }));
+    EXPECT(cuts::solve(8, 3, digits, method).total() == 341);
   }
 }
 
 static void a_cost_function_may_call_the_library() {
   auto best_halves = [](int64_t begin, int64_t end) {
-    return end - begin < 2 ? 1000 : solve(end - begin, 2, squared_length).total();
+    return end - begin < 2 ? 1000 : cuts::solve(end - begin, 2, squared_length, method).total();
   };
-  EXPECT(solve(12, 3, best_halves).total() == 24);
-}
-
-static void a_fickle_cost_function_still_gets_its_pieces() {
-  std::mt19937_64 random(1);
-  auto fickle = [&](int64_t, int64_t) { return static_cast<int64_t>(random()); };
-  for (int64_t pieces = 1; pieces <= 40; pieces++) {
-    auto bounds = solve(40, pieces, fickle, cuts::Check::skip()).bounds;
-    EXPECT(static_cast<int64_t>(bounds.size()) == pieces + 1 && bounds.front() == 0 && bounds.back() == 40);
-    for (int64_t i = 0; i < pieces; i++) EXPECT(bounds[i] < bounds[i + 1]);
-  }
+  EXPECT(cuts::solve(12, 3, best_halves, method).total() == 24);
 }
 
 static void a_fickle_cost_function_still_gets_allowed_pieces() {
-  std::mt19937_64 random(1);
-  auto fickle = [&](int64_t, int64_t) { return static_cast<int64_t>(random()); };
-  for (int64_t pieces = 23; pieces <= 28; pieces++) {
-    auto bounds = solve_within(200, pieces, fickle, {7, 9}, cuts::Check::skip()).bounds;
-    EXPECT(static_cast<int64_t>(bounds.size()) == pieces + 1 && bounds.front() == 0 && bounds.back() == 200);
-    for (int64_t i = 0; i < pieces; i++) EXPECT(bounds[i] + 7 <= bounds[i + 1] && bounds[i + 1] <= bounds[i] + 9);
+  struct Case {
+    int64_t length, fewest_pieces, most_pieces;
+    cuts::Limits limits;
+  };
+  for (auto [length, fewest_pieces, most_pieces, limits] : {Case{40, 1, 40, {}}, Case{200, 23, 28, {7, 9}}}) {
+    std::mt19937_64 random(1);
+    auto fickle = [&](int64_t, int64_t) { return static_cast<int64_t>(random()); };
+    for (int64_t pieces = fewest_pieces; pieces <= most_pieces; pieces++) {
+      auto solution = solve_within(length, pieces, fickle, limits, cuts::Check::skip());
+      EXPECT(is_partition(solution.bounds, length, pieces, limits));
+    }
   }
 }
 
@@ -299,7 +288,7 @@ static void counts_every_call() {
       for (int64_t pieces = 1; pieces <= length; pieces++) {
         int64_t calls = 0;
         auto counting = [&](int64_t begin, int64_t end) { return ++calls, one_negative(begin, end); };
-        auto solution = solve(length, pieces, counting, check);
+        auto solution = cuts::solve(length, pieces, counting, method, check);
         EXPECT(solution.checking_calls + solution.solving_calls == calls);
       }
     }
@@ -310,7 +299,7 @@ static void threads_may_call_at_once() {
   std::vector<std::thread> threads;
   for (int64_t pieces = 1; pieces <= 6; pieces++) {
     threads.emplace_back([=] {
-      for (int i = 0; i < 200; i++) EXPECT(solve(60, pieces, squared_length).total() == 3600 / pieces);
+      for (int i = 0; i < 200; i++) EXPECT(cuts::solve(60, pieces, squared_length, method).total() == 3600 / pieces);
     });
   }
   for (auto &thread : threads) thread.join();
@@ -320,7 +309,7 @@ int main() {
   checks_without_cutting();
   checks_within_limits();
   checks_for_either_goal();
-  for (auto each : {cuts::Method::plain, cuts::Method::divide_and_conquer, cuts::Method::penalty_search}) {
+  for (auto each : all_methods) {
     method = each;
     returns_bounds_total_and_calls();
     reports_a_violation();
@@ -338,7 +327,6 @@ int main() {
     takes_the_longest_sequence();
     passes_on_what_the_cost_function_throws();
     a_cost_function_may_call_the_library();
-    a_fickle_cost_function_still_gets_its_pieces();
     a_fickle_cost_function_still_gets_allowed_pieces();
     counts_every_call();
     threads_may_call_at_once();
