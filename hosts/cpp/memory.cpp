@@ -37,27 +37,39 @@ void *operator new(size_t size) {
 void operator delete(void *block) noexcept { release(block); }
 void operator delete(void *block, size_t) noexcept { release(block); }
 
-template <class Cost>
-static void each_failure_is_a_bad_alloc(const Cost &cost, Method method, Check check) {
-  auto solve = [&] { return cuts::solve(600, 7, cost, method, check); };
+// Makes the call with each of its allocations failing in turn. It has to throw std::bad_alloc or give its
+// usual answer, and leak nothing. Returns how many of the failures still gave an answer.
+template <class Solve>
+static long failures_survived(Solve solve) {
   const auto expected = solve();
   const long blocks_before = blocks_in_use;
+  auto expect_usual_answer = [&] {
+    auto solution = solve();
+    EXPECT(solution.bounds == expected.bounds && solution.wide_total == expected.wide_total);
+  };
 
+  long survived = 0;
   for (long allowed = 0;; allowed++) {
     allocations_left = allowed;
-    bool has_thrown = throws<std::bad_alloc>(solve);
+    bool has_thrown = throws<std::bad_alloc>(expect_usual_answer);
     bool has_failed = allocations_left < 0;
     allocations_left = -1;
-    EXPECT(has_thrown == has_failed);
+    EXPECT(has_failed || !has_thrown);
     EXPECT(blocks_in_use == blocks_before);
-
-    // The next call is none the worse for it.
-    auto again = solve();
-    EXPECT(again.bounds == expected.bounds && again.wide_total == expected.wide_total);
+    expect_usual_answer();  // The next call is none the worse for it.
 
     if (!has_failed) {
       EXPECT(allowed > 1);  // Otherwise only the copy has failed, and nothing in the library.
-      return;
+      return survived;
+    }
+    survived += !has_thrown;
+  }
+}
+
+static void each_failure_is_a_bad_alloc(Method method) {
+  for (auto check : {Check::full(), Check::sample(10), Check::skip()}) {
+    for (auto cost : {squared_length, minus_squared_length}) {
+      EXPECT(failures_survived([&] { return cuts::solve(600, 7, cost, method, check); }) == 0);
     }
   }
 }
@@ -65,35 +77,15 @@ static void each_failure_is_a_bad_alloc(const Cost &cost, Method method, Check c
 // Penalty search frees many small rows here, and Stet's runtime then asks for a block to list them
 // in. It does without that block if it has to, so one failure may leave the answer as it was.
 static void each_failure_within_limits_is_harmless(Method method) {
-  auto convex = [](std::int64_t begin, std::int64_t end) { return (end - begin) * (end - begin); };
-  auto solve = [&] { return cuts::solve(600, 7, convex, method, {70, 110}, Check::skip()); };
-  const auto expected = solve();
-  const long blocks_before = blocks_in_use;
-
-  long unnoticed = 0;
-  for (long allowed = 0, has_failed = true; has_failed; allowed++) {
-    allocations_left = allowed;
-    bool has_thrown = throws<std::bad_alloc>([&] { EXPECT(solve().bounds == expected.bounds); });
-    has_failed = allocations_left < 0;
-    allocations_left = -1;
-    EXPECT(has_failed || !has_thrown);
-    EXPECT(blocks_in_use == blocks_before);
-    unnoticed += has_failed && !has_thrown;
-  }
-  EXPECT(unnoticed <= 1);
+  EXPECT(failures_survived([&] { return cuts::solve(600, 7, squared_length, method, {70, 110}, Check::skip()); }) <= 1);
 }
 
 int main() {
   static const cuts_Allocator allocator{allocate, allocate_zeros, resize, release};
   cuts_use_allocator(&allocator);
 
-  auto convex = [](std::int64_t begin, std::int64_t end) { return (end - begin) * (end - begin); };
-  auto concave = [&](std::int64_t begin, std::int64_t end) { return -convex(begin, end); };
-  for (auto method : {Method::plain, Method::divide_and_conquer, Method::penalty_search}) {
-    for (auto check : {Check::full(), Check::sample(10), Check::skip()}) {
-      each_failure_is_a_bad_alloc(convex, method, check);
-      each_failure_is_a_bad_alloc(concave, method, check);
-    }
+  for (auto method : all_methods) {
+    each_failure_is_a_bad_alloc(method);
     each_failure_within_limits_is_harmless(method);
   }
 }
