@@ -27,7 +27,9 @@ struct Outcome {
   }
 };
 
-static const Outcome input_error{1, "", "example: expected n, k and then n whole numbers\n"};
+static Outcome error(const string &message) { return {1, "", "example: " + message + "\n"}; }
+
+static const Outcome input_error = error("expected n, k and then n whole numbers");
 static const Outcome nothing_fits{0, "NIE\n", ""};
 static const string write_error = "example: the answer couldn't be written\n";
 
@@ -99,6 +101,17 @@ static void the_arguments_give_the_goal_and_the_limits() {
   EXPECT(run(digits_in_three, "./example --greatest 1 2") == nothing_fits);
 }
 
+static void each_method_reports_its_calls_and_violation() {
+  string answer = ": total 90, bounds 0 2 6, 6 + 8 calls\n  violation at 0 1 3 4, so the plain method was used\n";
+  EXPECT(run("6 2  4 -7 2 5 -1 3\n", "./example --greatest 2") ==
+         Outcome{0, "plain" + answer + "divide and conquer" + answer + "penalty search" + answer, ""});
+}
+
+static void the_librarys_errors_are_passed_on() {
+  EXPECT(run("0 0\n") == error("the length has to be from 1 to 2147483647"));
+  EXPECT(run("3 4  1 2 3\n") == error("the number of pieces has to be from 1 to the length"));
+}
+
 // Only nothing fitting is an answer. Any other refusal is an error.
 static void bad_arguments_are_errors() {
   for (string arguments : {"0", "3 2", "2x", "1 9223372036854775808", "1 3 5", "1 3 --greatest", "1 --greatest",
@@ -138,7 +151,7 @@ static void sums_up_to_the_stated_limit_are_small_enough() {
   EXPECT(answers(run("1 1  -3037000499\n"), "9223372030926249001", "0 1"));
   EXPECT(is_error(run("1 1  3037000500\n")));
   EXPECT(is_error(run("1 1  -3037000500\n")));
-  EXPECT(is_error(run("2 2  3037000499 -3037000499\n")));  // Each cost fits, but the total doesn't.
+  EXPECT(run("2 2  3037000499 -3037000499\n") == error("the total doesn't fit in 64 bits"));  // Each cost does.
 }
 
 static void a_limit_on_the_longest_piece_keeps_the_sums_small() {
@@ -289,6 +302,8 @@ static void a_failure_on_closing_is_an_error() {
 int main() {
   std::atexit([] { std::fwrite(last_run.data(), 1, last_run.size(), stderr); });
   the_arguments_give_the_goal_and_the_limits();
+  each_method_reports_its_calls_and_violation();
+  the_librarys_errors_are_passed_on();
   bad_arguments_are_errors();
   only_whole_numbers_are_read();
   nothing_may_follow_the_last_item();

@@ -10,6 +10,8 @@
 using std::int64_t;
 using Bounds = std::vector<int64_t>;
 
+constexpr auto greatest = cuts::Goal::greatest;
+
 static const SquaredSum digits({3, 1, 4, 1, 5, 9, 2, 6});
 static const SquaredSum one_negative({3, 1, 4, -9, 5, 9, 2, 6});
 
@@ -21,7 +23,7 @@ static int64_t split_score(int64_t begin, int64_t end) {
 
 static int64_t never_called(int64_t, int64_t) { throw std::domain_error("called"); }
 
-// Every test that cuts is run with each method.
+// main runs most of the tests once with each method.
 static cuts::Method method;
 
 // Throws if the library asks about a stretch that's outside the limits.
@@ -31,15 +33,28 @@ static cuts::Solution solve_within(int64_t length, int64_t pieces, const Cost &c
   return cuts::solve(length, pieces, only_within(limits, cost), method, limits, check);
 }
 
+// The class and the message of what the call throws.
+template <class Call>
+static std::string error_of(Call call) try {
+  call();
+  return "none";
+} catch (const cuts::NothingFits &error) {
+  return std::string("NothingFits: ") + error.what();
+} catch (const std::invalid_argument &error) {
+  return std::string("invalid_argument: ") + error.what();
+} catch (const std::overflow_error &error) {
+  return std::string("overflow_error: ") + error.what();
+}
+
+static const std::string bad_length = "invalid_argument: the length has to be from 1 to 2147483647";
+static const std::string bad_pieces = "invalid_argument: the number of pieces has to be from 1 to the length";
+static const std::string bad_limits = "invalid_argument: the shortest piece has to be from 1 to the longest";
+static const std::string nothing_fits = "NothingFits: that many pieces within the limits can't add up to the length";
+
 // Why the call is refused, with the limits if they're given. It mustn't ask for a cost.
 template <class... AnyLimits>
-static std::string refusal(int64_t length, int64_t pieces, AnyLimits... limits) try {
-  cuts::solve(length, pieces, never_called, method, limits...);
-  return "none";
-} catch (const cuts::NothingFits &) {
-  return "NIE";
-} catch (const std::invalid_argument &error) {
-  return error.what();
+static std::string refusal(int64_t length, int64_t pieces, AnyLimits... limits) {
+  return error_of([&] { cuts::solve(length, pieces, never_called, method, limits...); });
 }
 
 // Throws if there's no violation.
@@ -94,6 +109,30 @@ static void samples_quadrangles() {
   EXPECT(where(1) == where(1) && where(1) != where(2));
 }
 
+// The quadrangle that's drawn is on record here so that a change to it is noticed. Users aren't promised it.
+static void a_sample_finds_a_violation_within_limits() {
+  auto sample = cuts::Check::sample(5, 7);
+  auto report = cuts::check_inequality(greatest, 100, squared_length, {10, 40}, sample);
+  EXPECT(positions(report.violation) == Bounds{71, 72, 86, 87} && report.checking_calls == 4);
+
+  auto solution = cuts::solve(greatest, 100, 4, squared_length, method, {10, 40}, sample);
+  EXPECT(positions(solution.violation) == Bounds{71, 72, 86, 87} && solution.checking_calls == 4);
+  EXPECT(solution.method == cuts::Method::plain && solution.total() == 3400);
+  EXPECT(solution.bounds == Bounds{0, 10, 20, 60, 100});
+}
+
+// README.md warns of this. The least total is 401,676, which takes the plain method a billion calls.
+static void one_negative_item_can_slip_past_a_sample() {
+  std::vector<int64_t> items;
+  for (int64_t i = 0; i < 3000; i++) items.push_back(i == 1800 ? -50 : 1 + i * i % 9);
+  SquaredSum cost(items);
+
+  auto sampled = cuts::solve(3000, 300, cost, cuts::Method::penalty_search, cuts::Check::sample(1000));
+  EXPECT(sampled.total() == 401'680 && sampled.verdict == cuts::Verdict::assumed && sampled.checking_calls == 4000);
+  auto full = cuts::check_inequality(3000, cost);
+  EXPECT(positions(full.violation) == Bounds{0, 1, 1800, 1801} && full.checking_calls == 1'622'701);
+}
+
 static void checks_without_cutting() {
   auto holding = cuts::check_inequality(8, digits);
   EXPECT(holding.verdict == cuts::Verdict::holds && !holding.violation && holding.checking_calls == 36);
@@ -123,10 +162,36 @@ static void checks_within_limits() {
   EXPECT(throws<std::invalid_argument>([&] { check({3, 2}); }));
 }
 
+static void the_check_alone_refuses_the_length_before_the_limits() {
+  EXPECT(error_of([] { cuts::check_inequality(greatest, 0, never_called, {3, 2}); }) == bad_length);
+  EXPECT(error_of([] { cuts::check_inequality(greatest, 8, never_called, {3, 2}); }) == bad_limits);
+}
+
 static void takes_any_callable() {
   EXPECT(cuts::solve(6, 3, squared_length, method).total() == 12);
   EXPECT(cuts::solve(6, 3, std::function(squared_length), method).total() == 12);
   EXPECT(cuts::solve(6, 3, [](std::size_t begin, std::size_t end) { return end - begin; }, method).total() == 6);
+}
+
+static void calls_the_callers_own_object() {
+  struct Counter {
+    int64_t calls = 0;
+
+    Counter() = default;
+    Counter(const Counter &) = delete;
+    int64_t operator()(int64_t begin, int64_t end) { return ++calls, squared_length(begin, end); }
+  };
+
+  Counter solving, checking, checking_greatest, solving_greatest;
+  auto least = cuts::solve(12, 3, solving, cuts::Method::plain);
+  EXPECT(least.total() == 48 && least.bounds == Bounds{0, 4, 8, 12} && solving.calls == 156);
+  cuts::check_inequality(12, checking);
+  EXPECT(checking.calls == 78);
+
+  auto report = cuts::check_inequality(greatest, 12, checking_greatest, {2, 6});
+  EXPECT(positions(report.violation) == Bounds{0, 1, 3, 4} && checking_greatest.calls == 6);
+  auto best = cuts::solve(greatest, 12, 3, solving_greatest, cuts::Method::penalty_search, {2, 6});
+  EXPECT(best.total() == 56 && best.method == cuts::Method::plain && solving_greatest.calls == 38);
 }
 
 static void never_wraps_a_number() {
@@ -155,13 +220,22 @@ static void narrows_exactly_at_64_bits() {
   EXPECT(throws<std::overflow_error>([&] { only_piece(std::uint64_t{1} << 63); }));
 }
 
+static void narrows_an_unsigned_score_exactly_at_64_bits() {
+  auto highest = [](int64_t, int64_t) { return (std::uint64_t{1} << 63) - 1; };
+  auto report = cuts::check_inequality(greatest, 4, highest);
+  EXPECT(report.verdict == cuts::Verdict::holds && report.checking_calls == 10);
+  EXPECT(cuts::solve(greatest, 4, 1, highest, method).total() == INT64_MAX);
+
+  auto too_high = [](int64_t, int64_t) { return std::uint64_t{1} << 63; };
+  std::string overflow = "overflow_error: a cost doesn't fit in a signed 64-bit number";
+  EXPECT(error_of([&] { cuts::check_inequality(greatest, 4, too_high); }) == overflow);
+  EXPECT(error_of([&] { cuts::solve(greatest, 4, 1, too_high, method); }) == overflow);
+}
+
 static void refuses_an_impossible_request() {
-  for (int64_t pieces : {-1, 0, 9}) {
-    EXPECT(refusal(8, pieces) == "the number of pieces has to be from 1 to the length");
-  }
-  for (int64_t length : {int64_t{0}, int64_t{cuts_max_length} + 1}) {
-    EXPECT(refusal(length, 1) == "the length has to be from 1 to " + std::to_string(cuts_max_length));
-  }
+  for (int64_t pieces : {-1, 0, 9}) EXPECT(refusal(8, pieces) == bad_pieces);
+  for (int64_t length : {int64_t{0}, int64_t{cuts_max_length} + 1}) EXPECT(refusal(length, 1) == bad_length);
+  EXPECT(cuts_max_length == 2147483647);
 }
 
 static void keeps_to_limits() {
@@ -179,17 +253,17 @@ static void keeps_to_limits() {
 }
 
 static void tells_nothing_fits_from_other_refusals() {
-  EXPECT(refusal(8, 9, cuts::Limits::at_least(0)) == "the number of pieces has to be from 1 to the length");
-  EXPECT(refusal(8, 1, cuts::Limits::at_least(0)) == "the shortest piece has to be from 1 to the longest");
-  EXPECT(refusal(8, 1, cuts::Limits{3, 2}) == "the shortest piece has to be from 1 to the longest");
-  EXPECT(refusal(8, 1, cuts::Limits::at_least(9)) == "NIE");
-  EXPECT(refusal(8, 4, cuts::Limits::at_least(int64_t{1} << 62)) == "NIE");
-  EXPECT(refusal(8, 3, cuts::Limits::at_most(2)) == "NIE");
+  EXPECT(refusal(8, 9, cuts::Limits::at_least(0)) == bad_pieces);
+  EXPECT(refusal(8, 1, cuts::Limits::at_least(0)) == bad_limits);
+  EXPECT(refusal(8, 1, cuts::Limits{3, 2}) == bad_limits);
+  EXPECT(refusal(8, 1, cuts::Limits::at_least(9)) == nothing_fits);
+  EXPECT(refusal(8, 4, cuts::Limits::at_least(int64_t{1} << 62)) == nothing_fits);
+  EXPECT(refusal(8, 3, cuts::Limits::at_most(2)) == nothing_fits);
+  EXPECT(refusal(8, 3, cuts::Limits{1, 2}) == nothing_fits);
   EXPECT(throws<std::invalid_argument>([] { solve_within(8, 3, digits, {1, 2}); }));
 }
 
 static void finds_the_greatest_total() {
-  constexpr auto greatest = cuts::Goal::greatest;
   int64_t calls = 0;
   auto best = cuts::solve(greatest, 8, 3, [&](int begin, int end) { return ++calls, split_score(begin, end); }, method);
   EXPECT(best.total() == 310 && (best.bounds == Bounds{0, 4, 6, 8} || best.bounds == Bounds{0, 5, 6, 8}));
@@ -211,6 +285,22 @@ static void finds_the_greatest_total() {
   }
 }
 
+// These cuts and counts are on record here so that a change to them is noticed. Users aren't promised them.
+static void breaks_ties_the_same_way_for_either_goal() {
+  auto seven = [](int64_t, int64_t) { return 7; };
+  auto expect_answer = [&](cuts::Limits limits, Bounds bounds, int64_t checking_calls,
+                           std::vector<int64_t> solving_calls_by_method) {
+    for (auto goal : {cuts::Goal::least, greatest}) {
+      auto solution = cuts::solve(goal, 10, 4, seven, method, limits);
+      EXPECT(solution.total() == 28 && solution.bounds == bounds && solution.verdict == cuts::Verdict::holds);
+      EXPECT(solution.checking_calls == checking_calls);
+      EXPECT(solution.solving_calls == solving_calls_by_method[static_cast<int>(method)]);
+    }
+  };
+  expect_answer({}, {0, 1, 2, 3, 10}, 55, {74, 60, 40});
+  expect_answer({2, 4}, {0, 2, 4, 6, 10}, 24, {22, 22, 50});
+}
+
 static void the_least_total_is_the_default() {
   for (const auto &least : {cuts::solve(cuts::Goal::least, 8, 3, split_score, method),
                             cuts::solve(8, 3, split_score, method), cuts::solve(8, 3, split_score, method, {})}) {
@@ -219,7 +309,6 @@ static void the_least_total_is_the_default() {
 }
 
 static void checks_for_either_goal() {
-  constexpr auto greatest = cuts::Goal::greatest;
   auto holding = cuts::check_inequality(greatest, 8, split_score);
   EXPECT(holding.verdict == cuts::Verdict::holds && holding.checking_calls == 36);
   EXPECT(positions(cuts::check_inequality(greatest, 8, digits).violation) == Bounds{0, 1, 2, 3});
@@ -309,19 +398,25 @@ int main() {
   checks_without_cutting();
   checks_within_limits();
   checks_for_either_goal();
+  the_check_alone_refuses_the_length_before_the_limits();
+  one_negative_item_can_slip_past_a_sample();
+  calls_the_callers_own_object();
   for (auto each : all_methods) {
     method = each;
     returns_bounds_total_and_calls();
     reports_a_violation();
     reports_a_violation_in_a_long_sequence();
     samples_quadrangles();
+    a_sample_finds_a_violation_within_limits();
     takes_any_callable();
     never_wraps_a_number();
     narrows_exactly_at_64_bits();
+    narrows_an_unsigned_score_exactly_at_64_bits();
     refuses_an_impossible_request();
     keeps_to_limits();
     tells_nothing_fits_from_other_refusals();
     finds_the_greatest_total();
+    breaks_ties_the_same_way_for_either_goal();
     the_least_total_is_the_default();
     reports_a_call_that_stopped();
     takes_the_longest_sequence();
