@@ -195,6 +195,20 @@ inline Report from_c(const cuts_Report &report) {
   return {static_cast<Verdict>(report.verdict.kind), violation_of(report.verdict), report.checking_calls};
 }
 
+// Calls one of the library's exports, and returns its answer or throws its refusal. `call_export` is given
+// the context that leads to `cost`, and `failed` is the `kind` that marks a refusal in what it returns.
+template <class Cost, class CallExport>
+auto call_library(Cost &cost, int failed, CallExport call_export) {
+  // Callback needs an object to point to, and `cost` may be a function or a constant.
+  auto ask = [&](std::int64_t begin, std::int64_t end) { return cost(begin, end); };
+  Callback callback{call_cost<decltype(ask)>, &ask};
+  Call call;
+  decltype(call_export(&callback)) answer;
+  call.run([&] { answer = call_export(&callback); });
+  if (answer.kind == failed) detail::refuse(answer.failed);
+  return detail::from_c(answer.ok);  // This copies the answer before `call` frees it.
+}
+
 }  // namespace detail
 
 // Cuts `length` items into exactly `pieces` pieces within the limits, at the least or the greatest total.
@@ -208,15 +222,10 @@ inline Report from_c(const cuts_Report &report) {
 template <class Cost>
 Solution solve(Goal goal, std::int64_t length, std::int64_t pieces, Cost &&cost, Method method, Limits limits,
                Check check = Check::full()) {
-  auto ask = [&](std::int64_t begin, std::int64_t end) { return cost(begin, end); };
-  detail::Callback callback{detail::call_cost<decltype(ask)>, &ask};
   cuts_Options options{static_cast<cuts_Method>(method), check.to_c(), {true, {limits.shortest, limits.longest}},
                        static_cast<cuts_Goal>(goal)};
-  detail::Call call;
-  cuts_SolutionOrRefusal answer;
-  call.run([&] { answer = cuts_solve(length, pieces, &options, &callback); });
-  if (answer.kind == cuts_SolutionOrRefusal_failed) detail::refuse(answer.failed);
-  return detail::from_c(answer.ok);
+  return detail::call_library(cost, cuts_SolutionOrRefusal_failed,
+                              [&](cuts_Context context) { return cuts_solve(length, pieces, &options, context); });
 }
 
 template <class Cost>
@@ -242,17 +251,11 @@ Solution solve(std::int64_t length, std::int64_t pieces, Cost &&cost, Method met
 // Throws std::invalid_argument unless 1 <= length <= cuts_max_length and 1 <= shortest <= longest.
 template <class Cost>
 Report check_inequality(Goal goal, std::int64_t length, Cost &&cost, Limits limits, Check check = Check::full()) {
-  auto ask = [&](std::int64_t begin, std::int64_t end) { return cost(begin, end); };
-  detail::Callback callback{detail::call_cost<decltype(ask)>, &ask};
   cuts_Limits c_limits{limits.shortest, limits.longest};
   cuts_Check c_check = check.to_c();
-  detail::Call call;
-  cuts_ReportOrRefusal answer;
-  call.run([&] {
-    answer = cuts_check_inequality_for(static_cast<cuts_Goal>(goal), length, &c_limits, &c_check, &callback);
+  return detail::call_library(cost, cuts_ReportOrRefusal_failed, [&](cuts_Context context) {
+    return cuts_check_inequality_for(static_cast<cuts_Goal>(goal), length, &c_limits, &c_check, context);
   });
-  if (answer.kind == cuts_ReportOrRefusal_failed) detail::refuse(answer.failed);
-  return detail::from_c(answer.ok);
 }
 
 template <class Cost>
