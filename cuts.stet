@@ -85,6 +85,7 @@ pub data Report { verdict: Verdict, checking_calls: Int }
 
 pub type Refusal = length_out_of_range | pieces_out_of_range | bad_limits | nothing_fits
 
+// hosts/cpp/cuts.hpp has copies of these messages, for its exceptions. Change them together.
 Refusal is Shown {
   fn text(self) -> Text {
     match self {

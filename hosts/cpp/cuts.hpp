@@ -7,6 +7,7 @@
 #include <new>
 #include <optional>
 #include <stdexcept>
+#include <string>
 #include <type_traits>
 #include <vector>
 
@@ -16,7 +17,8 @@
 #endif
 #include "cuts.h"
 
-// The longest sequence that the library takes. hosts/c.stet says why it doesn't export this.
+// The longest sequence that the library takes. It's a copy of max_length in src/sequence.stet, and hosts/c.stet
+// says why it doesn't export that.
 inline constexpr int cuts_max_length = 2147483647;
 
 namespace cuts {
@@ -118,7 +120,8 @@ struct Report {
   std::int64_t checking_calls;
 };
 
-// The refusal of a call whose pieces can't add up to the length and all be within the limits.
+// The refusal of a call whose pieces can't add up to the length and all be within the limits. Its message is
+// a copy of cuts.stet's, as are the other refusals' in detail::refuse.
 class NothingFits : public std::invalid_argument {
  public:
   NothingFits() : std::invalid_argument("that many pieces within the limits can't add up to the length") {}
@@ -160,10 +163,12 @@ class Call {
   cuts_Heap heap_{};
 };
 
+// The C header gives a refusal without its text. So these messages, and that of NothingFits, are copies of
+// those in cuts.stet's Refusal. Change them together.
 [[noreturn]] inline void refuse(cuts_Refusal refusal) {
   switch (refusal) {
     case cuts_Refusal_length_out_of_range:
-      throw std::invalid_argument("the length has to be from 1 to 2147483647");
+      throw std::invalid_argument("the length has to be from 1 to " + std::to_string(cuts_max_length));
     case cuts_Refusal_pieces_out_of_range:
       throw std::invalid_argument("the number of pieces has to be from 1 to the length");
     case cuts_Refusal_bad_limits:

@@ -46,6 +46,7 @@ static std::string error_of(Call call) try {
   return std::string("overflow_error: ") + error.what();
 }
 
+// tests/refusals.tests expects the same messages of cuts.stet.
 static const std::string bad_length = "invalid_argument: the length has to be from 1 to 2147483647";
 static const std::string bad_pieces = "invalid_argument: the number of pieces has to be from 1 to the length";
 static const std::string bad_limits = "invalid_argument: the shortest piece has to be from 1 to the longest";
