@@ -167,7 +167,7 @@ the call doesn't run out of memory or stack. For the greatest total, the inequal
 
 The claims are on `solve` and `check_inequality_for` in hosts/c.stet, on `solve` and `check_inequality`
 in cuts.stet, and on `ask` in src/sequence.stet. Their terms are defined in src/rules.stet, and
-src/limits.stet says why 128 bits are enough.
+src/overflow.stet says why 128 bits are enough.
 
 ## What's checked at run time
 Indexes and sums are still checked as the library runs, wherever the compiler doesn't see for itself

@@ -159,15 +159,7 @@ pub fn solve(length: Int, pieces: Int, options: Options, cost: fn(Int, Int) -> I
         * (log2(length) + 2)
   }
 
-  items = Length.of(length) else fail :length_out_of_range
-  if not 1 <= pieces <= length { fail :pieces_out_of_range }
-
-  sizes = options.limits else Limits {}
-  if not sizes.are_valid() { fail :bad_limits }
-  proof only_fitting_pieces_partition(length, pieces, sizes)
-  if not sizes.fit(length, pieces) { fail :nothing_fits }
-
-  var sequence = Sequence.new(items, sizes)
+  var sequence = sequence_to_cut(length, pieces, options.limits else Limits {})
   verdict = judge(edit sequence, options.goal, options.check, cost)
   checking_calls = sequence.calls
 
@@ -214,6 +206,17 @@ pub fn check_inequality(
   var sequence = Sequence.new(items, limits)
   verdict = judge(edit sequence, goal, check, cost)
   Report { verdict, checking_calls: sequence.calls }
+}
+
+// Fails with the first refusal that applies, unless the sequence can be cut into this many pieces.
+fn sequence_to_cut(length: Int, pieces: Int, limits: Limits) -> Sequence fails Refusal {
+  items = Length.of(length) else fail :length_out_of_range
+  if not 1 <= pieces <= length { fail :pieces_out_of_range }
+  if not limits.are_valid() { fail :bad_limits }
+  proof only_fitting_pieces_partition(length, pieces, limits)
+  if not limits.fit(length, pieces) { fail :nothing_fits }
+
+  Sequence.new(items, limits)
 }
 
 // The goal is looked at once, and not for each cost, so that the least total pays nothing for it.

@@ -1,7 +1,7 @@
 // The step that every method is made of: choosing where the last piece of a prefix begins.
 
 import ./allowed { Limits }
-import ./limits { is_within, unreachable, weighted_limit }
+import ./overflow { is_within, max_weighted_cost, unreachable }
 import ./rules { is_allowed, is_sound, keeps_inequality }
 import ./sequence { Sequence, max_length }
 
@@ -27,7 +27,7 @@ pub fn choose(
   proved require 1 <= weight <= max_length
   proved require every begin in first..last + 1 { is_within(totals[begin], unreachable) }
   claim first <= result.begin <= last and is_allowed(result.begin, end, limits)
-  claim is_within(result.total - totals[result.begin], weighted_limit)
+  claim is_within(result.total - totals[result.begin], max_weighted_cost)
   claim result.total == score(totals, weight, result.begin, end, cost)
   claim none_scores_less(result.total, totals, weight, first, last + 1, end, limits, cost)
   claim sequence.has_counted_since(old sequence)

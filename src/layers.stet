@@ -5,7 +5,7 @@ part proofs/layers
 
 import ./allowed { Limits }
 import ./last_piece { Choice, later_gains, none_scores_less, score }
-import ./limits { are_within_limits, is_within, piece_limit }
+import ./overflow { are_in_range, is_within, max_piece_score }
 import ./proofs/logarithms { halves_share_work, log2_grows }
 import ./proofs/partitions { sizes_add_up, without_last_piece }
 import ./rules { is_allowed, is_partition, keeps_inequality, log2, none_is_cheaper, total_of }
@@ -41,11 +41,11 @@ data Row { first: Int, begins: List<u32> }
 // A layer covers the prefixes in `ends`, and the one before it those in `sources`. `totals` is
 // indexed by the end, and `begins`, which says where the last piece begins, by `end - ends.first`.
 type Layer { sources: Span, ends: Span, totals: List<i128>, begins: List<u32> }
-  claim are_within_limits(@totals)
+  claim are_in_range(@totals)
 
 fn Layer.record(edit self, end: Int, choice: Choice) {
   proved require 0 <= @ends.first <= end < min(@totals.size, @ends.first + @begins.size)
-  proved require 0 <= choice.begin <= max_length and is_within(choice.total, end * piece_limit)
+  proved require 0 <= choice.begin <= max_length and is_within(choice.total, end * max_piece_score)
 
   @totals[end] = choice.total
   @begins[end - @ends.first] = u32(choice.begin)
@@ -157,8 +157,7 @@ fn fill_plainly(
   edit layer: Layer,
   cost: fn(Int, Int) -> Int,
 ) {
-  proved require layer.fits(previous, sequence.length, sequence.limits)
-    and are_within_limits(previous)
+  proved require layer.fits(previous, sequence.length, sequence.limits) and are_in_range(previous)
   claim layer.has_shape_of(old layer)
   claim every at, begin in layer.begins {
     layer.can_begin(begin, layer.ends.first + at, sequence.limits)
@@ -194,8 +193,7 @@ fn fill_by_halves(
   last: Int,
   cost: fn(Int, Int) -> Int,
 ) {
-  proved require layer.fits(previous, sequence.length, sequence.limits)
-    and are_within_limits(previous)
+  proved require layer.fits(previous, sequence.length, sequence.limits) and are_in_range(previous)
   proved require layer.ends.first <= low <= high <= layer.ends.last + 1
   proved require layer.sources.first <= first <= last <= layer.sources.last
   proved require first + sequence.limits.shortest <= low

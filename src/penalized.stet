@@ -6,7 +6,7 @@ part proofs/penalized
 
 import ./allowed { Limits }
 import ./last_piece { Choice, later_gains, none_scores_less, score }
-import ./limits { is_within, penalty_limit, piece_limit, unreachable, weighted_limit }
+import ./overflow { is_within, max_penalty, max_piece_score, max_weighted_cost, unreachable }
 import ./proofs/logarithms { halves_share_work, log2_grows }
 import ./proofs/partitions { without_last_piece }
 import ./rules { allows_every_stretch, is_allowed, is_partition, keeps_inequality, log2, total_of }
@@ -17,7 +17,7 @@ import ./sequence { Sequence, max_length }
 pub data Penalty { amount: i128, weight: Int }
 
 pub spec fn Penalty.is_in_range(self) -> Bool {
-  1 <= @weight <= max_length and is_within(@amount, penalty_limit)
+  1 <= @weight <= max_length and is_within(@amount, max_penalty)
 }
 
 pub spec fn Penalty.score_of(self, bounds: [Int], cost: fn(Int, Int) -> Int) -> Int {
@@ -42,12 +42,14 @@ pub spec fn Penalty.favors(
 // For each settled prefix, the least score, and where its last piece begins. A prefix that's
 // `unreachable` has a best beginning all the same, which brackets those of its neighbors.
 type Prefixes { scores: List<i128>, begins: List<u32> }
-  claim every end, known in @scores { known == unreachable or is_within(known, end * piece_limit) }
+  claim every end, known in @scores {
+    known == unreachable or is_within(known, end * max_piece_score)
+  }
 
 fn Prefixes.record(edit self, end: Int, choice: Choice, penalty: Penalty) {
   proved require 0 <= choice.begin < end < min(@scores.size, @begins.size) and end <= max_length
   proved require penalty.is_in_range()
-    and is_within(choice.total - @scores[choice.begin], weighted_limit)
+    and is_within(choice.total - @scores[choice.begin], max_weighted_cost)
 
   is_reached = @scores[choice.begin] != unreachable
   @scores[end] = if is_reached { choice.total + penalty.amount } else { unreachable }
@@ -150,7 +152,7 @@ fn settle(
     and penalty.is_in_range()
   proved require prefixes.is_linked(low, sequence.length, sequence.limits)
   proved require 0 <= so_far.begin <= low and is_allowed(so_far.begin, high, sequence.limits)
-  proved require is_within(so_far.total - prefixes.scores[so_far.begin], weighted_limit)
+  proved require is_within(so_far.total - prefixes.scores[so_far.begin], max_weighted_cost)
   claim prefixes.is_linked(high, length, limits)
   claim prefixes.agrees_up_to(old prefixes, low)
 

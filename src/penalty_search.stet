@@ -10,7 +10,7 @@ part proofs/penalty_search
 
 import ./allowed { Limits }
 import ./layers { widest_layer }
-import ./limits { cost_limit, is_within, penalty_limit }
+import ./overflow { is_within, max_cost, max_penalty }
 import ./penalized { Penalty, twice_most_calls }
 import ./proofs/partitions { joined_is_partition, single_items, sizes_add_up }
 import ./rules {
@@ -27,7 +27,7 @@ fn max_rounds(fewest_pieces: Int) -> Int {
 }
 
 type Partition { bounds: List<Int>, total: i128 }
-  claim 1 <= @bounds.size <= max_length + 1 and is_within(@total, (@bounds.size - 1) * cost_limit)
+  claim 1 <= @bounds.size <= max_length + 1 and is_within(@total, (@bounds.size - 1) * max_cost)
 
 fn Partition.pieces(self) -> Int { @bounds.size - 1 }
 

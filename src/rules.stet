@@ -33,7 +33,7 @@ pub spec fn total_of(bounds: [Int], cost: fn(Int, Int) -> Int) -> Int {
   total_of(bounds[..last], cost) + piece_cost(bounds[last - 1], bounds[last], cost)
 }
 
-// A proof's numbers have no limit, so this gives a value to positions that no sequence has.
+// A proof's numbers can be any size, so this gives a value to positions that no sequence has.
 spec fn piece_cost(begin: Int, end: Int, cost: fn(Int, Int) -> Int) -> Int {
   if 0 <= begin <= Int.max_value() and 0 <= end <= Int.max_value() { cost(begin, end) } else { 0 }
 }
@@ -129,7 +129,7 @@ pub spec fn keeps_inequality_for(
   }
 }
 
-// The logarithm to base 2, rounded up, which the limits on calls are written in.
+// The logarithm to base 2, rounded up, which the bounds on calls are written in.
 pub spec fn log2(number: Int) -> Int {
   claim result >= 0
   decreases max(number, 0)

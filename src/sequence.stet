@@ -5,11 +5,11 @@
 // where its pieces begin, and then the one where the last of them ends.
 
 import ./allowed { Limits }
-import ./limits { cost_limit, is_within }
+import ./overflow { is_within, max_cost }
 import ./rules { is_allowed, is_partition, total_of }
 
 // Up to this length a position fits in a u32, and no sum of 64-bit costs that a method works out
-// can overflow an i128 (limits.stet).
+// can overflow an i128 (overflow.stet).
 pub const max_length = 0x7fff_ffff
 
 pub type Length = Int where 1 <= it <= max_length
@@ -77,7 +77,7 @@ pub spec fn Sequence.has_counted_since(self, start: Sequence) -> Bool {
 pub fn Sequence.total(edit self, bounds: [Int], cost: fn(Int, Int) -> Int) -> i128 {
   proved require is_partition(bounds, @length, bounds.size - 1, @limits)
   claim result == total_of(bounds, cost)
-  claim is_within(result, (bounds.size - 1) * cost_limit)
+  claim is_within(result, (bounds.size - 1) * max_cost)
   claim @has_counted_since(old self)
   claim @calls == old @calls + bounds.size - 1
 

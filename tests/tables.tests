@@ -7,7 +7,7 @@ import random
 pub type Short = Int where 1 <= it <= 9
 
 // Narrow costs tie often, and the widest overflow an Int when they're added.
-pub table Spread | limit: Int {
+pub table Spread | largest: Int {
   flat           | 0
   narrow         | 1
   wide           | 1000
@@ -71,22 +71,21 @@ pub fn table_of(length: Int, cost: fn(Int, Int) -> Int) -> Table {
 // Costs with no structure at all.
 pub fn any_table(length: Int, spread: Spread, seed: u64) -> Table {
   var rng = random.new(seed)
-  table_of(length, (_, _) => rng.between(1, max(spread.limit, 1)) * rng.between(-1, 1))
+  table_of(length, (_, _) => rng.between(1, max(spread.largest, 1)) * rng.between(-1, 1))
 }
 
 // Costs that keep the inequality. Each pair of items in a stretch adds an amount that isn't
 // negative, and each of its two ends adds any amount. Every such table has this form.
 pub fn quadrangle_table(length: Int, spread: Spread, seed: u64) -> Table {
   var rng = random.new(seed)
-  pair_limit = min(spread.limit, Int.max_value() / (length * length + 1))
-  end_limit = min(spread.limit, Int.max_value() / 4)
+  max_pair = min(spread.largest, Int.max_value() / (length * length + 1))
+  max_end = min(spread.largest, Int.max_value() / 4)
 
   // Few pairs count in some tables, so that many numbers of pieces tie.
   density = rng.float().powi(3)
-  pairs =
-    table_of(length, (_, _) => if rng.chance(density) { rng.between(0, pair_limit) } else { 0 })
-  openings = List.filled_by(length + 1, _ => rng.between(-end_limit, end_limit))
-  closings = List.filled_by(length + 1, _ => rng.between(-end_limit, end_limit))
+  pairs = table_of(length, (_, _) => if rng.chance(density) { rng.between(0, max_pair) } else { 0 })
+  openings = List.filled_by(length + 1, _ => rng.between(-max_end, max_end))
+  closings = List.filled_by(length + 1, _ => rng.between(-max_end, max_end))
 
   table_of(length, (begin, end) => {
     var cost = openings[begin] + closings[end]

@@ -28,8 +28,7 @@ __extension__ typedef __int128 Wide;
 namespace detail {
 
 inline std::int64_t narrow(Wide value, const char *complaint) {
-  using Limits = std::numeric_limits<std::int64_t>;
-  if (value < Limits::min() || value > Limits::max()) throw std::overflow_error(complaint);
+  if (value < INT64_MIN || value > INT64_MAX) throw std::overflow_error(complaint);
   return static_cast<std::int64_t>(value);
 }
 

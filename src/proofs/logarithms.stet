@@ -1,4 +1,4 @@
-// Facts about logarithms, for the limits on the fast methods' calls.
+// Facts about logarithms, for the bounds on the fast methods' calls.
 
 import ../rules { log2 }
 

@@ -24,20 +24,20 @@ spec fn Prefixes.has_link(self, end: Int, limits: Limits) -> Bool {
     }
 }
 
-// Whether this choice for `end` is the best of the allowed beginnings below `limit`.
+// Whether this choice for `end` is the best of the allowed beginnings below `high`.
 spec fn Prefixes.is_best(
   self,
   choice: Choice,
   end: Int,
-  limit: Int,
+  high: Int,
   penalty: Penalty,
   limits: Limits,
   cost: fn(Int, Int) -> Int,
 ) -> Bool {
-  0 <= choice.begin < limit <= end <= max_length
+  0 <= choice.begin < high <= end <= max_length
     and is_allowed(choice.begin, end, limits)
     and choice.total == score(@scores, penalty.weight, choice.begin, end, cost)
-    and none_scores_less(choice.total, @scores, penalty.weight, 0, limit, end, limits, cost)
+    and none_scores_less(choice.total, @scores, penalty.weight, 0, high, end, limits, cost)
 }
 
 spec fn Prefixes.is_settled_at(
@@ -234,8 +234,8 @@ proof fn settled_score_is_least(
     // A beginning that's reached beats any that isn't.
     prove prefixes.has_link(end, limits) and prefixes.is_settled_at(end, penalty, limits, cost)
     chosen = Int(prefixes.begins[end])
-    prove is_within(penalty.weight * cost(chosen, end), weighted_limit)
-    prove is_within(penalty.weight * cost(begin, end), weighted_limit)
+    prove is_within(penalty.weight * cost(chosen, end), max_weighted_cost)
+    prove is_within(penalty.weight * cost(begin, end), max_weighted_cost)
   }
 }
 

@@ -70,9 +70,9 @@ spec fn Triangle.after(self, found: List<Int>, penalty: Penalty) -> Triangle {
   Triangle { ..self, few: found, high: penalty }
 }
 
-const favoring_one_piece = Penalty { amount: 3 * cost_limit, weight: 1 }
-const favoring_fewest = Penalty { amount: penalty_limit, weight: 1 }
-const favoring_most = Penalty { amount: -penalty_limit, weight: 1 }
+const favoring_one_piece = Penalty { amount: 3 * max_cost, weight: 1 }
+const favoring_fewest = Penalty { amount: max_penalty, weight: 1 }
+const favoring_most = Penalty { amount: -max_penalty, weight: 1 }
 
 spec fn first_triangle(few: List<Int>, many: List<Int>) -> Triangle {
   high = if few.size == 2 { favoring_one_piece } else { favoring_fewest }
@@ -97,7 +97,7 @@ proof fn extremes_are_narrow(fewest: Int, pieces: Int, most: Int, length: Int, l
 
 proof fn total_is_within(bounds: [Int], cost: fn(Int, Int) -> Int) {
   require bounds.size >= 1
-  claim is_within(total_of(bounds, cost), (bounds.size - 1) * cost_limit)
+  claim is_within(total_of(bounds, cost), (bounds.size - 1) * max_cost)
   decreases bounds.size
 
   if bounds.size >= 2 { total_is_within(bounds[..bounds.size - 1], cost) }
