@@ -13,8 +13,8 @@ import ./src/proofs/goal { mirrored_total }
 import ./src/proofs/partitions { only_fitting_pieces_partition }
 import ./src/quadrangle
 import ./src/rules {
-  allows_every_stretch, has_no_partition, is_partition, keeps_inequality, keeps_inequality_for,
-  none_is_cheaper, log2, none_is_better, total_of,
+  allows_every_stretch, has_no_partition, is_partition, keeps_inequality, log2, none_is_better,
+  total_of,
 }
 import ./src/sequence as sequences { Length, Sequence }
 
@@ -118,7 +118,7 @@ pub fn solve(length: Int, pieces: Int, options: Options, cost: fn(Int, Int) -> I
   }
 
   claim if succeeds and result.verdict is :holds {
-    keeps_inequality_for(options.goal, length, limits, cost)
+    keeps_inequality(options.goal, length, limits, cost)
   }
 
   claim if succeeds and options.check is :full { result.verdict is not :assumed }
@@ -128,7 +128,7 @@ pub fn solve(length: Int, pieces: Int, options: Options, cost: fn(Int, Int) -> I
 
   // It's the best, unless the inequality is false and a shortcut was used all the same.
   claim if succeeds
-      and (result.method is :plain or keeps_inequality_for(options.goal, length, limits, cost)) {
+      and (result.method is :plain or keeps_inequality(options.goal, length, limits, cost)) {
     none_is_better(options.goal, result.total, length, pieces, limits, cost)
   }
 
@@ -192,9 +192,7 @@ pub fn check_inequality(
     found.is_real(goal, length, limits, cost)
   }
 
-  claim if succeeds and result.verdict is :holds {
-    keeps_inequality_for(goal, length, limits, cost)
-  }
+  claim if succeeds and result.verdict is :holds { keeps_inequality(goal, length, limits, cost) }
 
   claim if succeeds and check is :full { result.verdict is not :assumed }
 
@@ -254,7 +252,7 @@ fn cut(
 
   proved require 1 <= pieces <= sequence.length and sequence.limits.fit(sequence.length, pieces)
   claim is_partition(result, length, pieces, limits)
-  spec is_justified = method is :plain or keeps_inequality_for(goal, length, limits, cost)
+  spec is_justified = method is :plain or keeps_inequality(goal, length, limits, cost)
   claim if is_justified {
     none_is_better(goal, total_of(result, cost), length, pieces, limits, cost)
   }
@@ -264,12 +262,13 @@ fn cut(
   bounds = cut_for_least(edit sequence, pieces, method, (b, e) => mirror(cost(b, e)))
 
   // Mirroring turns the inequality round, so these are the cheapest pieces by the mirrored costs.
-  prove if keeps_inequality_for(goal, length, limits, cost) {
-    keeps_inequality(length, limits, (b, e) => mirror(cost(b, e)))
+  prove if keeps_inequality(goal, length, limits, cost) {
+    keeps_inequality(:least, length, limits, (b, e) => mirror(cost(b, e)))
   }
 
   prove if is_justified {
-    none_is_cheaper(
+    none_is_better(
+      :least,
       total_of(bounds, (b, e) => mirror(cost(b, e))),
       length,
       pieces,
@@ -307,8 +306,8 @@ fn cut_for_least(
 
   proved require 1 <= pieces <= sequence.length and sequence.limits.fit(sequence.length, pieces)
   claim is_partition(result, length, pieces, limits)
-  claim if method is :plain or keeps_inequality(length, limits, cost) {
-    none_is_cheaper(total_of(result, cost), length, pieces, limits, cost)
+  claim if method is :plain or keeps_inequality(:least, length, limits, cost) {
+    none_is_better(:least, total_of(result, cost), length, pieces, limits, cost)
   }
 
   match method {

@@ -8,7 +8,7 @@ must be proved
 
 import cuts { Check, Goal, Limits, Options, Refusal, Report, Solution }
 import ../src/rules {
-  allows_every_stretch, has_no_partition, is_allowed, is_partition, keeps_inequality_for, log2,
+  allows_every_stretch, has_no_partition, is_allowed, is_partition, keeps_inequality, log2,
   none_is_better, total_of,
 }
 import ../src/sequence { Sequence }
@@ -57,7 +57,7 @@ export fn solve(length: Int, pieces: Int, options: Options, context: Context) ->
   }
 
   claim if succeeds and result.verdict is :holds {
-    keeps_inequality_for(options.goal, length, limits, (b, e) => Costs.cost(context, b, e))
+    keeps_inequality(options.goal, length, limits, (b, e) => Costs.cost(context, b, e))
   }
 
   claim if succeeds and options.check is :full { result.verdict is not :assumed }
@@ -69,12 +69,7 @@ export fn solve(length: Int, pieces: Int, options: Options, context: Context) ->
   claim if succeeds
       and (result.method is :plain
         or options.check is :full
-        or keeps_inequality_for(
-          options.goal,
-          length,
-          limits,
-          (b, e) => Costs.cost(context, b, e),
-        )) {
+        or keeps_inequality(options.goal, length, limits, (b, e) => Costs.cost(context, b, e))) {
     none_is_better(
       options.goal,
       result.total,
@@ -139,7 +134,7 @@ export fn check_inequality_for(
   }
 
   claim if succeeds and result.verdict is :holds {
-    keeps_inequality_for(goal, length, limits, (b, e) => Costs.cost(context, b, e))
+    keeps_inequality(goal, length, limits, (b, e) => Costs.cost(context, b, e))
   }
 
   claim if succeeds and check is :full { result.verdict is not :assumed }

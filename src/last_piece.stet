@@ -89,7 +89,7 @@ pub proof fn later_gains(
 ) {
   require 0 <= a <= b < c <= d <= length <= max_length,
     weight > 0,
-    keeps_inequality(length, limits, cost)
+    keeps_inequality(:least, length, limits, cost)
   require is_allowed(a, d, limits), is_allowed(b, c, limits)
   claim score(totals, weight, a, c, cost) + score(totals, weight, b, d, cost)
     <= score(totals, weight, a, d, cost) + score(totals, weight, b, c, cost)

@@ -8,7 +8,7 @@ import ./last_piece { Choice, later_gains, none_scores_less, score }
 import ./overflow { are_in_range, is_within, max_piece_score }
 import ./proofs/logarithms { halves_share_work, log2_grows }
 import ./proofs/partitions { sizes_add_up, without_last_piece }
-import ./rules { is_allowed, is_partition, keeps_inequality, log2, none_is_cheaper, total_of }
+import ./rules { is_allowed, is_partition, keeps_inequality, log2, none_is_better, total_of }
 import ./sequence { Sequence, max_length }
 
 // The positions from `first` to `last`.
@@ -63,10 +63,10 @@ pub fn partition(
 ) -> List<Int> {
   proved require 1 <= pieces <= sequence.length and sequence.limits.fit(sequence.length, pieces)
   spec is_justified =
-    filling is :plainly or keeps_inequality(old sequence.length, old sequence.limits, cost)
+    filling is :plainly or keeps_inequality(:least, old sequence.length, old sequence.limits, cost)
   claim is_partition(result, sequence.length, pieces, sequence.limits)
   claim if is_justified {
-    none_is_cheaper(total_of(result, cost), sequence.length, pieces, sequence.limits, cost)
+    none_is_better(:least, total_of(result, cost), sequence.length, pieces, sequence.limits, cost)
   }
 
   claim before Sequence.ask(_, begin, end) {
@@ -209,7 +209,7 @@ fn fill_by_halves(
 
   claim every end, total in layer.totals { low <= end < high or total == (old layer).totals[end] }
   spec sources = old layer.sources
-  spec is_justified = keeps_inequality(old sequence.length, old sequence.limits, cost)
+  spec is_justified = keeps_inequality(:least, old sequence.length, old sequence.limits, cost)
     and is_bracketed(previous, sources, low, high, first, last, old sequence.limits, cost)
   claim if is_justified { layer.is_best(previous, low, high, sequence.limits, cost) }
   claim before Sequence.ask(_, begin, end) {

@@ -64,7 +64,7 @@ pub fn partition(
   cost: fn(Int, Int) -> Int,
 ) -> List<Int>? {
   proved require penalty.is_in_range() and sequence.limits.shortest <= sequence.length
-  spec is_justified = keeps_inequality(old sequence.length, old sequence.limits, cost)
+  spec is_justified = keeps_inequality(:least, old sequence.length, old sequence.limits, cost)
   claim if result is some(bounds) {
     is_partition(bounds, sequence.length, bounds.size - 1, sequence.limits)
   }
@@ -156,7 +156,7 @@ fn settle(
   claim prefixes.is_linked(high, length, limits)
   claim prefixes.agrees_up_to(old prefixes, low)
 
-  spec is_justified = keeps_inequality(length, limits, cost)
+  spec is_justified = keeps_inequality(:least, length, limits, cost)
     and (old prefixes).is_settled(low, penalty, limits, cost)
     and (old prefixes).is_best(so_far, high, low + 1, penalty, limits, cost)
   claim if is_justified { prefixes.is_settled(high, penalty, limits, cost) }

@@ -14,7 +14,7 @@ import ./overflow { is_within, max_cost, max_penalty }
 import ./penalized { Penalty, twice_most_calls }
 import ./proofs/partitions { joined_is_partition, single_items, sizes_add_up }
 import ./rules {
-  allows_every_stretch, is_allowed, is_partition, is_sound, keeps_inequality, log2, none_is_cheaper,
+  allows_every_stretch, is_allowed, is_partition, is_sound, keeps_inequality, log2, none_is_better,
   total_of,
 }
 import ./sequence { Sequence, max_length }
@@ -47,10 +47,10 @@ fn Partition.of(
 // Returns the bounds of a cheapest partition into this many pieces.
 pub fn partition(edit sequence: Sequence, pieces: Int, cost: fn(Int, Int) -> Int) -> List<Int> {
   proved require 1 <= pieces <= sequence.length and sequence.limits.fit(sequence.length, pieces)
-  spec is_justified = keeps_inequality(old sequence.length, old sequence.limits, cost)
+  spec is_justified = keeps_inequality(:least, old sequence.length, old sequence.limits, cost)
   claim is_partition(result, sequence.length, pieces, sequence.limits)
   claim if is_justified {
-    none_is_cheaper(total_of(result, cost), sequence.length, pieces, sequence.limits, cost)
+    none_is_better(:least, total_of(result, cost), sequence.length, pieces, sequence.limits, cost)
   }
 
   claim before Sequence.ask(_, begin, end) {
@@ -141,8 +141,8 @@ fn partition_at_extreme(
 
   proved require 1 <= pieces <= sequence.length and sequence.limits.fit(sequence.length, pieces)
   claim is_partition(result, length, pieces, limits)
-  claim if keeps_inequality(length, limits, cost) {
-    none_is_cheaper(total_of(result, cost), length, pieces, limits, cost)
+  claim if keeps_inequality(:least, length, limits, cost) {
+    none_is_better(:least, total_of(result, cost), length, pieces, limits, cost)
   }
 
   claim before Sequence.ask(_, begin, end) {

@@ -8,7 +8,7 @@
 import random
 import ./allowed { Limits }
 import ./goal { Goal }
-import ./rules { is_allowed_quadrangle, is_sound, is_sound_for, keeps_inequality }
+import ./rules { is_allowed_quadrangle, is_sound, keeps_inequality }
 import ./sequence { Sequence, max_length }
 
 // Four positions a < b < c < d for which cost(a, c) + cost(b, d) > cost(a, d) + cost(b, c). If the
@@ -24,7 +24,7 @@ pub spec fn Violation.is_real(
 ) -> Bool {
   0 <= @a < @b < @c < @d <= length
     and is_allowed_quadrangle(@a, @b, @c, @d, limits)
-    and not is_sound_for(goal, @a, @b, @c, @d, cost)
+    and not is_sound(goal, @a, @b, @c, @d, cost)
 }
 
 // Returns a violation in the shortest prefix that has one. It asks about each allowed stretch once
@@ -37,7 +37,10 @@ pub fn search_all(edit sequence: Sequence, cost: fn(Int, Int) -> Int) -> Violati
     found.is_real(:least, sequence.length, sequence.limits, cost)
   }
 
-  claim if result is none { keeps_inequality(sequence.length, sequence.limits, cost) }
+  claim if result is none {
+    keeps_inequality(:least, sequence.length, sequence.limits, cost)
+  }
+
   claim sequence.has_counted_since(old sequence)
 
   // The costs of the allowed stretches that end at d - 1 and at d, in the order of where they
@@ -125,21 +128,25 @@ fn draw_gap(edit rng: random.Rng, edit room: Int) -> Int {
 spec fn thin_ones_are_sound(length: Int, limits: Limits, cost: fn(Int, Int) -> Int) -> Bool {
   every d in 0..=length {
     every b in 1..d - 1 {
-      if is_allowed_quadrangle(b - 1, b, d - 1, d, limits) { is_sound(b - 1, b, d - 1, d, cost) }
+      if is_allowed_quadrangle(b - 1, b, d - 1, d, limits) {
+        is_sound(:least, b - 1, b, d - 1, d, cost)
+      }
     }
   }
 }
 
 proof fn thin_ones_suffice(length: Int, limits: Limits, cost: fn(Int, Int) -> Int) {
   require length <= max_length
-  claim if thin_ones_are_sound(length, limits, cost) { keeps_inequality(length, limits, cost) }
+  claim if thin_ones_are_sound(length, limits, cost) {
+    keeps_inequality(:least, length, limits, cost)
+  }
 
   if thin_ones_are_sound(length, limits, cost) {
     prove every d in 0..=length {
       every c in 0..d {
         every b in 0..c {
           every a in 0..b {
-            if is_allowed_quadrangle(a, b, c, d, limits) { is_sound(a, b, c, d, cost) }
+            if is_allowed_quadrangle(a, b, c, d, limits) { is_sound(:least, a, b, c, d, cost) }
           }
         }
       }
@@ -160,7 +167,7 @@ proof fn add_up_thin_ones(
   cost: fn(Int, Int) -> Int,
 ) {
   require 0 <= a < b < c < d <= length <= max_length, thin_ones_are_sound(length, limits, cost)
-  claim if is_allowed_quadrangle(a, b, c, d, limits) { is_sound(a, b, c, d, cost) }
+  claim if is_allowed_quadrangle(a, b, c, d, limits) { is_sound(:least, a, b, c, d, cost) }
   decreases b - a + d - c
 
   if b - a > 1 {

@@ -38,20 +38,7 @@ spec fn piece_cost(begin: Int, end: Int, cost: fn(Int, Int) -> Int) -> Int {
   if 0 <= begin <= Int.max_value() and 0 <= end <= Int.max_value() { cost(begin, end) } else { 0 }
 }
 
-// Whether no partition of the first `length` items into this many pieces costs less than `total`.
-pub spec fn none_is_cheaper(
-  total: Int,
-  length: Int,
-  pieces: Int,
-  limits: Limits,
-  cost: fn(Int, Int) -> Int,
-) -> Bool {
-  every other: List<Int> {
-    if is_partition(other, length, pieces, limits) { total <= total_of(other, cost) }
-  }
-}
-
-// The same for either goal. For the greatest total, no partition may total more.
+// Whether no partition of the first `length` items into this many pieces has a better total.
 pub spec fn none_is_better(
   goal: Goal,
   total: Int,
@@ -70,13 +57,9 @@ pub spec fn none_is_better(
   }
 }
 
-// Whether two overlapping stretches cost no more than their union and their intersection do.
-pub spec fn is_sound(a: Int, b: Int, c: Int, d: Int, cost: fn(Int, Int) -> Int) -> Bool {
-  cost(a, c) + cost(b, d) <= cost(a, d) + cost(b, c)
-}
-
-// The same for either goal. For the greatest total, the two have to score no less.
-pub spec fn is_sound_for(
+// Whether two overlapping stretches total no more than their union and their intersection do, or no
+// less if the goal is the greatest total.
+pub spec fn is_sound(
   goal: Goal,
   a: Int,
   b: Int,
@@ -99,20 +82,7 @@ pub spec fn is_allowed_quadrangle(a: Int, b: Int, c: Int, d: Int, limits: Limits
 }
 
 // The quadrangle inequality, for all of a sequence's allowed stretches.
-pub spec fn keeps_inequality(length: Int, limits: Limits, cost: fn(Int, Int) -> Int) -> Bool {
-  every d in 0..=length {
-    every c in 0..d {
-      every b in 0..c {
-        every a in 0..b {
-          if is_allowed_quadrangle(a, b, c, d, limits) { is_sound(a, b, c, d, cost) }
-        }
-      }
-    }
-  }
-}
-
-// The same for either goal.
-pub spec fn keeps_inequality_for(
+pub spec fn keeps_inequality(
   goal: Goal,
   length: Int,
   limits: Limits,
@@ -122,7 +92,7 @@ pub spec fn keeps_inequality_for(
     every c in 0..d {
       every b in 0..c {
         every a in 0..b {
-          if is_allowed_quadrangle(a, b, c, d, limits) { is_sound_for(goal, a, b, c, d, cost) }
+          if is_allowed_quadrangle(a, b, c, d, limits) { is_sound(goal, a, b, c, d, cost) }
         }
       }
     }

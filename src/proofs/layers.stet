@@ -156,7 +156,7 @@ proof fn split(
     low <= middle < high <= length + 1
   require first + limits.shortest <= low, high - 1 <= last + limits.longest
   require sources.last <= length, limits.are_valid(), is_allowed(best, middle, limits)
-  require length <= max_length, keeps_inequality(length, limits, cost)
+  require length <= max_length, keeps_inequality(:least, length, limits, cost)
   require is_bracketed(previous, sources, low, high, first, last, limits, cost)
   require Span { first, last }.has_none_below(least, previous, middle, limits, cost)
 
@@ -203,7 +203,7 @@ spec fn is_solved(
     and ends.last < totals.size <= max_length + 1
     and every end in ends.first..ends.last + 1 {
       totals[end] == total_of(traced(rows, end), cost)
-        and none_is_cheaper(totals[end], end, rows.size + 1, limits, cost)
+        and none_is_better(:least, totals[end], end, rows.size + 1, limits, cost)
     }
 }
 
@@ -227,7 +227,7 @@ proof fn extend(
   require sources.has_none_below(total, totals, end, limits, cost)
 
   claim total == total_of(traced(rows, begin) + [end], cost)
-  claim none_is_cheaper(total, end, pieces, limits, cost)
+  claim none_is_better(:least, total, end, pieces, limits, cost)
 
   prove every other: List<Int> {
     if is_partition(other, end, pieces, limits) { total <= total_of(other, cost) }
@@ -258,7 +258,7 @@ proof fn next_layer(
 
   prove every end in ends.first..ends.last + 1 {
     layer.totals[end] == total_of(traced(rows + [row], end), cost)
-      and none_is_cheaper(layer.totals[end], end, pieces, limits, cost)
+      and none_is_better(:least, layer.totals[end], end, pieces, limits, cost)
   } by {
     extend(
       rows,

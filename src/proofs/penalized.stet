@@ -102,7 +102,7 @@ proof fn raising_is_harmless(
   require low < high <= length,
     penalty.weight > 0,
     limits.are_valid(),
-    keeps_inequality(length, limits, cost)
+    keeps_inequality(:least, length, limits, cost)
   require prefixes.is_linked(low, length, limits), prefixes.is_settled(low, penalty, limits, cost)
   require prefixes.is_best(earlier, high, low + 1, penalty, limits, cost)
   require earlier.begin < raised.begin, raised.begin == prefixes.begins[low]
@@ -134,7 +134,7 @@ proof fn middle_is_bracketed(
   require low < middle < high <= length,
     weight > 0,
     limits.are_valid(),
-    keeps_inequality(length, limits, cost)
+    keeps_inequality(:least, length, limits, cost)
   require prefixes.is_linked(low, length, limits), prefixes.is_settled(low, penalty, limits, cost)
   require prefixes.is_best(best, high, low + 1, penalty, limits, cost)
 

@@ -110,7 +110,7 @@ proof fn singles_are_cheapest(
   cost: fn(Int, Int) -> Int,
 ) {
   require 1 <= length <= max_length, singles == range_list(0, length + 1)
-  claim none_is_cheaper(total_of(singles, cost), length, length, limits, cost)
+  claim none_is_better(:least, total_of(singles, cost), length, length, limits, cost)
 
   prove every other: List<Int> {
     if is_partition(other, length, length, limits) { other == singles }
@@ -130,8 +130,8 @@ proof fn first_triangle_fits(
   require 1 <= fewest < most <= length <= max_length, limits.are_valid()
   require (fewest - 1) * limits.longest < length < (most + 1) * limits.shortest
   require is_partition(few, length, fewest, limits), is_partition(many, length, most, limits)
-  require none_is_cheaper(total_of(few, cost), length, fewest, limits, cost)
-  require none_is_cheaper(total_of(many, cost), length, most, limits, cost)
+  require none_is_better(:least, total_of(few, cost), length, fewest, limits, cost)
+  require none_is_better(:least, total_of(many, cost), length, most, limits, cost)
 
   claim first_triangle(few, many).fits(max_rounds(fewest), length, limits, cost)
 
@@ -167,7 +167,7 @@ proof fn favored_is_cheapest(
   cost: fn(Int, Int) -> Int,
 ) {
   require penalty.weight > 0, penalty.favors(bounds, length, limits, cost)
-  claim none_is_cheaper(total_of(bounds, cost), length, bounds.size - 1, limits, cost)
+  claim none_is_better(:least, total_of(bounds, cost), length, bounds.size - 1, limits, cost)
 }
 
 // `favors` only speaks of lists that code could hold, which every partition is.
@@ -389,7 +389,7 @@ proof fn splice_is_favored(
   limits: Limits,
   cost: fn(Int, Int) -> Int,
 ) {
-  require length <= max_length, keeps_inequality(length, limits, cost), penalty.weight > 0
+  require length <= max_length, keeps_inequality(:least, length, limits, cost), penalty.weight > 0
   require is_partition(few, length, few.size - 1, limits), penalty.favors(few, length, limits, cost)
   require is_partition(many, length, many.size - 1, limits),
     penalty.favors(many, length, limits, cost)
@@ -421,7 +421,7 @@ proof fn crossing_over_saves(
   limits: Limits,
   cost: fn(Int, Int) -> Int,
 ) {
-  require length <= max_length, keeps_inequality(length, limits, cost)
+  require length <= max_length, keeps_inequality(:least, length, limits, cost)
   require 0 <= at < few.size - 1, 0 <= inner < many.size - 1
   require 0 <= few[at] <= many[inner] < many[inner + 1] <= few[at + 1] <= length
   require is_allowed(few[at], few[at + 1], limits), is_allowed(many[inner], many[inner + 1], limits)
@@ -430,5 +430,5 @@ proof fn crossing_over_saves(
     <= total_of(few, cost) + total_of(many, cost)
 
   // Only one piece of each changes, and their four ends make a quadrangle.
-  prove is_sound(few[at], many[inner], many[inner + 1], few[at + 1], cost)
+  prove is_sound(:least, few[at], many[inner], many[inner + 1], few[at + 1], cost)
 }
