@@ -9,7 +9,7 @@ import ./src/allowed
 import ./src/goal as goals { mirror }
 import ./src/layers
 import ./src/penalty_search
-import ./src/proofs/goal { mirrored_total }
+import ./src/proofs/goal { mirrored_least_is_greatest }
 import ./src/proofs/partitions { only_fitting_pieces_partition }
 import ./src/quadrangle
 import ./src/rules {
@@ -257,39 +257,13 @@ fn cut(
     none_is_better(goal, total_of(result, cost), length, pieces, limits, cost)
   }
 
-  if goal is :least { return cut_for_least(edit sequence, pieces, method, cost) }
-
-  bounds = cut_for_least(edit sequence, pieces, method, (b, e) => mirror(cost(b, e)))
-
-  // Mirroring turns the inequality round, so these are the cheapest pieces by the mirrored costs.
-  prove if keeps_inequality(goal, length, limits, cost) {
-    keeps_inequality(:least, length, limits, (b, e) => mirror(cost(b, e)))
+  bounds = match goal {
+    :least => cut_for_least(edit sequence, pieces, method, cost)
+    :greatest => cut_for_least(edit sequence, pieces, method, (b, e) => mirror(cost(b, e)))
   }
 
-  prove if is_justified {
-    none_is_better(
-      :least,
-      total_of(bounds, (b, e) => mirror(cost(b, e))),
-      length,
-      pieces,
-      limits,
-      (b, e) => mirror(cost(b, e)),
-    )
-  }
-
-  // It turns the order of the totals round too.
-  proof mirrored_total(bounds, length, pieces, limits, cost, (b, e) => mirror(cost(b, e)))
-  prove total_of(bounds, (b, e) => mirror(cost(b, e))) == -pieces - total_of(bounds, cost)
-  prove every other: List<Int> {
-    if is_partition(other, length, pieces, limits) {
-      total_of(other, (b, e) => mirror(cost(b, e))) == -pieces - total_of(other, cost)
-    }
-  } by {
-    mirrored_total(other, length, pieces, limits, cost, (b, e) => mirror(cost(b, e)))
-  }
-
-  prove if is_justified {
-    none_is_better(:greatest, total_of(bounds, cost), length, pieces, limits, cost)
+  proof if goal is :greatest and is_justified {
+    mirrored_least_is_greatest(bounds, length, pieces, limits, cost, (b, e) => mirror(cost(b, e)))
   }
 
   bounds
