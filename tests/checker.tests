@@ -1,5 +1,6 @@
-import cuts { Check, Limits, Options, Report, Sample, Violation }
-import ./tables { Short, Spread, Table, any_table, quadrangle_table, table_of }
+import cuts { Limits, Options, Report, Sample, Violation }
+import ./common { all_checks }
+import ./tables { Short, Spread, Table, any_table, cost_tables, quadrangle_table, table_of }
 
 fn expect_right_verdict(costs: Table) {
   verdict = costs.check(:full).verdict
@@ -47,7 +48,7 @@ test "a sample keeps to its calls, and is only sure of what's true" (
   seed: u64,
 ) {
   count = Int(quadrangles) % 16
-  for costs in [any_table(length, spread, seed), quadrangle_table(length, spread, seed)] {
+  for costs in cost_tables(length, spread, seed) {
     solution = costs.solve(1, sampling(count, seed))
     expect solution.checking_calls <= 4 * count
     expect (solution.method == :plain) == (solution.verdict is :violated(_))
@@ -87,9 +88,8 @@ test "the longest sequence can be sampled" {
 }
 
 test "the check alone gives what cutting would" (length: Short, spread: Spread, seed: u64) {
-  checks: List<Check> = [:full, :sample(Sample { quadrangles: 3, seed }), :skip]
-  for costs in [any_table(length, spread, seed), quadrangle_table(length, spread, seed)] {
-    for check in checks {
+  for costs in cost_tables(length, spread, seed) {
+    for check in all_checks(3, seed) {
       cut = costs.solve(length, Options { method: :plain, check })
       expect costs.check(check)
         == Report { verdict: cut.verdict, checking_calls: cut.checking_calls }

@@ -1,42 +1,16 @@
 // Asking for the greatest total.
 
 import cuts { Check, Limits, Method, Options, Report, Sample, Violation }
-import random
-import ./tables { Short, Spread, Table, any_table, quadrangle_table, table_of }
-
-fn each_method() -> Options { Options { method: each(Method.all), goal: :greatest } }
-
-const digits: List<Int> = [3, 1, 4, 1, 5, 9, 2, 6]
-
-// A piece scores its sum times the sum of all the items after it.
-fn split_scores() -> Table {
-  table_of(8, (begin, end) => digits[begin..end].sum() * digits[end..].sum()).for_greatest()
-}
-
-fn squared_sums() -> Table {
-  table_of(8, (begin, end) => digits[begin..end].sum().pow(2)).for_greatest()
-}
-
-// Scores that keep the reversed inequality, then some with no structure, and then some from the
-// very ends of the 64-bit range.
-fn score_tables(length: Int, spread: Spread, seed: u64) -> List<Table> {
-  var rng = random.new(seed)
-  ends = [Int.min_value(), Int.min_value() + 1, Int.max_value() - 1, Int.max_value()]
-  [
-    reversed_table(length, spread, seed),
-    any_table(length, spread, seed).for_greatest(),
-    table_of(length, (_, _) => ends[rng.below(4)]).for_greatest(),
-  ]
-}
-
-fn reversed_table(length: Int, spread: Spread, seed: u64) -> Table {
-  costs = quadrangle_table(length, spread, seed)
-  table_of(length, (begin, end) => -costs.cost(begin, end)).for_greatest()
+import ./common { all_checks, each_method }
+import ./tables {
+  Medium, Short, Spread, Table, cost_tables, digits, score_tables, split_scores, squared_sums,
+  table_of,
 }
 
 test "the check alone goes by the reversed inequality" {
-  expect split_scores().check(:full) == Report { verdict: :holds, checking_calls: 36 }
-  expect squared_sums().check(:full).verdict == :violated(Violation { a: 0, b: 1, c: 2, d: 3 })
+  expect split_scores(digits).check(:full) == Report { verdict: :holds, checking_calls: 36 }
+  expect squared_sums(digits).for_greatest().check(:full).verdict
+    == :violated(Violation { a: 0, b: 1, c: 2, d: 3 })
 }
 
 test "the full check agrees with trying every quadrangle" (
@@ -69,32 +43,33 @@ test "a sample goes by the reversed inequality" {
 
 test "a worked example that keeps the reversed inequality" {
   options = each_method()
-  best = split_scores().solve(3, options)
+  best = split_scores(digits).solve(3, options)
   expect best.verdict == :holds and best.method == options.method
   expect best.total == 310 and best.bounds is [0, 4 | 5, 6, 8]
 
-  short = split_scores().within(Limits { longest: 3 }).solve(3, options)
+  short = split_scores(digits).within(Limits { longest: 3 }).solve(3, options)
   expect short.bounds == [0, 3, 6, 8] and short.total == 304
 
-  least = Table { ..split_scores(), goal: :least }.solve(3, options)
+  least = Table { ..split_scores(digits), goal: :least }.solve(3, options)
   expect least.verdict == :violated(Violation { a: 0, b: 1, c: 2, d: 3 })
   expect least.method == :plain and least.bounds == [0, 1, 2, 8] and least.total == 111
 }
 
 test "a worked example that breaks it" {
+  scores = squared_sums(digits).for_greatest()
   options = each_method()
-  best = squared_sums().solve(3, options)
+  best = scores.solve(3, options)
   expect best.verdict == :violated(Violation { a: 0, b: 1, c: 2, d: 3 })
   expect best.method == :plain and best.bounds == [0, 1, 2, 8] and best.total == 739
-  expect best.checking_calls == squared_sums().check(:full).checking_calls
+  expect best.checking_calls == scores.check(:full).checking_calls
 
-  limited = squared_sums().within(Limits { shortest: 2, longest: 4 }).solve(3, options)
+  limited = scores.within(Limits { shortest: 2, longest: 4 }).solve(3, options)
   expect limited.verdict == :violated(Violation { a: 0, b: 1, c: 3, d: 4 })
   expect limited.bounds == [0, 2, 4, 8] and limited.total == 525
 }
 
 test "when all scores tie, the pieces are given exactly if they fit" {
-  options = Options { ..each_method(), limits: Limits { shortest: 7, longest: 9 } }
+  options = Options { ..each_method(), goal: :greatest, limits: Limits { shortest: 7, longest: 9 } }
   solution = cuts.solve(1000, 120, options, (_, _) => -5)
   expect solution.total == -600 and solution.verdict == :holds
 
@@ -134,17 +109,14 @@ test "no other allowed pieces total more" (length: Short, spread: Spread, seed: 
   }
 }
 
-type Medium = Int where 10 <= it <= 24
-
 test "it's what flipping every sign by hand gives, with any check" (
   length: Medium,
   spread: Spread,
   seed: u64,
 ) {
-  checks: List<Check> = [:full, :sample(Sample { quadrangles: 3, seed }), :skip]
-  for costs in [any_table(length, spread, seed), quadrangle_table(length, spread, seed)] {
-    scores = table_of(length, (begin, end) => -costs.cost(begin, end)).for_greatest()
-    for check in checks {
+  for costs in cost_tables(length, spread, seed) {
+    scores = costs.flipped()
+    for check in all_checks(3, seed) {
       for method in Method.all {
         for pieces in [1, 2, 5, length - 1, length] {
           by_hand = costs.solve(pieces, Options { method, check })
@@ -160,5 +132,6 @@ test "it's what flipping every sign by hand gives, with any check" (
 
 test "a total that needs more than 64 bits is exact" {
   score = each(Int.min_value(), Int.max_value())
-  expect cuts.solve(9, 5, each_method(), (_, _) => score).total == i128(score) * 5
+  options = Options { ..each_method(), goal: :greatest }
+  expect cuts.solve(9, 5, options, (_, _) => score).total == i128(score) * 5
 }

@@ -1,27 +1,25 @@
 // Cutting within limits on how short and how long a piece may be.
 
 import cuts { Limits, Method, Options, Solution }
-import ./tables { Short, Spread, Table, any_table, quadrangle_table, table_of }
-
-fn each_method() -> Options { Options { method: each(Method.all) } }
-
-fn squared_sums(items: [Int]) -> Table {
-  table_of(items.size, (begin, end) => items[begin..end].sum().pow(2))
+import ./common { all_checks, each_method }
+import ./tables {
+  Medium, Short, Spread, Table, any_table, cost_tables, digits, quadrangle_table, squared_sums,
+  table_of,
 }
 
 test "a worked example" {
-  digits = squared_sums([3, 1, 4, 1, 5, 9, 2, 6])
+  costs = squared_sums(digits)
   options = each_method()
-  short = digits.within(Limits { longest: 3 }).solve(3, options)
+  short = costs.within(Limits { longest: 3 }).solve(3, options)
   expect short.bounds == [0, 3, 6, 8] and short.total == 353
   expect short.verdict == :holds and short.checking_calls <= 21
 
-  long = digits.within(Limits { shortest: 2 }).solve(4, options)
+  long = costs.within(Limits { shortest: 2 }).solve(4, options)
   expect long.bounds == [0, 2, 4, 6, 8] and long.total == 301
 
   widest = Limits { shortest: 1, longest: Int.max_value() }
-  any_size = cuts.solve(8, 3, Options { ..options, limits: widest }, (a, b) => digits.cost(a, b))
-  expect any_size.total == 341 and any_size == digits.solve(3, options)
+  any_size = cuts.solve(8, 3, Options { ..options, limits: widest }, (a, b) => costs.cost(a, b))
+  expect any_size.total == 341 and any_size == costs.solve(3, options)
 }
 
 test "only a violation among allowed stretches counts" {
@@ -44,7 +42,7 @@ test "each answer is the cheapest, and nothing fits only if nothing does" (
   spread: Spread,
   seed: u64,
 ) {
-  for whole in [any_table(length, spread, seed), quadrangle_table(length, spread, seed)] {
+  for whole in cost_tables(length, spread, seed) {
     for costs in whole.within_all_limits() {
       holds = costs.violations().is_empty()
       for pieces in 1..=length {
@@ -64,7 +62,6 @@ test "each answer is the cheapest, and nothing fits only if nothing does" (
   }
 }
 
-type Medium = Int where 10 <= it <= 40
 type Few = Int where 0 <= it <= 7
 
 // Returns each method's answer, once it has checked the pieces and the calls.
@@ -96,11 +93,10 @@ test "on longer sequences the pieces are allowed, and the methods agree if the i
 }
 
 test "limits that allow every stretch change nothing" (length: Short, spread: Spread, seed: u64) {
-  checks: List<cuts.Check> = [:full, :sample(cuts.Sample { quadrangles: 3, seed }), :skip]
-  for costs in [any_table(length, spread, seed), quadrangle_table(length, spread, seed)] {
+  for costs in cost_tables(length, spread, seed) {
     for pieces in 1..=length {
       for method in Method.all {
-        for check in checks {
+        for check in all_checks(3, seed) {
           options = Options { method, check }
           expect costs.within(Limits { longest: length }).solve(pieces, options)
             == costs.solve(pieces, options)

@@ -1,14 +1,9 @@
-import cuts { Limits, Method, Options, Sample }
-import ./tables { Short, Spread, any_table, quadrangle_table }
-
-type Medium = Int where 10 <= it <= 28
-
-fn each_method() -> Options { Options { method: each(Method.all) } }
-
-fn squared_sum(begin: Int, end: Int) -> Int { [3, 1, 4, 1, 5, 9, 2, 6][begin..end].sum().pow(2) }
+import cuts { Limits, Method, Options }
+import ./common { all_checks, each_method }
+import ./tables { Medium, Short, Spread, any_table, digits, quadrangle_table, squared_sums }
 
 test "a worked example" {
-  solution = cuts.solve(8, 3, each_method(), squared_sum)
+  solution = squared_sums(digits).solve(3, each_method())
   expect solution.bounds == [0, 4, 6, 8]
   expect solution.total == 9 * 9 + 14 * 14 + 8 * 8
 }
@@ -153,19 +148,13 @@ test "a total that needs more than 64 bits is exact" {
 }
 
 test "the call counts add up to the calls that were made" {
+  costs = squared_sums(digits)
+  options = Options { ..each_method(), check: each(all_checks(5, 0)) }
   var calls = 0
-  solution = cuts.solve(
-    8,
-    each(1..9),
-    Options {
-      method: each(Method.all),
-      check: each(:full, :sample(Sample { quadrangles: 5 }), :skip),
-    },
-    (begin, end) => {
-      calls += 1
-      squared_sum(begin, end)
-    },
-  )
+  solution = cuts.solve(8, each(1..9), options, (begin, end) => {
+    calls += 1
+    costs.cost(begin, end)
+  })
 
   expect solution.checking_calls + solution.solving_calls == calls
 }

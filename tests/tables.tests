@@ -6,6 +6,9 @@ import random
 // Short enough to try every partition.
 pub type Short = Int where 1 <= it <= 9
 
+// Too long for that, but short enough for the plain method.
+pub type Medium = Int where 10 <= it <= 40
+
 // Narrow costs tie often, and the widest overflow an Int when they're added.
 pub table Spread | largest: Int {
   flat           | 0
@@ -49,6 +52,11 @@ pub fn Table.within(self, limits: Limits) -> Table {
 // The same costs, for a caller who wants the greatest total.
 pub fn Table.for_greatest(self) -> Table { Table { ..self, goal: :greatest } }
 
+// The same problem with every sign flipped by hand, for a caller who wants the greatest total.
+pub fn Table.flipped(self) -> Table {
+  table_of(@length, (begin, end) => -@cost(begin, end)).for_greatest()
+}
+
 // The table within each pair of limits, up to those that are longer than it is.
 pub fn Table.within_all_limits(self) -> List<Table> {
   var all = List<Table>()
@@ -66,6 +74,19 @@ pub fn table_of(length: Int, cost: fn(Int, Int) -> Int) -> Table {
   }
 
   Table { length, costs }
+}
+
+pub const digits: List<Int> = [3, 1, 4, 1, 5, 9, 2, 6]
+
+// A piece costs the square of its sum, which keeps the inequality if no item is negative.
+pub fn squared_sums(items: [Int]) -> Table {
+  table_of(items.size, (begin, end) => items[begin..end].sum().pow(2))
+}
+
+// A piece scores its sum times the sum of all the items after it, which keeps the reversed
+// inequality if no item is negative.
+pub fn split_scores(items: [Int]) -> Table {
+  table_of(items.size, (begin, end) => items[begin..end].sum() * items[end..].sum()).for_greatest()
 }
 
 // Costs with no structure at all.
@@ -95,6 +116,22 @@ pub fn quadrangle_table(length: Int, spread: Spread, seed: u64) -> Table {
 
     cost
   })
+}
+
+// For the least total: costs with no structure, and costs that keep the inequality.
+pub fn cost_tables(length: Int, spread: Spread, seed: u64) -> List<Table> {
+  [any_table(length, spread, seed), quadrangle_table(length, spread, seed)]
+}
+
+// For the greatest total: the same two kinds, and scores from the very ends of the 64-bit range.
+pub fn score_tables(length: Int, spread: Spread, seed: u64) -> List<Table> {
+  var rng = random.new(seed)
+  ends = [Int.min_value(), Int.min_value() + 1, Int.max_value() - 1, Int.max_value()]
+  [
+    any_table(length, spread, seed).for_greatest(),
+    quadrangle_table(length, spread, seed).flipped(),
+    table_of(length, (_, _) => ends[rng.below(4)]).for_greatest(),
+  ]
 }
 
 pub fn Table.is_violation(self, found: Violation) -> Bool {
