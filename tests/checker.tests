@@ -1,13 +1,17 @@
 import cuts { Limits, Options, Report, Sample, Violation }
 import ./common { all_checks }
-import ./tables { Short, Spread, Table, any_table, cost_tables, quadrangle_table, table_of }
+import ./tables {
+  Short, Spread, Table, any_table, cost_tables, quadrangle_table, score_tables, table_of,
+}
 
 fn expect_right_verdict(costs: Table) {
-  verdict = costs.check(:full).verdict
+  report = costs.check(:full)
   if costs.violations().first() is some(earliest) {
-    expect verdict is :violated(found) and costs.is_violation(found) and found.d == earliest.d
+    expect report.verdict is :violated(found)
+      and costs.is_violation(found)
+      and found.d == earliest.d
   } else {
-    expect verdict == :holds
+    expect report == Report { verdict: :holds, checking_calls: costs.costs.size }
   }
 }
 
@@ -16,7 +20,9 @@ test "the full check agrees with trying every quadrangle" (
   spread: Spread,
   seed: u64,
 ) {
-  expect_right_verdict(any_table(length, spread, seed))
+  for whole in cost_tables(length, spread, seed) + score_tables(length, spread, seed) {
+    for costs in whole.within_all_limits() { expect_right_verdict(costs) }
+  }
 }
 
 test "the full check asks once about each stretch" (length: Short, spread: Spread, seed: u64) {
@@ -29,7 +35,8 @@ test "the full check notices a cost that's off by one, wherever it is" {
   end = each(1..8)
   odd_one = (each(0..end), end)
   change = each(-1, 1)
-  expect_right_verdict(table_of(7, (a, b) => if (a, b) == odd_one { change } else { 0 }))
+  whole = table_of(7, (a, b) => if (a, b) == odd_one { change } else { 0 })
+  for costs in whole.within_all_limits() { expect_right_verdict(costs) }
 }
 
 test "a skipped check makes no calls, and promises nothing" {
@@ -115,22 +122,6 @@ test "the check alone refuses bad limits without a call" {
     :full,
     (_, _) => panic("called"),
   ) fails :bad_limits
-}
-
-test "within limits, the full check agrees with trying every quadrangle" (
-  length: Short,
-  spread: Spread,
-  seed: u64,
-) {
-  for costs in any_table(length, spread, seed).within_all_limits() { expect_right_verdict(costs) }
-}
-
-test "within limits, the full check notices a cost that's off by one, wherever it is" {
-  end = each(1..8)
-  odd_one = (each(0..end), end)
-  change = each(-1, 1)
-  whole = table_of(7, (a, b) => if (a, b) == odd_one { change } else { 0 })
-  for costs in whole.within_all_limits() { expect_right_verdict(costs) }
 }
 
 test "the full check asks once about each allowed stretch" {

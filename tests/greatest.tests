@@ -2,34 +2,12 @@
 
 import cuts { Check, Limits, Method, Options, Report, Sample, Violation }
 import ./common { all_checks, each_method }
-import ./tables {
-  Medium, Short, Spread, Table, cost_tables, digits, score_tables, split_scores, squared_sums,
-  table_of,
-}
+import ./tables { Medium, Spread, Table, cost_tables, digits, split_scores, squared_sums, table_of }
 
 test "the check alone goes by the reversed inequality" {
   expect split_scores(digits).check(:full) == Report { verdict: :holds, checking_calls: 36 }
   expect squared_sums(digits).for_greatest().check(:full).verdict
     == :violated(Violation { a: 0, b: 1, c: 2, d: 3 })
-}
-
-test "the full check agrees with trying every quadrangle" (
-  length: Short,
-  spread: Spread,
-  seed: u64,
-) {
-  for whole in score_tables(length, spread, seed) {
-    for scores in whole.within_all_limits() {
-      report = scores.check(:full)
-      if scores.violations().first() is some(earliest) {
-        expect report.verdict is :violated(found)
-          and scores.is_violation(found)
-          and found.d == earliest.d
-      } else {
-        expect report == Report { verdict: :holds, checking_calls: scores.costs.size }
-      }
-    }
-  }
 }
 
 test "a sample goes by the reversed inequality" {
@@ -68,17 +46,6 @@ test "a worked example that breaks it" {
   expect limited.bounds == [0, 2, 4, 8] and limited.total == 525
 }
 
-test "when all scores tie, the pieces are given exactly if they fit" {
-  options = Options { ..each_method(), goal: :greatest, limits: Limits { shortest: 7, longest: 9 } }
-  solution = cuts.solve(1000, 120, options, (_, _) => -5)
-  expect solution.total == -600 and solution.verdict == :holds
-
-  bounds = solution.bounds
-  expect bounds.size == 121 and bounds[0] == 0 and bounds[120] == 1000
-  expect every at in 0..120 { 7 <= bounds[at + 1] - bounds[at] <= 9 }
-  expect cuts.solve(1000, 111, options, (_, _) => panic("called")) fails :nothing_fits
-}
-
 test "scores of both signs, within limits" {
   scores = table_of(30, (begin, end) => (31 * begin + 17 * end).pow(2) % 101 - 50)
     .within(Limits { shortest: 5, longest: 8 })
@@ -86,27 +53,6 @@ test "scores of both signs, within limits" {
   solution = scores.solve(5, each_method())
   expect solution.verdict is :violated(found) and scores.is_violation(found) and found.d == 8
   expect solution.bounds == [0, 7, 12, 17, 22, 30] and solution.total == 115
-}
-
-test "no other allowed pieces total more" (length: Short, spread: Spread, seed: u64) {
-  for whole in score_tables(length, spread, seed) {
-    for scores in whole.within_all_limits() {
-      holds = scores.violations().is_empty()
-      for pieces in 1..=length {
-        greatest = scores.all_totals(pieces).max()
-        for method in Method.all {
-          if greatest is none {
-            expect scores.solve(pieces, Options { method }) fails :nothing_fits
-            continue
-          }
-
-          solution = scores.solve(pieces, Options { method })
-          expect scores.is_well_formed(solution, pieces) and solution.total == greatest
-          expect solution.method == if holds { method } else { :plain }
-        }
-      }
-    }
-  }
 }
 
 test "it's what flipping every sign by hand gives, with any check" (
@@ -128,10 +74,4 @@ test "it's what flipping every sign by hand gives, with any check" (
       }
     }
   }
-}
-
-test "a total that needs more than 64 bits is exact" {
-  score = each(Int.min_value(), Int.max_value())
-  options = Options { ..each_method(), goal: :greatest }
-  expect cuts.solve(9, 5, options, (_, _) => score).total == i128(score) * 5
 }

@@ -1,10 +1,10 @@
 // Cutting within limits on how short and how long a piece may be.
 
-import cuts { Limits, Method, Options, Solution }
+import cuts { Goal, Limits, Method, Options, Solution }
 import ./common { all_checks, each_method }
 import ./tables {
-  Medium, Short, Spread, Table, any_table, cost_tables, digits, quadrangle_table, squared_sums,
-  table_of,
+  Medium, Short, Spread, Table, any_table, cost_tables, digits, quadrangle_table, score_tables,
+  squared_sums, table_of,
 }
 
 test "a worked example" {
@@ -37,28 +37,39 @@ test "only a violation among allowed stretches counts" {
     == cuts.Report { verdict: violated.verdict, checking_calls: violated.checking_calls }
 }
 
-test "each answer is the cheapest, and nothing fits only if nothing does" (
+fn expect_best_answers(costs: Table) {
+  holds = costs.violations().is_empty()
+  for pieces in 1..=costs.length {
+    best = costs.best_total(pieces)
+    if best is none {
+      for method in Method.all {
+        expect costs.solve(pieces, Options { method }) fails :nothing_fits
+      }
+
+      continue
+    }
+
+    plain = costs.solve(pieces, Options { method: :plain })
+    for method in Method.all {
+      solution = costs.solve(pieces, Options { method })
+      expect costs.is_well_formed(solution, pieces) and solution.total == best
+      if holds {
+        expect solution.verdict == :holds and solution.method == method
+      } else {
+        // A violation gets the plain method's very answer.
+        expect solution.verdict is :violated(_) and solution.method == :plain and solution == plain
+      }
+    }
+  }
+}
+
+test "each answer is the best, and nothing fits only if nothing does" (
   length: Short,
   spread: Spread,
   seed: u64,
 ) {
-  for whole in cost_tables(length, spread, seed) {
-    for costs in whole.within_all_limits() {
-      holds = costs.violations().is_empty()
-      for pieces in 1..=length {
-        least = costs.all_totals(pieces).min()
-        for method in Method.all {
-          if least is none {
-            expect costs.solve(pieces, Options { method }) fails :nothing_fits
-            continue
-          }
-
-          solution = costs.solve(pieces, Options { method })
-          expect costs.is_well_formed(solution, pieces) and solution.total == least
-          expect solution.method == if holds { method } else { :plain }
-        }
-      }
-    }
+  for whole in cost_tables(length, spread, seed) + score_tables(length, spread, seed) {
+    for costs in whole.within_all_limits() { expect_best_answers(costs) }
   }
 }
 
@@ -82,13 +93,14 @@ test "on longer sequences the pieces are allowed, and the methods agree if the i
   spread: Spread,
   seed: u64,
 ) {
-  limits = Limits { shortest: 1 + over_one, longest: 1 + over_one + slack }
-  holding = quadrangle_table(length, spread, seed).within(limits)
-  erratic = any_table(length, spread, seed).within(limits)
-  for pieces in length.ceil_div(limits.longest)..=length / limits.shortest {
-    solutions = solve_unchecked(holding, pieces)
-    expect solutions.all(solution => solution.total == solutions[0].total)
-    _ = solve_unchecked(erratic, pieces)
+  for limits in [Limits {}, Limits { shortest: 1 + over_one, longest: 1 + over_one + slack }] {
+    holding = quadrangle_table(length, spread, seed).within(limits)
+    erratic = any_table(length, spread, seed).within(limits)
+    for pieces in length.ceil_div(limits.longest)..=length / limits.shortest {
+      solutions = solve_unchecked(holding, pieces)
+      expect solutions.all(solution => solution.total == solutions[0].total)
+      _ = solve_unchecked(erratic, pieces)
+    }
   }
 }
 
@@ -106,21 +118,26 @@ test "limits that allow every stretch change nothing" (length: Short, spread: Sp
   }
 }
 
-fn free_from_7_to_9(begin: Int, end: Int) -> Int {
+fn only_from_7_to_9(cost: Int, begin: Int, end: Int) -> Int {
   if not 7 <= end - begin <= 9 { panic("asked about {begin} to {end}") }
-  0
+  cost
 }
 
-test "when all costs tie, each number of pieces that fits is given exactly" {
-  options = Options { ..each_method(), limits: Limits { shortest: 7, longest: 9 } }
+test "when all costs tie within limits, each number of pieces that fits is given exactly" {
+  (goal, cost) = each((Goal.least, 0), (Goal.greatest, -5))
+  options = Options { ..each_method(), goal, limits: Limits { shortest: 7, longest: 9 } }
   for pieces in 112..=142 {
-    bounds = cuts.solve(1000, pieces, options, free_from_7_to_9).bounds
+    solution = cuts.solve(1000, pieces, options, (begin, end) => only_from_7_to_9(cost, begin, end))
+    expect solution.total == cost * pieces and solution.verdict == :holds
+
+    bounds = solution.bounds
     expect bounds.size == pieces + 1 and bounds[0] == 0 and bounds[pieces] == 1000
     expect every at in 0..pieces { 7 <= bounds[at + 1] - bounds[at] <= 9 }
   }
 
-  expect cuts.solve(1000, 111, options, free_from_7_to_9) fails :nothing_fits
-  expect cuts.solve(1000, 143, options, free_from_7_to_9) fails :nothing_fits
+  for pieces in [111, 143] {
+    expect cuts.solve(1000, pieces, options, (_, _) => panic("called")) fails :nothing_fits
+  }
 }
 
 test "an unnoticed violation still leaves allowed pieces and their true total" {
@@ -134,12 +151,6 @@ test "an unnoticed violation still leaves allowed pieces and their true total" {
   unchecked = costs.solve(30, Options { ..options, check: :skip })
   expect costs.is_well_formed(unchecked, 30)
   expect unchecked.verdict == :assumed and unchecked.method == options.method
-}
-
-test "a total that needs more than 64 bits is exact" {
-  costs = table_of(10, (_, _) => Int.max_value()).within(Limits { shortest: 2, longest: 3 })
-  solution = costs.solve(4, each_method())
-  expect costs.is_well_formed(solution, 4) and solution.total == 36_893_488_147_419_103_228
 }
 
 fn refuse(method: Method, length: Int, pieces: Int, limits: Limits) -> Solution {

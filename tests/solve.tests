@@ -1,6 +1,6 @@
-import cuts { Limits, Method, Options }
+import cuts { Goal, Limits, Method, Options }
 import ./common { all_checks, each_method }
-import ./tables { Medium, Short, Spread, any_table, digits, quadrangle_table, squared_sums }
+import ./tables { Short, Spread, Table, any_table, digits, squared_sums, table_of }
 
 test "a worked example" {
   solution = squared_sums(digits).solve(3, each_method())
@@ -13,56 +13,7 @@ test "the plain method is the cheapest for any costs" (length: Short, spread: Sp
   for pieces in 1..=length {
     solution = costs.solve(pieces, Options { method: :plain, check: :skip })
     expect costs.is_well_formed(solution, pieces)
-    expect solution.total == costs.least_total(pieces)
-  }
-}
-
-test "every method is the cheapest if the inequality holds" (
-  length: Short,
-  spread: Spread,
-  seed: u64,
-) {
-  costs = quadrangle_table(length, spread, seed)
-  for pieces in 1..=length {
-    least = costs.least_total(pieces)
-    for method in Method.all {
-      solution = costs.solve(pieces, Options { method })
-      expect solution.method == method and solution.verdict == :holds
-      expect costs.is_well_formed(solution, pieces) and solution.total == least
-    }
-  }
-}
-
-test "the methods agree on longer sequences" (length: Medium, spread: Spread, seed: u64) {
-  costs = quadrangle_table(length, spread, seed)
-  for pieces in 1..=length {
-    solutions = Method.all.map(method => costs.solve(pieces, Options { method, check: :skip }))
-    for solution in solutions {
-      expect costs.is_well_formed(solution, pieces) and solution.total == solutions[0].total
-    }
-  }
-}
-
-test "a violation gets the plain method's answer" (length: Short, spread: Spread, seed: u64) {
-  costs = any_table(length, spread, seed)
-  if costs.violations().is_empty() { return }
-  for pieces in 1..=length {
-    plain = costs.solve(pieces, Options { method: :plain })
-    expect plain.verdict is :violated(_) and plain.total == costs.least_total(pieces)
-    for method in Method.all { expect costs.solve(pieces, Options { method }) == plain }
-  }
-}
-
-test "an unnoticed violation still leaves the right number of pieces" (
-  length: Medium,
-  spread: Spread,
-  seed: u64,
-) {
-  costs = any_table(length, spread, seed)
-  for pieces in 1..=length {
-    for method in Method.all {
-      expect costs.is_well_formed(costs.solve(pieces, Options { method, check: :skip }), pieces)
-    }
+    expect solution.total == costs.best_total(pieces)
   }
 }
 
@@ -144,7 +95,10 @@ test "limits don't let costs that break the inequality slow a shortcut down" {
 
 test "a total that needs more than 64 bits is exact" {
   cost = each(Int.min_value(), Int.max_value())
-  expect cuts.solve(9, 5, each_method(), (_, _) => cost).total == i128(cost) * 5
+  (length, pieces, limits) = each((9, 5, Limits {}), (10, 4, Limits { shortest: 2, longest: 3 }))
+  costs = Table { ..table_of(length, (_, _) => cost).within(limits), goal: each(Goal.all) }
+  solution = costs.solve(pieces, each_method())
+  expect costs.is_well_formed(solution, pieces) and solution.total == i128(cost) * pieces
 }
 
 test "the call counts add up to the calls that were made" {

@@ -57,9 +57,9 @@ pub fn Table.flipped(self) -> Table {
   table_of(@length, (begin, end) => -@cost(begin, end)).for_greatest()
 }
 
-// The table within each pair of limits, up to those that are longer than it is.
+// The table as it is, and within each pair of limits, up to those that are longer than it is.
 pub fn Table.within_all_limits(self) -> List<Table> {
-  var all = List<Table>()
+  var all: List<Table> = [self]
   for longest in 1..=@length + 1 {
     for shortest in 1..=longest { all.push(@within(Limits { shortest, longest })) }
   }
@@ -161,9 +161,12 @@ pub fn Table.violations(self) -> List<Violation> {
   all.filter(each => @is_violation(each))
 }
 
-// Tries every set of cuts.
-pub fn Table.least_total(self, pieces: Int) -> i128 {
-  @all_totals(pieces).min() else panic("there's no partition into {pieces} pieces")
+// Tries every set of cuts, and returns none if nothing fits.
+pub fn Table.best_total(self, pieces: Int) -> i128? {
+  match @goal {
+    :least => @all_totals(pieces).min()
+    :greatest => @all_totals(pieces).max()
+  }
 }
 
 // The total of each partition whose pieces all have a cost.
