@@ -1,15 +1,16 @@
 # cuts
-A library for C++ that cuts a sequence into exactly k nonempty pieces at the least total cost. Your
-program keeps the data, and gives the whole-number cost of any stretch. Two of the three methods rely
-on the quadrangle inequality, which says that for all positions a < b < c < d,
+This is a library for C++ that gives reference answers to olympiad problems about cutting a sequence into
+pieces. A coach writes the cost of a piece, and the library finds the k nonempty pieces with the least
+total cost. You may also limit how short and how long a piece can be, or ask for the greatest total.
 
-    cost(a, c) + cost(b, d) <= cost(a, d) + cost(b, c)
+The well-known fast methods for these problems are only right if the costs keep the quadrangle
+inequality, and it's easy to believe that wrongly. So the library checks the inequality first. If it
+finds a violation, it tells you where, and uses a slower method that's right for any costs.
 
-The library checks that first. If it finds a violation, it reports the four positions and uses the
-plain method. You may also limit how short and how long a piece can be, or ask for the greatest total.
-
-## Using it
-Save this as mine.cpp:
+## A first example
+Your program keeps the data. It gives the library the number of items n, the number of pieces k, and a
+function that returns the whole-number cost of any stretch of items. This one cuts eight numbers into
+three pieces, each of which costs the square of its sum. Save it as mine.cpp in this folder:
 ```cpp
 #include <iostream>
 #include "cuts.hpp"
@@ -26,7 +27,7 @@ int main() {
   if (auto v = solution.violation) std::cout << v->a << ' ' << v->b << ' ' << v->c << ' ' << v->d;
 }
 ```
-Build the library once, with gcc on Linux:
+You need `stet`, and gcc on Linux. Build the library once:
 ```sh
 stet release hosts/c.stet --lib c --name cuts -o dist/c
 cc -O2 -c dist/c/cuts_rt.c -o dist/c/cuts_rt.o
@@ -36,6 +37,9 @@ Then build your program and run it:
 c++ -std=c++17 -O2 -Ihosts/cpp -Idist/c mine.cpp dist/c/cuts_rt.o dist/c/libcuts.a -pthread -o dist/mine
 dist/mine
 ```
+It prints the total, 341, and then the bounds 0 4 6 8, so the pieces are 3 1 4 1, then 5 9, and then 2 6.
+It prints no violation, because these costs keep the inequality.
+
 The cost function has to give the same answer whenever it's asked about the same stretch. Any signed
 64-bit cost will do, since sums are worked out in 128 bits.
 
@@ -48,8 +52,95 @@ The cost function has to give the same answer whenever it's asked about the same
 | `method` | The method that was really used. |
 | `checking_calls`, `solving_calls` | How often the checker and the method called your function. |
 
-hosts/cpp/example.cpp is a small caller that compares the methods. It reads n, k and n numbers, and
-takes `--greatest`, then the shortest piece and then the longest as optional arguments:
+## The three methods
+The plain method is dynamic programming, and is right for any costs. Divide and conquer and penalty search
+are the fast methods. They rely on the quadrangle inequality, which says that for all positions
+a < b < c < d,
+
+    cost(a, c) + cost(b, d) <= cost(a, d) + cost(b, c)
+
+A *violation* is four positions for which that's false. The table's times are from one core, with a cost
+function as cheap as the one above.
+
+| `cuts::Method::` | Calls | Memory | For example |
+|-|-|-|-|
+| `plain` | O(k n²) | O(k n) | n = 3,000 and k = 40 in 1.2 s |
+| `divide_and_conquer` | O(k n log n) | O(k n) | n = 100,000 and k = 200 in 2.5 s |
+| `penalty_search` | O(n log n) for each of up to 64 penalties | O(n) | n = 1,000,000 and k = 12,345 in 1.6 s |
+
+## Checking the inequality
+The optional last argument of `cuts::solve` says how hard to look for a violation.
+
+| `cuts::Check::` | Calls | If it finds none |
+|-|-|-|
+| `full()`, the default | One for each stretch. That's n(n + 1)/2, or 1.5 s for n = 20,000 | The inequality `holds`. |
+| `sample(count, seed)` | 4 for each of `count` random quadrangles | It's `assumed`, unless a full check was no dearer and was made instead. |
+| `skip()` | None | It's `assumed`. |
+
+**If the verdict is `assumed`, a fast method's answer is only the best if the inequality really
+holds.** A sample easily misses a fault that's confined to a few stretches, and ordinary data can have
+one. Say that a piece costs the square of its sum, with n = 3,000 and k = 300. Counting from 0, item i is
+1 + (i² mod 9), but item 1,800 is -50. That one negative item slips past `sample(1000)`, and penalty search
+gives 401,680, marked `assumed`, when the least total is 401,676. The full check finds a violation at
+0 1 1800 1801. So use the full check for a reference answer whenever you can afford it.
+
+A violation in a long sequence costs you the plain method's time and its O(k n) memory. With n = 40,000,
+k = 20,000, squared sums and pieces of 1 to 3 items, penalty search takes 5 MB, but one negative item
+makes that about 770 MB. If you can't spare the time or the memory, make the check alone.
+`cuts::check_inequality(n, cost)` returns the `verdict`, `violation` and `checking_calls` that cutting
+would, and takes optional limits and a `Check` after the cost.
+
+## Limits on a piece's length
+Give `cuts::Limits` after the method and before any check, in items and inclusive. A stretch within them
+is *allowed*, and with no limits every stretch is. If k allowed pieces can't cover the sequence, the call
+throws `cuts::NothingFits`. This example then prints NIE, which is Polish for "no":
+```cpp
+try {
+  auto solution = cuts::solve(n, k, cost, method, cuts::Limits{150, 300});
+  std::cout << solution.total() << '\n';
+} catch (const cuts::NothingFits &) {
+  std::cout << "NIE\n";
+}
+```
+For one limit alone, write `cuts::Limits::at_least(150)` or `cuts::Limits::at_most(300)`. Every piece
+that you get is allowed, and your function is never asked about a stretch that isn't. The inequality
+only concerns quadrangles whose four stretches are all allowed, so a sample only draws those, and the full
+check makes one call for each allowed stretch. Limits that allow every stretch give the same cuts, verdict
+and call counts as no limits.
+
+With limits, the plain method makes at most k calls for each allowed stretch. Penalty search may try 80
+penalties if the longest is below n, and starts from the fewest and the most pieces that fit, which it
+finds by divide and conquer in O(n log n) calls. For n = 100,000, k = 500 and limits of 150 to 300,
+divide and conquer takes 0.5 s and penalty search 0.2 s, each with a full check.
+
+## The greatest total
+Give `cuts::Goal::greatest` as the first argument, and the scores just as the task states them. It works
+with every method, every check and any limits. The default is `cuts::Goal::least`.
+```cpp
+auto solution = cuts::solve(cuts::Goal::greatest, n, k, score, method);
+auto report = cuts::check_inequality(cuts::Goal::greatest, n, score);
+```
+The total is the sum of your scores, and the inequality is the other way round:
+
+    cost(a, c) + cost(b, d) >= cost(a, d) + cost(b, c)
+
+The checks, the verdict and the fast methods then go by this one, and a violation is four positions
+where the left side is strictly smaller. The refusals and the bounds on calls are the same.
+
+## Calls that are refused
+A refusal is a `std::invalid_argument`, and asks for no cost. The first of these that applies is given:
+1. n isn't from 1 to 2³¹ - 1. So an empty sequence is refused, even for zero pieces.
+2. k isn't from 1 to n.
+3. The shortest is below 1, or the longest is below the shortest. The longest may be above n.
+4. Nothing fits, since k times the shortest is over n, or k times the longest is under n. Only this one
+   is a `cuts::NothingFits`, which derives from `std::invalid_argument`.
+
+The check alone is only refused for the first and the third.
+
+## The small caller
+hosts/cpp/example.cpp is a small program that compares the methods, with the square of a piece's sum as
+its cost. It reads n, k and n numbers, and takes `--greatest`, then the shortest piece and then the longest
+as optional arguments. Once the library is built, you can run these:
 ```sh
 c++ -std=c++17 -O2 -Idist/c hosts/cpp/example.cpp dist/c/cuts_rt.o dist/c/libcuts.a -pthread -o dist/example
 echo 8 3  3 1 4 1 5 9 2 6 | dist/example      # every method's total is 341
@@ -64,77 +155,11 @@ message on standard error and exit status 1, and nothing goes to standard output
 be written in full is an error too, even if it's NIE. A pipe that nobody reads ends it by SIGPIPE, as it
 does any command.
 
-A piece costs the square of its sum, and a cost has 64 bits. So the items are small enough if the total
+A cost has 64 bits, and is the square of a sum here. So the items are small enough if the total
 fits in a signed 64-bit number and every allowed stretch, in a best answer or not, has a sum from
 -3,037,000,499 to 3,037,000,499. Beyond that you get the right answer or an error. A limit on the
 longest piece can help: 1,000 items of 4,000,000 with k = 100 are an error with no limits, but are
 answered with the limits `1 700`.
-
-## The greatest total
-Give `cuts::Goal::greatest` as the first argument, and the scores just as the task states them. It works
-with every method, every check and any limits. The default is `cuts::Goal::least`.
-```cpp
-auto solution = cuts::solve(cuts::Goal::greatest, n, k, score, method);
-auto report = cuts::check_inequality(cuts::Goal::greatest, n, score);
-```
-The total is the sum of your scores, and the inequality is the other way round:
-
-    cost(a, c) + cost(b, d) >= cost(a, d) + cost(b, c)
-
-The checks, the verdict and the fast methods then go by this one, and a violation is four positions
-where the left side is strictly smaller. The refusals and the limits on calls are the same.
-
-## Limits on a piece
-Give `cuts::Limits` after the method, in items and inclusive. A stretch within them is *allowed*, and
-with no limits every stretch is.
-```cpp
-try {
-  auto solution = cuts::solve(n, k, cost, method, cuts::Limits{150, 300});
-  std::cout << solution.total() << '\n';
-} catch (const cuts::NothingFits &) {
-  std::cout << "NIE\n";
-}
-```
-For one limit alone, write `cuts::Limits::at_least(150)` or `cuts::Limits::at_most(300)`. Every piece
-that you get is allowed, and your function is never asked about a stretch that isn't. The inequality
-only concerns quadrangles whose four stretches are all allowed.
-
-A refusal is a `std::invalid_argument`, and asks for no cost. The first of these that applies is given:
-1. n isn't from 1 to 2³¹ - 1.
-2. k isn't from 1 to n.
-3. The shortest is below 1, or the longest is below the shortest. The longest may be above n.
-4. Nothing fits, since k times the shortest is over n, or k times the longest is under n. Only this one
-   is a `cuts::NothingFits`.
-
-## Methods and checks
-The times are from one core, with a cost function as cheap as the one above.
-
-| `cuts::Method::` | Calls | Memory | For example |
-|-|-|-|-|
-| `plain` | O(k n²) | O(k n) | n = 3,000 and k = 40 in 1.2 s |
-| `divide_and_conquer` | O(k n log n) | O(k n) | n = 100,000 and k = 200 in 2.5 s |
-| `penalty_search` | O(n log n) for each of up to 64 penalties | O(n) | n = 1,000,000 and k = 12,345 in 1.6 s |
-
-With limits, the plain method makes at most k calls for each allowed stretch. Penalty search may try 80
-penalties if the longest is below n, and starts from the fewest and the most pieces that fit, which it
-finds by divide and conquer in O(n log n) calls. For n = 100,000, k = 500 and limits of 150 to 300,
-divide and conquer takes 0.5 s and penalty search 0.2 s, each with a full check.
-
-The last argument, after any limits, says how hard to look for a violation.
-
-| `cuts::Check::` | Calls | If it finds none |
-|-|-|-|
-| `full()`, the default | One for each allowed stretch. With no limits that's n(n + 1)/2, or 1.5 s for n = 20,000 | The inequality `holds`. |
-| `sample(count, seed)` | 4 for each of `count` random quadrangles of allowed stretches | It's `assumed`, unless a full check was no dearer and was made instead. |
-| `skip()` | None | It's `assumed`. |
-
-**If the verdict is `assumed`, a fast method's answer is only the best if the inequality really
-holds.** A sample easily misses a fault that's confined to a few stretches, such as those that begin
-at 0. And a violation in a long sequence costs you the plain method's time and its O(k n) memory. With
-n = 40,000, k = 20,000, limits of 1 to 3 and squared sums, penalty search takes 5 MB, but one negative
-item makes that about 770 MB. If you can't spare the time or the memory, get just the verdict.
-`cuts::check_inequality(n, cost)` returns the `verdict`, `violation` and `checking_calls` that cutting
-would, and takes optional limits and a `Check` after the cost. It refuses only a bad length or bad limits.
 
 ## What's proved
 These hold of the functions that cuts.hpp calls, for every length, number of pieces, pair of limits,
@@ -175,23 +200,23 @@ that they're safe. A failed check, or a lack of stack, would be a `std::runtime_
 that your function keeps to its answers.
 
 ## What's only tested
-- All of hosts/cpp/cuts.hpp. That includes the exceptions, each allocation of a call failing in turn,
-  the types of cost that mustn't compile, and calls from several threads.
-- All of the small caller. That includes drawn input, well formed or not, and reads and writes that fail
-  partway.
-- How many calls the plain method and the checks take, and that penalty search usually needs far fewer
-  than its limit.
-- That the check alone returns just what cutting would, and that limits which allow every stretch
-  change nothing.
-- That the greatest total gets the cuts, verdict and call counts that flipping every sign by hand would.
-- Which of the first three refusals is given, and when a sample becomes a full check.
-- That the method that's named is the one that ran, and so that a violation gets the very cuts that
-  the plain method gives.
-- That the full check's violation is in the shortest prefix that has one, and how good a sample is at
-  finding faults.
-- That a cost function that changes its answers still gets k allowed pieces.
+- All of hosts/cpp/cuts.hpp is only tested. The tests cover the exceptions, each allocation of a call
+  failing in turn, the types of cost that mustn't compile, and calls from several threads.
+- So is all of the small caller. Its tests cover its arguments, drawn input that's well formed or not,
+  and reads and writes that fail partway.
 
-tests/ also compares the answers with trying every partition and every quadrangle, within every pair of
-limits on short sequences. The scripts in test/ build the library and the examples by the commands above,
-and run the C++ tests against that build, with up to a million items and with costs from both ends of the
-64-bit range.
+These things about the library are tested too, and not proved:
+- The plain method and the checks keep to the numbers of calls above, and penalty search usually needs
+  far fewer than its bound.
+- The check alone returns just what cutting would, and limits that allow every stretch change nothing.
+- The greatest total gets the cuts, verdict and call counts that flipping every sign by hand would.
+- The first three refusals come in the order above, and a sample becomes a full check when that's no dearer.
+- The method that's named is the one that ran, so a violation gets the very cuts that the plain method gives.
+- The full check's violation is in the shortest prefix that has one, and a sample finds several kinds of
+  fault in a million items.
+- A cost function that changes its answers still gets k allowed pieces.
+
+The tests in tests/ also compare the answers with trying every partition and every quadrangle, within every
+pair of limits on short sequences. The scripts in test/ build the library and the examples by the commands
+above, and run the C++ tests against that build, with up to a million items and with costs from both ends
+of the 64-bit range. `stet prove` checks the proofs, and `stet test --scripts` runs all of the tests.
