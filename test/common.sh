@@ -30,4 +30,4 @@ compile() {
 
 # Every script tests the library as README.md builds it. A release proves and tests whatever has
 # changed, so the scripts take turns, and only the first has that work to do.
-readme_commands 1 | flock dist/test/release.lock sh -e
+flock dist/test/release.lock sh -ec "$(readme_commands 1)"

@@ -3,10 +3,10 @@
 . test/common.sh
 
 readme_block cpp 1 > "$work/mine.cpp"
-readme_commands 2 | sh -e > "$work/mine.txt"
+sh -ec "$(readme_commands 2)" > "$work/mine.txt"
 printf '341\n0 4 6 8 ' | diff - "$work/mine.txt"
 
-readme_commands 3 | sh -e > "$work/example.txt"
+sh -ec "$(readme_commands 3)" > "$work/example.txt"
 diff - "$work/example.txt" <<END
 plain: total 341, bounds 0 4 6 8, 36 + 36 calls
 divide and conquer: total 341, bounds 0 4 6 8, 36 + 31 calls
