@@ -19,6 +19,8 @@ pub proof fn mirrored_least_is_greatest(
   claim none_is_better(:greatest, total_of(bounds, cost), length, pieces, limits, cost)
 
   mirrored_total(bounds, length, pieces, limits, cost, mirrored)
+
+  // Every other partition's total is mirrored in the same way, so the least becomes the greatest.
   prove every other: List<Int> {
     if is_partition(other, length, pieces, limits) {
       total_of(other, mirrored) == -pieces - total_of(other, cost)
